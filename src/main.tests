@@ -1,0 +1,75 @@
+// These tests run the real main on a simulated network, disk and clock.
+import server/scenarios { checkpoint, send_sigterm, start, write_bytes }
+
+with scenarios
+
+fn token(member: Int) -> Text { "the-token-of-member-{member}" }
+
+// Starts a replica in a group of four, and runs `scenario` against it.
+fn with_server(scenario: fn()) {
+  tokens = "TOKENS=1:{token(1)},2:{token(2)},3:{token(3)}"
+  scenarios.run(main, settings: [tokens, "--listen", "127.0.0.1:8090"], scenario)
+}
+
+// Sends a line on the named session, which stays open, and returns the lines that come back.
+fn send(name: Str, line: Str) -> Text {
+  write_bytes(name, "{line}\n", 10s).bytes().utf8_lossy().trim_end()
+}
+
+fn sign_in(name: Str, member: Int) {
+  expect send(name, "HELLO {token(member)}") == "OK member {member}"
+}
+
+fn expect_last_reply(name: Str, lines: Str, expected: Str) {
+  reply = write_bytes(name, lines, 1s)
+  expect reply.bytes() == expected
+  expect reply.is_closed()
+}
+
+test "a member signs in, and sees who leads" {
+  with_server(() => {
+    sign_in("a", 2)
+    expect send("a", "STATUS now") == "ERR bad"
+    expect send("a", "STATUS") == "OK members 4 quorum 3 view 0 leader 1"
+  })
+}
+
+test "nothing runs without a member's token" {
+  with_server(() => {
+    expect_last_reply("a", "STATUS\nSTATUS\n", "ERR hello\n")
+    expect_last_reply("b", "HELLO {token(0)}\nSTATUS\n", "ERR token\n")
+    expect_last_reply("c", "HELLO {"x".repeat(2_000)}\nSTATUS\n", "ERR long\n")
+  })
+}
+
+test "a session can't become another member, and ends at a line that isn't a command" {
+  with_server(() => {
+    sign_in("a", 1)
+    expect_last_reply("a", "HELLO {token(2)}\nSTATUS\n", "ERR unknown\n")
+  })
+}
+
+test "it won't start with a token for a stranger or for itself, or in a group of another size" {
+  with_server(() => {
+    send_sigterm()
+    since = checkpoint()
+    start(
+      each<List<Text>>(
+        ["TOKENS=4:{token(4)}"],
+        ["TOKENS=0:{token(0)}"],
+        ["--listen", "127.0.0.1:8090", "--members", "5"],
+      )
+    )
+    expect since.exit_codes() == [2]
+  })
+}
+
+test "a shutdown doesn't wait for an idle member" {
+  with_server(() => {
+    sign_in("a", 1)
+    since = checkpoint()
+    send_sigterm()
+    expect since.exit_codes() == [0]
+    expect checkpoint().at - since.at < 1000
+  })
+}

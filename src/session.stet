@@ -1,0 +1,66 @@
+// Handles one connection, which signs in as a member and then speaks for that member.
+import net
+import server/auth_throttle
+import server/config
+import server/listener
+import ./group { Member }
+import ./protocol
+import ./replica { database }
+
+const max_hello_size = 1_024
+const max_line_size = 1_024
+
+pub const options: listener.Options = listener.Options {
+  idle_timeout: 60s,
+  read_timeout: 30s,
+  request_read_timeout: 60s,
+  shutdown_timeout: 4s,
+}
+
+pub fn handle_connection(edit connection: listener.Connection, tokens: config.Tokens) {
+  member = sign_in(edit connection, tokens) else return
+  connection.send("OK member {member}\n")
+  connection.idle_timeout = forever  // A member may have nothing to say for a long time.
+
+  loop {
+    connection.mark_idle()  // A shutdown doesn't wait for a connection that is between requests.
+    command = protocol.parse(connection.read_line(max_line_size)) catch protocol.ParseError(e) {
+      connection.send("ERR {e.name}\n")
+
+      // The caller may be speaking another protocol, so its later lines mustn't run as commands.
+      if e is :unknown { return }
+      continue
+    }
+
+    match command {
+      :status => connection.send("{protocol.status_reply(database.state())}\n")
+    }
+  }
+}
+
+// Returns none once it has told the caller why it can't sign in.
+fn sign_in(edit connection: listener.Connection, tokens: config.Tokens) -> Member? {
+  connection.mark_idle()
+  line = connection.read_line(max_hello_size)
+  token = protocol.parse_hello(line) else {
+    connection.send("ERR hello\n")
+    return none
+  }
+
+  match auth_throttle.verify_token_text(connection.socket, token, tokens) {
+    :valid(name) =>
+      return group.caller_named(database.state().members(), name) else panic("main checks names")
+    :invalid => connection.send("ERR token\n")
+    :try_later => connection.send("ERR busy\n")
+  }
+
+  none
+}
+
+pub fn send_goodbye(socket: net.Conn, reason: listener.EndReason) {
+  match reason {
+    :full => _ = Net.write(socket, "ERR busy\n")
+    :too_long => _ = Net.write(socket, "ERR long\n")
+    :draining | :idle | :stopped(_) | :closed | :aborted => {}
+  }
+}
