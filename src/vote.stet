@@ -1,0 +1,18 @@
+// What members vote on, and what a vote says.
+import ./group { View }
+
+// The protocol has no checkpoints, so a report or a plan covers the whole log in one message.
+pub const max_position = 10_000
+
+// A place in the log.
+pub type Position = Int where 1 <= it <= max_position
+
+// The replica doesn't look inside a request. There's room for a SHA-256 digest in hex.
+pub type Request = Text where is_request(it)
+
+fn is_request(text: Str) -> Bool { 1 <= text.size <= 64 and text.bytes.all(c => c is '!'..='~') }
+
+// A leader's proposal is also its vote to prepare.
+pub type Phase = propose | prepare | commit
+
+pub data Vote { phase: Phase, view: View, position: Position, request: Request }
