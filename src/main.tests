@@ -1,5 +1,6 @@
 // These tests run the real main on a simulated network, disk and clock.
-import server/scenarios { checkpoint, send_sigterm, start, write_bytes }
+import tasks
+import server/scenarios { checkpoint, power_loss, send_sigterm, set_disk_fault, start, write_bytes }
 
 with scenarios
 
@@ -71,5 +72,41 @@ test "a shutdown doesn't wait for an idle member" {
     send_sigterm()
     expect since.exit_codes() == [0]
     expect checkpoint().at - since.at < 1000
+  })
+}
+
+test "a member with several sessions is counted once" {
+  with_server(() => {
+    for (name, member) in [("a", 1), ("b", 1), ("c", 2)] { sign_in(name, member) }
+    expect send("a", "PROPOSE 0 1 x") == "OK proposed"
+    expect send("b", "PREPARE 0 1 x") == "OK proposed"
+    expect send("c", "PREPARE 0 1 x") == "OK prepared"
+    expect send("a", "COMMIT 0 1 x") == "OK prepared"
+    expect send("b", "COMMIT 0 1 x") == "OK prepared"
+    expect send("c", "COMMIT 0 1 x") == "OK committed"
+
+    power_loss()
+    start([])
+    sign_in("d", 3)
+    expect send("d", "LOG") == "OK 1\n1 x"
+  })
+}
+
+test "when a leader proposes three requests at once, only one is backed" {
+  with_server(() => {
+    for name in ["x", "y", "z"] { sign_in(name, 1) }
+    replies =
+      simulate(only: [], () => tasks.map(["x", "y", "z"], name => send(name, "PROPOSE 0 1 {name}")))
+    expect replies.sorted() == ["ERR contradiction", "ERR contradiction", "OK proposed"]
+  })
+}
+
+test "a vote that can't be saved isn't acknowledged, and can be sent again" {
+  with_server(() => {
+    sign_in("a", 1)
+    set_disk_fault(:full)
+    expect send("a", "PROPOSE 0 1 x") == "ERR down"
+    set_disk_fault(:ok)
+    expect send("a", "PROPOSE 0 1 x") == "OK proposed"
   })
 }

@@ -1,27 +1,84 @@
 // The lines that callers send, and the lines that they get. README.md describes them.
-import ./group
-import ./replica { Replica }
+import ./group { Member, View }
+import ./replica { Answer, Replica }
+import ./vote { Phase, Position, Request, Vote }
 
-pub type Command = status
+pub type Command = say(Message) | ask(Query)
+
+// What a member says as its part in the agreement.
+pub type Message = vote(Vote)
+
+pub type Query = status | log
 
 pub type ParseError =
   | unknown  // The first word isn't a command.
   | bad      // An argument is missing, extra, malformed or out of range.
+
+// ## Reading
 
 // Returns the token in a session's first line.
 pub fn parse_hello(line: [u8]) -> Str? { (try line.utf8()).strip_prefix("HELLO ") }
 
 pub fn parse(line: [u8]) -> Command {
   text = line.utf8() else fail ParseError.unknown
-  match text.words().list()[..] {
-    ["STATUS"] => :status
-    ["STATUS", ..] => fail ParseError.bad
+  words = text.words().list()
+  match words[..] {
+    ["PROPOSE" | "PREPARE" | "COMMIT", ..] => :say(:vote(parse_vote(words)))
+    ["STATUS"] => :ask(:status)
+    ["LOG"] => :ask(:log)
+    ["STATUS" | "LOG", ..] => fail ParseError.bad
     else => fail ParseError.unknown
   }
 }
 
-pub fn status_reply(replica: Replica) -> Text {
+fn parse_vote(words: [Str]) -> Vote {
+  [phase, view, position, request] = words else fail ParseError.bad
+  Vote {
+    phase: Phase.all.first_where(known => known.word == phase) else fail ParseError.bad,
+    view: parse_view(view),
+    position: Position.of(parse_number(position)) else fail ParseError.bad,
+    request: parse_request(request),
+  }
+}
+
+fn parse_number(word: Str) -> Int { word.parse_digits(10) else fail ParseError.bad }
+fn parse_view(word: Str) -> View { View.of(parse_number(word)) else fail ParseError.bad }
+fn parse_request(word: Str) -> Request { Request.of(word) else fail ParseError.bad }
+
+// ## Replying
+
+// Gives the replica a member's message, and returns the reply.
+pub fn deliver(edit replica: Replica, member: Member, message: Message) -> Text {
+  answer_text(match message {
+    :vote(vote) => replica.hear_vote(member, vote)
+  })
+}
+
+fn answer_text(answer: Answer) -> Text {
+  match answer {
+    :counted(stage) => "OK {stage.name}"
+    :early => "WAIT view"
+    :stale => "ERR stale"
+    :not_leader => "ERR not_leader"
+    :contradiction => "ERR contradiction"
+  }
+}
+
+pub fn reply_to(replica: Replica, query: Query) -> Text {
+  match query {
+    :status => status(replica)
+    :log => listing(replica.log.all().map(row => "{row.key()} {row.value().request}"))
+  }
+}
+
+fn status(replica: Replica) -> Text {
   members = replica.members()
   "OK members {members} quorum {group.quorum(members)} view {replica.view} "
     + "leader {group.leader(members, replica.view)}"
+}
+
+fn listing(lines: [Text]) -> Text {
+  var reply = "OK {lines.size}"
+  for line in lines { reply.add("\n{line}") }
+  reply
 }

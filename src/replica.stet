@@ -1,12 +1,25 @@
-// The replica's saved state, and what each message does to it. Nothing here waits.
+// The replica's saved state, and the rules that every change to it has to follow. Its parts say
+// what each message does, and nothing in them waits.
+part voting
+
 import server/saved_state
 import server/store
-import ./group { GroupSize, View }
+import ./group { GroupSize, Member, View }
+import ./round { Round, Stage }
+import ./vote { Position, Request, Vote }
+
+// A committed request, and the view in which it first committed.
+pub data Decision { view: View, request: Request }
 
 pub type Replica {
   group_size: GroupSize? = none,  // This is none only until the first start has saved it.
   pub readonly view: View = 0,
+  rounds: store.Table<(View, Position), Round> = store.Table(),
+  pub readonly log: store.Table<Position, Decision> = store.Table(),
 }
+
+// What became of a message. README.md explains each case.
+pub type Answer = counted(Stage) | early | stale | not_leader | contradiction
 
 pub Replica is store.Tables
 
@@ -17,8 +30,29 @@ pub Replica is saved_state.Stored {
   fn rules(before: Replica, after: Replica, edit tx: saved_state.Tx) {
     same_group = before.group_size is none or after.group_size == before.group_size
     tx.guard_rule("the group keeps its size", same_group)
+
+    backing_stays = after.rounds.all_changes(before.rounds, (_, old_round, new_round) => {
+      old_round?.backed() is none or new_round?.backed() == old_round?.backed()
+    })
+
+    tx.guard_rule("the replica never changes what it backs in a round", backing_stays)
+
+    log_stays = after.log.all_old_rows(before.log, _ => false)
+    tx.guard_rule("a committed request is never changed or removed", log_stays)
+
+    log_was_voted = after.log.all_changes(before.log, (position, _, added) => {
+      added is some(decision)
+        and after.rounds.get((decision.view, position)) is some(round)
+        and round.is_committed
+        and round.backed() == decision.request
+        and after.group_size == round.members
+    })
+
+    tx.guard_rule("a request enters the log only when the group has committed it", log_was_voted)
   }
 }
+
+pub fn Replica.new() -> Replica { Replica {} }
 
 // Returns false if the saved votes are from a group of another size, whose quorums were different.
 pub fn Replica.join_group(edit self, members: GroupSize) -> Bool {

@@ -3,6 +3,7 @@ import net
 import server/auth_throttle
 import server/config
 import server/listener
+import server/rules
 import ./group { Member }
 import ./protocol
 import ./replica { database }
@@ -32,9 +33,23 @@ pub fn handle_connection(edit connection: listener.Connection, tokens: config.To
       continue
     }
 
-    match command {
-      :status => connection.send("{protocol.status_reply(database.state())}\n")
+    reply = match command {
+      :ask(query) => protocol.reply_to(database.state(), query)
+      :say(message) => deliver(member, message)
     }
+
+    connection.send("{reply}\n")
+  }
+}
+
+// The reply comes once the message's effects are on disk.
+fn deliver(member: Member, message: protocol.Message) -> Text {
+  database.change(
+    rules.no_caller(),
+    (replica, _) => protocol.deliver(edit replica, member, message),
+  ) catch e {
+    Log.line("can't save a message from member {member}: {e}")
+    "ERR down"
   }
 }
 

@@ -13,6 +13,10 @@ pub type Request = Text where is_request(it)
 fn is_request(text: Str) -> Bool { 1 <= text.size <= 64 and text.bytes.all(c => c is '!'..='~') }
 
 // A leader's proposal is also its vote to prepare.
-pub type Phase = propose | prepare | commit
+pub table Phase | word: Str {
+  propose       | "PROPOSE"
+  prepare       | "PREPARE"
+  commit        | "COMMIT"
+}
 
 pub data Vote { phase: Phase, view: View, position: Position, request: Request }

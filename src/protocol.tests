@@ -1,0 +1,25 @@
+test "a vote can reach the end of each range" {
+  request = "~".repeat(64)
+  expect parse("COMMIT 1000000000 10000 {request}")
+    == :say(:vote(Vote { phase: :commit, view: 1_000_000_000, position: 10_000, request }))
+}
+
+test "a command with a wrong argument is bad" {
+  for line in [
+    "PREPARE 0 1",
+    "PREPARE 0 1 x y",
+    "PREPARE -1 1 x",
+    "PREPARE 1000000001 1 x",
+    "PREPARE 99999999999999999999 1 x",
+    "PREPARE 0 0 x",
+    "PREPARE 0 10001 x",
+    "PREPARE 0 1 é",
+    "LOG 1",
+  ] {
+    expect parse(line) fails :bad
+  }
+
+  expect parse("PREPARE 0 1 {"x".repeat(65)}") fails :bad
+}
+
+expect parse(each("", "prepare 0 1 x", "GET / HTTP/1.1")) fails :unknown

@@ -1,0 +1,40 @@
+// Moves each request through proposal, preparation and commitment.
+part of replica
+
+// A vote is kept whatever its view, but only those in the current view move a request on.
+pub fn Replica.hear_vote(edit self, member: Member, vote: Vote) -> Answer {
+  if vote.phase is :propose and member != group.leader(@members(), vote.view) { return :not_leader }
+  if not @count_vote(member, vote) { return :contradiction }
+  if vote.view < @view { return :stale }
+  if vote.view > @view { return :early }
+
+  :counted(@advance(vote.position, @round(@view, vote.position).proposal))
+}
+
+fn Replica.round(self, view: View, position: Position) -> Round {
+  @rounds.get((view, position)) else Round(@members())
+}
+
+// Returns false if the vote contradicts an earlier one, and so doesn't count.
+fn Replica.count_vote(edit self, member: Member, vote: Vote) -> Bool {
+  var round = @round(vote.view, vote.position)
+  if round.count_vote(member, vote.phase, vote.request) is not none { return false }
+  @rounds.put((vote.view, vote.position), round)
+  true
+}
+
+// Takes a position as far as its votes in the current view allow.
+fn Replica.advance(edit self, position: Position, proposal: Request?) -> Stage {
+  var round = @round(@view, position)
+  if proposal is some(request) { _ = round.back(request) }
+  backed = round.backed() else return :unproposed
+
+  _ = round.try_prepare()
+  if round.try_commit() and not @log.has(position) {
+    @log.insert(position, Decision { view: @view, request: backed })
+  }
+
+  stage = round.stage()
+  @rounds.put((@view, position), round)
+  stage
+}
