@@ -1,14 +1,17 @@
 // The lines that callers send, and the lines that they get. README.md describes them.
+import ./evidence { Conflict }
 import ./group { Member, View }
 import ./replica { Answer, Replica }
 import ./vote { Phase, Position, Request, Vote }
+
+const page_size = 1_000
 
 pub type Command = say(Message) | ask(Query)
 
 // What a member says as its part in the agreement.
 pub type Message = vote(Vote)
 
-pub type Query = status | log
+pub type Query = status | log | contradictions(after: Int)
 
 pub type ParseError =
   | unknown  // The first word isn't a command.
@@ -26,7 +29,9 @@ pub fn parse(line: [u8]) -> Command {
     ["PROPOSE" | "PREPARE" | "COMMIT", ..] => :say(:vote(parse_vote(words)))
     ["STATUS"] => :ask(:status)
     ["LOG"] => :ask(:log)
-    ["STATUS" | "LOG", ..] => fail ParseError.bad
+    ["CONTRADICTIONS"] => :ask(:contradictions(0))
+    ["CONTRADICTIONS", after] => :ask(:contradictions(parse_number(after)))
+    ["STATUS" | "LOG" | "CONTRADICTIONS", ..] => fail ParseError.bad
     else => fail ParseError.unknown
   }
 }
@@ -68,6 +73,10 @@ pub fn reply_to(replica: Replica, query: Query) -> Text {
   match query {
     :status => status(replica)
     :log => listing(replica.log.all().map(row => "{row.key()} {row.value().request}"))
+    :contradictions(after) => {
+      page = replica.evidence.listed.all().after(after).limit(page_size)
+      listing(page.map(row => "{row.key()} {row.value().member} {describe(row.value().conflict)}"))
+    }
   }
 }
 
@@ -75,6 +84,12 @@ fn status(replica: Replica) -> Text {
   members = replica.members()
   "OK members {members} quorum {group.quorum(members)} view {replica.view} "
     + "leader {group.leader(members, replica.view)}"
+}
+
+fn describe(conflict: Conflict) -> Text {
+  match conflict {
+    :votes(view, position, first, second) => "votes {view} {position} {first} {second}"
+  }
 }
 
 fn listing(lines: [Text]) -> Text {

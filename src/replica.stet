@@ -4,6 +4,7 @@ part voting
 
 import server/saved_state
 import server/store
+import ./evidence { Evidence }
 import ./group { GroupSize, Member, View }
 import ./round { Round, Stage }
 import ./vote { Position, Request, Vote }
@@ -16,6 +17,7 @@ pub type Replica {
   pub readonly view: View = 0,
   rounds: store.Table<(View, Position), Round> = store.Table(),
   pub readonly log: store.Table<Position, Decision> = store.Table(),
+  pub readonly evidence: Evidence = Evidence(),
 }
 
 // What became of a message. README.md explains each case.

@@ -1,4 +1,4 @@
-import ./script { commit_x, follows_rules, play, replica_after }
+import ./script { commit_x, follows_rules, play, replica_after, send }
 
 // ## Voting
 
@@ -45,6 +45,42 @@ test "votes in another view or for another position don't count" {
     3 PREPARE 0 2 x -> OK unproposed
     1 PROPOSE 0 1 x -> OK proposed
     """)
+}
+
+// ## Contradictions
+
+test "two requests from one member in one round are listed once, whatever the phases or the view" {
+  _ = replica_after("""
+    1 PROPOSE 0 1 x -> OK proposed
+    1 PREPARE 0 1 y -> ERR contradiction
+    1 PROPOSE 0 1 z -> ERR contradiction
+    2 PREPARE 0 1 y -> OK proposed
+    2 COMMIT 0 1 x -> ERR contradiction
+    2 COMMIT 9 1 x -> WAIT view
+    2 COMMIT 9 1 y -> ERR contradiction
+    3 CONTRADICTIONS -> OK 3 | 1 1 votes 0 1 x y | 2 2 votes 0 1 y x | 3 2 votes 9 1 x y
+    """)
+}
+
+test "it's no contradiction to repeat a vote, to disagree, or to vote otherwise in another round" {
+  _ = replica_after("""
+    1 PROPOSE 0 1 x -> OK proposed
+    1 PROPOSE 0 1 x -> OK proposed
+    2 PREPARE 0 1 y -> OK proposed
+    2 PREPARE 0 2 x -> OK unproposed
+    2 PREPARE 1 1 x -> WAIT view
+    3 CONTRADICTIONS -> OK 0
+    """)
+}
+
+test "contradictions are listed 1,000 at a time" {
+  var replica = script.new_replica()
+  for position in 1..=1_001 {
+    for request in ["x", "y"] { _ = send(edit replica, 2, "PREPARE 0 {position} {request}") }
+  }
+
+  expect send(edit replica, 1, "CONTRADICTIONS").ends_with("\n1000 2 votes 0 1000 x y")
+  expect send(edit replica, 1, "CONTRADICTIONS 1000") == "OK 1\n1001 2 votes 0 1001 x y"
 }
 
 // ## The store's rules, which these tests break on purpose

@@ -15,10 +15,14 @@ fn Replica.round(self, view: View, position: Position) -> Round {
   @rounds.get((view, position)) else Round(@members())
 }
 
-// Returns false if the vote contradicts an earlier one, and so doesn't count.
+// Returns false if the vote contradicts an earlier one. Then it's listed, and doesn't count.
 fn Replica.count_vote(edit self, member: Member, vote: Vote) -> Bool {
   var round = @round(vote.view, vote.position)
-  if round.count_vote(member, vote.phase, vote.request) is not none { return false }
+  if round.count_vote(member, vote.phase, vote.request) is some(earlier) {
+    @evidence.add(member, :votes(vote.view, vote.position, earlier, vote.request))
+    return false
+  }
+
   @rounds.put((vote.view, vote.position), round)
   true
 }

@@ -1,0 +1,37 @@
+// The contradictions that the replica has witnessed, numbered from 1 in the order it saw them.
+import server/store
+import ./group { Member, View }
+import ./vote { Position, Request }
+
+pub type Conflict = | votes(view: View, position: Position, first: Request, second: Request)
+
+pub data Contradiction { member: Member, conflict: Conflict }
+
+// A subject is a member and one earlier message of theirs. Each is listed once, so a liar can't
+// grow the list by telling ever more stories about the same thing.
+pub data Subjects { subject: store.Index<(Member, Text)> }
+
+pub Subjects is store.Indexes<Int, Contradiction> {
+  fn add_keys(edit self, _number: Int, contradiction: Contradiction) {
+    @subject.add_unique((contradiction.member, subject_of(contradiction.conflict)))
+  }
+}
+
+fn subject_of(conflict: Conflict) -> Text {
+  match conflict {
+    :votes(view, position, _, _) => "votes {view} {position}"
+  }
+}
+
+pub type Evidence {
+  pub readonly listed: store.Table<Int, Contradiction, store.InMemory, Subjects> = store.Table(),
+}
+
+pub Evidence is store.Tables
+
+pub fn Evidence.new() -> Evidence { Evidence {} }
+
+pub fn Evidence.add(edit self, member: Member, conflict: Conflict) {
+  (number, contradiction) = (@listed.size() + 1, Contradiction { member, conflict })
+  if not @listed.has_conflict(number, contradiction) { @listed.insert(number, contradiction) }
+}
