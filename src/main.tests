@@ -17,6 +17,8 @@ fn send(name: Str, line: Str) -> Text {
   write_bytes(name, "{line}\n", 10s).bytes().utf8_lossy().trim_end()
 }
 
+fn receive(name: Str) -> Text { write_bytes(name, "", 1s).bytes().utf8_lossy().trim_end() }
+
 fn sign_in(name: Str, member: Int) {
   expect send(name, "HELLO {token(member)}") == "OK member {member}"
 }
@@ -108,5 +110,36 @@ test "a vote that can't be saved isn't acknowledged, and can be sent again" {
     expect send("a", "PROPOSE 0 1 x") == "ERR down"
     set_disk_fault(:ok)
     expect send("a", "PROPOSE 0 1 x") == "OK proposed"
+  })
+}
+
+test "a follower gets the replica's votes as they're cast, and can pick up where it left off" {
+  with_server(() => {
+    for (name, member) in [("a", 1), ("b", 2), ("c", 3)] { sign_in(name, member) }
+    expect send("b", "FOLLOW") == "OK following"
+    expect send("a", "PROPOSE 0 1 x") == "OK proposed"
+    expect receive("b") == "SAY 1 PREPARE 0 1 x"
+    expect send("b", "PREPARE 0 1 x") == "OK prepared\nSAY 2 COMMIT 0 1 x"
+    expect send("c", "FOLLOW 1") == "OK following\nSAY 2 COMMIT 0 1 x"
+    expect send("c", "FOLLOW {Int.max_value()}") == "OK following"
+    expect receive("a") == ""
+  })
+}
+
+// This runs many times, with a crash, a power loss or a bad disk at each write and sync in turn.
+test "whatever fails, the replica never backs two requests for one position under one leader" {
+  with_server(() => {
+    for (name, member) in [("leader", 1), ("follower", 2)] { sign_in(name, member) }
+    expect send("follower", "FOLLOW") == "OK following"
+    (reply, pushed) = simulate(() => (send("leader", "PROPOSE 0 1 x"), receive("follower")))
+
+    power_loss()
+    start([])
+    sign_in("later", 1)
+    second_reply = send("later", "PROPOSE 0 1 y")
+    said = send("later", "FOLLOW")
+    kept_x = second_reply == "ERR contradiction" and said == "OK following\nSAY 1 PREPARE 0 1 x"
+    backed_y = second_reply == "OK proposed" and said == "OK following\nSAY 1 PREPARE 0 1 y"
+    expect kept_x or (backed_y and reply != "OK proposed" and pushed == "")
   })
 }

@@ -1,12 +1,12 @@
 // The lines that callers send, and the lines that they get. README.md describes them.
 import ./evidence { Conflict }
 import ./group { Member, View }
-import ./replica { Answer, Replica }
+import ./replica { Answer, Broadcast, Replica }
 import ./vote { Phase, Position, Request, Vote }
 
 const page_size = 1_000
 
-pub type Command = say(Message) | ask(Query)
+pub type Command = say(Message) | ask(Query) | follow(after: Int)
 
 // What a member says as its part in the agreement.
 pub type Message = vote(Vote)
@@ -31,7 +31,9 @@ pub fn parse(line: [u8]) -> Command {
     ["LOG"] => :ask(:log)
     ["CONTRADICTIONS"] => :ask(:contradictions(0))
     ["CONTRADICTIONS", after] => :ask(:contradictions(parse_number(after)))
-    ["STATUS" | "LOG" | "CONTRADICTIONS", ..] => fail ParseError.bad
+    ["FOLLOW"] => :follow(0)
+    ["FOLLOW", after] => :follow(parse_number(after))
+    ["STATUS" | "LOG" | "CONTRADICTIONS" | "FOLLOW", ..] => fail ParseError.bad
     else => fail ParseError.unknown
   }
 }
@@ -96,4 +98,24 @@ fn listing(lines: [Text]) -> Text {
   var reply = "OK {lines.size}"
   for line in lines { reply.add("\n{line}") }
   reply
+}
+
+// ## Broadcasting
+
+// Returns the line for the replica's next message after a number, or none if there's none yet.
+pub fn broadcast_after(replica: Replica, after: Int) -> Text? {
+  if after >= replica.outbox.size() { return none }
+  number = after + 1
+  message = replica.outbox.get(number) else panic("the outbox has no gaps")
+  "SAY {number} {broadcast_text(message)}"
+}
+
+fn broadcast_text(message: Broadcast) -> Text {
+  match message {
+    :vote(vote) => vote_text(vote)
+  }
+}
+
+fn vote_text(vote: Vote) -> Text {
+  "{vote.phase.word} {vote.view} {vote.position} {vote.request}"
 }

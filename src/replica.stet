@@ -12,12 +12,19 @@ import ./vote { Position, Request, Vote }
 // A committed request, and the view in which it first committed.
 pub data Decision { view: View, request: Request }
 
+// A message from the replica to all the other members.
+pub type Broadcast = vote(Vote)
+
 pub type Replica {
   group_size: GroupSize? = none,  // This is none only until the first start has saved it.
   pub readonly view: View = 0,
   rounds: store.Table<(View, Position), Round> = store.Table(),
   pub readonly log: store.Table<Position, Decision> = store.Table(),
   pub readonly evidence: Evidence = Evidence(),
+
+  // All that the replica has said, numbered from 1. Sessions send only what's been saved here, so
+  // a crash can't make the replica forget a vote that a member has seen.
+  pub readonly outbox: store.Table<Int, Broadcast> = store.Table(),
 }
 
 // What became of a message. README.md explains each case.
@@ -51,6 +58,21 @@ pub Replica is saved_state.Stored {
     })
 
     tx.guard_rule("a request enters the log only when the group has committed it", log_was_voted)
+
+    says_its_votes = after.outbox.all_changes(before.outbox, (_, old_message, new_message) => {
+      old_message is none and new_message is some(message) and after.stands_by(message)
+    })
+
+    tx.guard_rule("the replica sends only the votes that it has cast", says_its_votes)
+  }
+}
+
+fn Replica.stands_by(self, message: Broadcast) -> Bool {
+  match message {
+    :vote(vote) => @rounds.get((vote.view, vote.position)) is some(round)
+      and round.stories.get(group.own_member) is some(own)
+      and own.request == vote.request
+      and (own.has_committed or vote.phase is :prepare)
   }
 }
 
@@ -65,3 +87,5 @@ pub fn Replica.join_group(edit self, members: GroupSize) -> Bool {
 pub fn Replica.members(self) -> GroupSize {
   @group_size else panic("main joins a group before it listens")
 }
+
+fn Replica.broadcast(edit self, message: Broadcast) { @outbox.insert(@outbox.size() + 1, message) }

@@ -8,6 +8,7 @@ test "a request moves through the three phases, and into the log" {
     3 COMMIT 0 1 x -> OK committed
     1 PROPOSE 0 2 y -> OK proposed
     3 LOG -> OK 1 | 1 x
+    3 FOLLOW -> OK following | SAY 1 PREPARE 0 1 x | SAY 2 COMMIT 0 1 x | SAY 3 PREPARE 0 2 y
     """)
 }
 
@@ -33,6 +34,7 @@ test "only the leader proposes, and only its first proposal for a position is ba
     3 PREPARE 0 1 y -> OK proposed
     2 COMMIT 0 1 y -> OK proposed
     3 COMMIT 0 1 y -> OK proposed
+    1 FOLLOW -> OK following | SAY 1 PREPARE 0 1 x
     1 LOG -> OK 0
     """)
 }
@@ -105,4 +107,12 @@ test "the log can't lose a request, or gain one that wasn't committed" {
   expect not is_allowed(replica => replica.log.remove(1))
   expect not is_allowed(replica => replica.log.put(1, Decision { view: 0, request: "y" }))
   expect not is_allowed(replica => replica.log.put(2, Decision { view: 0, request: "y" }))
+}
+
+test "the replica can't send a vote that it hasn't cast, or take one back" {
+  prepare = Vote { phase: :prepare, view: 0, position: 2, request: "y" }
+  expect is_allowed(replica => replica.broadcast(:vote(prepare)))
+  expect not is_allowed(replica => replica.broadcast(:vote(Vote { ..prepare, request: "z" })))
+  expect not is_allowed(replica => replica.broadcast(:vote(Vote { ..prepare, phase: :commit })))
+  expect not is_allowed(replica => replica.outbox.remove(1))
 }

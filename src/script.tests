@@ -20,6 +20,15 @@ pub fn follows_rules(before: Replica, after: Replica) -> Bool {
 pub fn send(edit replica: Replica, member: Member, line: Str) -> Text {
   match protocol.parse(line) catch e { return "ERR {e.name}" } {
     :ask(query) => protocol.reply_to(replica, query)
+    // With no session to push to, the reply is all that the replica has said so far.
+    :follow(after) => {
+      var lines: List<Text> = ["OK following"]
+      while protocol.broadcast_after(replica, after + lines.size - 1) is some(said) {
+        lines.push(said)
+      }
+
+      lines.join("\n")
+    }
     :say(message) => {
       before = copy replica
       reply = protocol.deliver(edit replica, member, message)

@@ -23,9 +23,17 @@ pub fn handle_connection(edit connection: listener.Connection, tokens: config.To
   connection.send("OK member {member}\n")
   connection.idle_timeout = forever  // A member may have nothing to say for a long time.
 
+  // Once the session follows the replica, this is the number of the last broadcast that it has.
+  var followed: Int? = none
   loop {
-    connection.mark_idle()  // A shutdown doesn't wait for a connection that is between requests.
-    command = protocol.parse(connection.read_line(max_line_size)) catch protocol.ParseError(e) {
+    line = if edit followed is some(last) {
+      follow_until_line(edit connection, edit last)
+    } else {
+      connection.mark_idle()  // A shutdown doesn't wait for a connection that is between requests.
+      connection.read_line(max_line_size)
+    }
+
+    command = protocol.parse(line) catch e {
       connection.send("ERR {e.name}\n")
 
       // The caller may be speaking another protocol, so its later lines mustn't run as commands.
@@ -33,12 +41,35 @@ pub fn handle_connection(edit connection: listener.Connection, tokens: config.To
       continue
     }
 
-    reply = match command {
+    reply: Text = match command {
       :ask(query) => protocol.reply_to(database.state(), query)
       :say(message) => deliver(member, message)
+      :follow(after) => {
+        followed = after
+        "OK following"
+      }
     }
 
     connection.send("{reply}\n")
+  }
+}
+
+// Sends the replica's broadcasts as they're saved, until the caller sends a line. Each session
+// keeps its own place in the outbox, so a slow one holds up nobody else and misses nothing.
+fn follow_until_line(edit connection: listener.Connection, edit last: Int) -> List<u8> {
+  loop {
+    while protocol.broadcast_after(database.state(), last) is some(line) {
+      connection.send("{line}\n")
+      last += 1
+    }
+
+    sent = last
+    news = database.watch(replica => replica.outbox.size() > sent) catch _ {
+      fail listener.EndReason.aborted
+    }
+
+    connection.mark_idle()
+    return connection.read_line_or(max_line_size, news.key, () => news.is_due()) else continue
   }
 }
 

@@ -30,10 +30,15 @@ fn Replica.count_vote(edit self, member: Member, vote: Vote) -> Bool {
 // Takes a position as far as its votes in the current view allow.
 fn Replica.advance(edit self, position: Position, proposal: Request?) -> Stage {
   var round = @round(@view, position)
-  if proposal is some(request) { _ = round.back(request) }
-  backed = round.backed() else return :unproposed
+  if proposal is some(request) and round.back(request) {
+    @broadcast(:vote(Vote { phase: :prepare, view: @view, position, request }))
+  }
 
-  _ = round.try_prepare()
+  backed = round.backed() else return :unproposed
+  if round.try_prepare() {
+    @broadcast(:vote(Vote { phase: :commit, view: @view, position, request: backed }))
+  }
+
   if round.try_commit() and not @log.has(position) {
     @log.insert(position, Decision { view: @view, request: backed })
   }
