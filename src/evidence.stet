@@ -3,7 +3,9 @@ import server/store
 import ./group { Member, View }
 import ./vote { Position, Request }
 
-pub type Conflict = | votes(view: View, position: Position, first: Request, second: Request)
+pub type Conflict =
+  | votes(view: View, position: Position, first: Request, second: Request)
+  | reports(view: View)  // Two different reports for one view.
 
 pub data Contradiction { member: Member, conflict: Conflict }
 
@@ -20,6 +22,7 @@ pub Subjects is store.Indexes<Int, Contradiction> {
 fn subject_of(conflict: Conflict) -> Text {
   match conflict {
     :votes(view, position, _, _) => "votes {view} {position}"
+    :reports(view) => "reports {view}"
   }
 }
 

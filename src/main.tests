@@ -33,7 +33,7 @@ test "a member signs in, and sees who leads" {
   with_server(() => {
     sign_in("a", 2)
     expect send("a", "STATUS now") == "ERR bad"
-    expect send("a", "STATUS") == "OK members 4 quorum 3 view 0 leader 1"
+    expect send("a", "STATUS") == "OK members 4 quorum 3 view 0 leader 1 active"
   })
 }
 

@@ -6,10 +6,14 @@ import ./vote { Phase, Position, Request, Vote }
 
 const page_size = 1_000
 
+// A report has room for ten votes at every position, and a line for the longest report.
+const max_report_votes = 10 * vote.max_position
+pub const max_line_size = 100 * max_report_votes
+
 pub type Command = say(Message) | ask(Query) | follow(after: Int)
 
 // What a member says as its part in the agreement.
-pub type Message = vote(Vote)
+pub type Message = vote(Vote) | report(view: View, votes: List<Vote>)
 
 pub type Query = status | log | contradictions(after: Int)
 
@@ -24,16 +28,21 @@ pub fn parse_hello(line: [u8]) -> Str? { (try line.utf8()).strip_prefix("HELLO "
 
 pub fn parse(line: [u8]) -> Command {
   text = line.utf8() else fail ParseError.unknown
+
+  // A line of very many short words is refused before it takes the memory to list them.
+  if text.words().count() > 2 + 4 * max_report_votes { fail ParseError.bad }
+
   words = text.words().list()
   match words[..] {
     ["PROPOSE" | "PREPARE" | "COMMIT", ..] => :say(:vote(parse_vote(words)))
+    ["REPORT", view, ..] => :say(parse_report(parse_new_view(view), words[2..]))
     ["STATUS"] => :ask(:status)
     ["LOG"] => :ask(:log)
     ["CONTRADICTIONS"] => :ask(:contradictions(0))
     ["CONTRADICTIONS", after] => :ask(:contradictions(parse_number(after)))
     ["FOLLOW"] => :follow(0)
     ["FOLLOW", after] => :follow(parse_number(after))
-    ["STATUS" | "LOG" | "CONTRADICTIONS" | "FOLLOW", ..] => fail ParseError.bad
+    ["REPORT" | "STATUS" | "LOG" | "CONTRADICTIONS" | "FOLLOW", ..] => fail ParseError.bad
     else => fail ParseError.unknown
   }
 }
@@ -48,6 +57,24 @@ fn parse_vote(words: [Str]) -> Vote {
   }
 }
 
+fn parse_report(view: View, words: [Str]) -> Message {
+  var votes = List<Vote>()
+  for four_words in words.chunks(4) {
+    vote = parse_vote(four_words)
+    if vote.view >= view { fail ParseError.bad }
+    votes.push(vote)
+  }
+
+  :report(view, votes)
+}
+
+// View 0 begins without a change of leader.
+fn parse_new_view(word: Str) -> View {
+  view = parse_view(word)
+  if view == 0 { fail ParseError.bad }
+  view
+}
+
 fn parse_number(word: Str) -> Int { word.parse_digits(10) else fail ParseError.bad }
 fn parse_view(word: Str) -> View { View.of(parse_number(word)) else fail ParseError.bad }
 fn parse_request(word: Str) -> Request { Request.of(word) else fail ParseError.bad }
@@ -58,12 +85,14 @@ fn parse_request(word: Str) -> Request { Request.of(word) else fail ParseError.b
 pub fn deliver(edit replica: Replica, member: Member, message: Message) -> Text {
   answer_text(match message {
     :vote(vote) => replica.hear_vote(member, vote)
+    :report(view, votes) => replica.hear_report(member, view, votes)
   })
 }
 
 fn answer_text(answer: Answer) -> Text {
   match answer {
     :counted(stage) => "OK {stage.name}"
+    :reported => "OK reported"
     :early => "WAIT view"
     :stale => "ERR stale"
     :not_leader => "ERR not_leader"
@@ -84,13 +113,15 @@ pub fn reply_to(replica: Replica, query: Query) -> Text {
 
 fn status(replica: Replica) -> Text {
   members = replica.members()
+  activity = if replica.is_active { "active" } else { "changing" }
   "OK members {members} quorum {group.quorum(members)} view {replica.view} "
-    + "leader {group.leader(members, replica.view)}"
+    + "leader {group.leader(members, replica.view)} {activity}"
 }
 
 fn describe(conflict: Conflict) -> Text {
   match conflict {
     :votes(view, position, first, second) => "votes {view} {position} {first} {second}"
+    :reports(view) => "reports {view}"
   }
 }
 
@@ -107,12 +138,16 @@ pub fn broadcast_after(replica: Replica, after: Int) -> Text? {
   if after >= replica.outbox.size() { return none }
   number = after + 1
   message = replica.outbox.get(number) else panic("the outbox has no gaps")
-  "SAY {number} {broadcast_text(message)}"
+  "SAY {number} {broadcast_text(replica, message)}"
 }
 
-fn broadcast_text(message: Broadcast) -> Text {
+fn broadcast_text(replica: Replica, message: Broadcast) -> Text {
   match message {
     :vote(vote) => vote_text(vote)
+    :report(view) => {
+      report = replica.reports.get((group.own_member, view)) else panic("reports are kept")
+      "REPORT {view}" + report.votes().map(vote => " {vote_text(vote)}").join("")
+    }
   }
 }
 

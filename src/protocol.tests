@@ -15,6 +15,11 @@ test "a command with a wrong argument is bad" {
     "PREPARE 0 10001 x",
     "PREPARE 0 1 é",
     "LOG 1",
+    "REPORT",
+    "REPORT 0",
+    "REPORT 1 PREPARE 0 1",
+    "REPORT 1 STATUS 0 1 x",
+    "REPORT 1 PREPARE 1 1 x",
   ] {
     expect parse(line) fails :bad
   }

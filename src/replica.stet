@@ -1,25 +1,28 @@
 // The replica's saved state, and the rules that every change to it has to follow. Its parts say
 // what each message does, and nothing in them waits.
-part voting
+part voting, view_change
 
 import server/saved_state
 import server/store
 import ./evidence { Evidence }
 import ./group { GroupSize, Member, View }
+import ./report { Report }
 import ./round { Round, Stage }
-import ./vote { Position, Request, Vote }
+import ./vote { Phase, Position, Request, Vote }
 
 // A committed request, and the view in which it first committed.
 pub data Decision { view: View, request: Request }
 
 // A message from the replica to all the other members.
-pub type Broadcast = vote(Vote)
+pub type Broadcast = vote(Vote) | report(View)
 
 pub type Replica {
   group_size: GroupSize? = none,  // This is none only until the first start has saved it.
   pub readonly view: View = 0,
+  pub readonly is_active: Bool = true,  // False while the view waits for its leader's plan.
   rounds: store.Table<(View, Position), Round> = store.Table(),
   pub readonly log: store.Table<Position, Decision> = store.Table(),
+  pub readonly reports: store.Table<(Member, View), Report> = store.Table(),
   pub readonly evidence: Evidence = Evidence(),
 
   // All that the replica has said, numbered from 1. Sessions send only what's been saved here, so
@@ -28,7 +31,7 @@ pub type Replica {
 }
 
 // What became of a message. README.md explains each case.
-pub type Answer = counted(Stage) | early | stale | not_leader | contradiction
+pub type Answer = counted(Stage) | reported | early | stale | not_leader | contradiction
 
 pub Replica is store.Tables
 
@@ -39,6 +42,7 @@ pub Replica is saved_state.Stored {
   fn rules(before: Replica, after: Replica, edit tx: saved_state.Tx) {
     same_group = before.group_size is none or after.group_size == before.group_size
     tx.guard_rule("the group keeps its size", same_group)
+    tx.guard_rule("the view never goes back", after.view >= before.view)
 
     backing_stays = after.rounds.all_changes(before.rounds, (_, old_round, new_round) => {
       old_round?.backed() is none or new_round?.backed() == old_round?.backed()
@@ -73,6 +77,7 @@ fn Replica.stands_by(self, message: Broadcast) -> Bool {
       and round.stories.get(group.own_member) is some(own)
       and own.request == vote.request
       and (own.has_committed or vote.phase is :prepare)
+    :report(view) => @reports.has((group.own_member, view))
   }
 }
 

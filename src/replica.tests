@@ -49,6 +49,42 @@ test "votes in another view or for another position don't count" {
     """)
 }
 
+// ## Reports
+
+test "one member can't change the leader, however often it asks, but two can" {
+  _ = replica_after("""
+    3 REPORT 1 -> WAIT view
+    3 REPORT 1 -> WAIT view
+    3 REPORT 1000000000 -> WAIT view
+    1 STATUS -> OK members 4 quorum 3 view 0 leader 1 active
+    2 REPORT 4 -> OK reported
+    1 STATUS -> OK members 4 quorum 3 view 4 leader 2 changing
+    1 REPORT 2 -> ERR stale
+    1 FOLLOW -> OK following | SAY 1 REPORT 4
+    """)
+}
+
+test "the replica reports its votes, and casts no more under the old leader or yet under the new" {
+  var replica = replica_after(commit_x)
+  play(edit replica, """
+    1 PROPOSE 0 2 y -> OK proposed
+    3 PREPARE 0 3 z -> OK unproposed
+    2 REPORT 1 COMMIT 0 1 x -> WAIT view
+    3 REPORT 1 PREPARE 0 3 z -> OK reported
+    1 PROPOSE 0 3 z -> ERR stale
+    2 PROPOSE 1 4 w -> WAIT view
+    1 FOLLOW 3 -> OK following | SAY 4 REPORT 1 COMMIT 0 1 x PREPARE 0 2 y
+    """)
+}
+
+test "a vote that's only reported doesn't move a request on" {
+  _ = replica_after("""
+    1 PROPOSE 0 1 x -> OK proposed
+    2 REPORT 1 COMMIT 0 1 x -> WAIT view
+    1 PROPOSE 0 1 x -> OK proposed
+    """)
+}
+
 // ## Contradictions
 
 test "two requests from one member in one round are listed once, whatever the phases or the view" {
@@ -72,6 +108,24 @@ test "it's no contradiction to repeat a vote, to disagree, or to vote otherwise 
     2 PREPARE 0 2 x -> OK unproposed
     2 PREPARE 1 1 x -> WAIT view
     3 CONTRADICTIONS -> OK 0
+    """)
+}
+
+test "a second report for a view is listed, unless it says the same in other words" {
+  _ = replica_after("""
+    3 REPORT 1 COMMIT 0 1 x PREPARE 0 2 y -> WAIT view
+    3 REPORT 1 PREPARE 0 2 y PREPARE 0 1 x COMMIT 0 1 x -> WAIT view
+    3 CONTRADICTIONS -> OK 0
+    3 REPORT 1 COMMIT 0 1 x -> ERR contradiction
+    3 CONTRADICTIONS -> OK 1 | 1 3 reports 1
+    """)
+}
+
+test "a member is held to the votes in its report" {
+  _ = replica_after("""
+    3 REPORT 1 PREPARE 0 1 x PREPARE 0 2 y PREPARE 0 2 z -> WAIT view
+    3 PREPARE 0 1 y -> ERR contradiction
+    3 CONTRADICTIONS -> OK 2 | 1 3 votes 0 2 y z | 2 3 votes 0 1 x y
     """)
 }
 

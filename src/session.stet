@@ -9,7 +9,6 @@ import ./protocol
 import ./replica { database }
 
 const max_hello_size = 1_024
-const max_line_size = 1_024
 
 pub const options: listener.Options = listener.Options {
   idle_timeout: 60s,
@@ -30,7 +29,7 @@ pub fn handle_connection(edit connection: listener.Connection, tokens: config.To
       follow_until_line(edit connection, edit last)
     } else {
       connection.mark_idle()  // A shutdown doesn't wait for a connection that is between requests.
-      connection.read_line(max_line_size)
+      connection.read_line(protocol.max_line_size)
     }
 
     command = protocol.parse(line) catch e {
@@ -69,7 +68,8 @@ fn follow_until_line(edit connection: listener.Connection, edit last: Int) -> Li
     }
 
     connection.mark_idle()
-    return connection.read_line_or(max_line_size, news.key, () => news.is_due()) else continue
+    return connection.read_line_or(protocol.max_line_size, news.key, () => news.is_due())
+      else continue
   }
 }
 

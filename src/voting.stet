@@ -6,7 +6,7 @@ pub fn Replica.hear_vote(edit self, member: Member, vote: Vote) -> Answer {
   if vote.phase is :propose and member != group.leader(@members(), vote.view) { return :not_leader }
   if not @count_vote(member, vote) { return :contradiction }
   if vote.view < @view { return :stale }
-  if vote.view > @view { return :early }
+  if vote.view > @view or not @is_active { return :early }
 
   :counted(@advance(vote.position, @round(@view, vote.position).proposal))
 }
@@ -25,6 +25,18 @@ fn Replica.count_vote(edit self, member: Member, vote: Vote) -> Bool {
 
   @rounds.put((vote.view, vote.position), round)
   true
+}
+
+// Holds a member to a vote that it says it has cast, without counting that vote.
+fn Replica.witness(edit self, member: Member, vote: Vote) {
+  var round = @round(vote.view, vote.position)
+  if round.stories.get(member)?.request == vote.request { return }
+
+  if round.witness(member, vote.request) is some(earlier) {
+    @evidence.add(member, :votes(vote.view, vote.position, earlier, vote.request))
+  } else {
+    @rounds.put((vote.view, vote.position), round)
+  }
 }
 
 // Takes a position as far as its votes in the current view allow.

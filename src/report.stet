@@ -1,0 +1,49 @@
+// What a member tells the others when it gives up on a leader: its latest votes at each position.
+import ./group { View }
+import ./vote { Position, Request, Vote }
+
+pub data Prepared { view: View, request: Request }
+
+// One member's past at one position. In PBFT's terms, these are its entries in the sets P and Q.
+pub data Past {
+  prepared: Prepared? = none,          // Its latest vote to commit.
+  backed: Map<Request, View> = Map(),  // The latest view in which it voted for each request.
+}
+
+pub data Report { pasts: Map<Position, Past> = Map() }
+
+pub fn Report.of(votes: [Vote]) -> Report {
+  var report = Report {}
+  for vote in votes { report.add(vote) }
+  report
+}
+
+// Votes may be added in any order. A vote to commit implies the vote to prepare before it.
+pub fn Report.add(edit self, vote: Vote) {
+  edit past = @pasts.get_or_insert(vote.position, Past {})
+  edit latest = past.backed.get_or_insert(vote.request, vote.view)
+  latest = max(latest, vote.view)
+
+  is_superseded = past.prepared is some(prepared) and prepared.view >= vote.view
+  if vote.phase is :commit and not is_superseded {
+    past.prepared = Prepared { view: vote.view, request: vote.request }
+  }
+}
+
+// Returns the fewest votes that make up this report, by position and then by view.
+pub fn Report.votes(self) -> List<Vote> {
+  var votes = List<Vote>()
+  for position, past in @pasts {
+    if past.prepared is some(Prepared { view, request }) {
+      votes.push(Vote { phase: :commit, view, position, request })
+    }
+
+    for request, view in past.backed {
+      if past.prepared != Prepared { view, request } {
+        votes.push(Vote { phase: :prepare, view, position, request })
+      }
+    }
+  }
+
+  votes.sorted_by(vote => (vote.position, vote.view))
+}

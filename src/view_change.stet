@@ -1,0 +1,67 @@
+// Replaces a leader. Members report their pasts, and the replica joins in once enough have.
+part of replica
+
+// `votes` are the member's votes from before `view`. They bind the member as if it had sent each
+// one alone, but they don't move any request on.
+pub fn Replica.hear_report(edit self, member: Member, view: View, votes: [Vote]) -> Answer {
+  report = Report.of(votes)
+  if @reports.get((member, view)) is some(earlier) {
+    if earlier == report { return @standing_in(view) }
+    @evidence.add(member, :reports(view))
+    return :contradiction
+  }
+
+  for vote in votes { @witness(member, vote) }
+  @reports.insert((member, view), report)
+
+  callers_views = List.filled_by(@members() - 1, i => @latest_report_view(i + 1))
+  wanted = wanted_view(@members(), callers_views)
+  if wanted > @view { @move_to(wanted) }
+  @standing_in(view)
+}
+
+fn Replica.standing_in(self, view: View) -> Answer {
+  if view < @view { :stale } else if view > @view { :early } else { :reported }
+}
+
+// No report is for view 0, so that stands for a member who has sent none.
+fn Replica.latest_report_view(self, member: Member) -> View {
+  latest = @reports.all().under(member).reversed().limit(1).keys()
+  if latest.first() is some((_, view)) { view } else { 0 }
+}
+
+// Returns the latest view that more callers have reached than could all be liars, or else 0.
+fn wanted_view(members: GroupSize, callers_views: [View]) -> View {
+  // **No coups.** A lying minority can't move the replica, and any larger group does.
+  claim result == 0 or 3 * callers_views.count(view => view >= result) >= members
+  claim every later in callers_views {
+    if later > result { 3 * callers_views.count(view => view >= later) < members }
+  }
+
+  var wanted: View = 0
+  for candidate in callers_views {
+    has_support = callers_views.count(view => view >= candidate) > group.max_liars(members)
+    if has_support and candidate > wanted { wanted = candidate }
+  }
+
+  wanted
+}
+
+// Stops voting under the current leader, and tells the others what the replica has voted for.
+fn Replica.move_to(edit self, view: View) {
+  var report = Report {}
+  for row in @rounds.all().before(view) {
+    if latest_vote(row.key(), row.value(), group.own_member) is some(vote) { report.add(vote) }
+  }
+
+  @view = view
+  @is_active = false
+  @reports.insert((group.own_member, view), report)
+  @broadcast(:report(view))
+}
+
+fn latest_vote(key: (View, Position), round: Round, member: Member) -> Vote? {
+  story = try round.stories.get(member)
+  phase: Phase = if story.has_committed { :commit } else { :prepare }
+  Vote { phase, view: key.0, position: key.1, request: story.request }
+}
