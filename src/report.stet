@@ -47,3 +47,10 @@ pub fn Report.votes(self) -> List<Vote> {
 
   votes.sorted_by(vote => (vote.position, vote.view))
 }
+
+pub fn Report.prepared_at(self, position: Position) -> Prepared? { @pasts.get(position)?.prepared }
+
+// Whether the member has voted for a request in a view or a later one.
+pub fn Report.backed_since(self, position: Position, request: Request, view: View) -> Bool {
+  @pasts.get(position) is some(past) and past.backed.get(request) is some(latest) and latest >= view
+}
