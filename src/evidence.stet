@@ -6,6 +6,7 @@ import ./vote { Position, Request }
 pub type Conflict =
   | votes(view: View, position: Position, first: Request, second: Request)
   | reports(view: View)  // Two different reports for one view.
+  | plans(view: View)    // Two different plans for one view.
 
 pub data Contradiction { member: Member, conflict: Conflict }
 
@@ -23,6 +24,7 @@ fn subject_of(conflict: Conflict) -> Text {
   match conflict {
     :votes(view, position, _, _) => "votes {view} {position}"
     :reports(view) => "reports {view}"
+    :plans(view) => "plans {view}"
   }
 }
 

@@ -13,7 +13,10 @@ pub const max_line_size = 100 * max_report_votes
 pub type Command = say(Message) | ask(Query) | follow(after: Int)
 
 // What a member says as its part in the agreement.
-pub type Message = vote(Vote) | report(view: View, votes: List<Vote>)
+pub type Message =
+  | vote(Vote)
+  | report(view: View, votes: List<Vote>)
+  | plan(view: View, requests: List<Request>)
 
 pub type Query = status | log | contradictions(after: Int)
 
@@ -36,13 +39,14 @@ pub fn parse(line: [u8]) -> Command {
   match words[..] {
     ["PROPOSE" | "PREPARE" | "COMMIT", ..] => :say(:vote(parse_vote(words)))
     ["REPORT", view, ..] => :say(parse_report(parse_new_view(view), words[2..]))
+    ["PLAN", view, ..] => :say(parse_plan(parse_new_view(view), words[2..]))
     ["STATUS"] => :ask(:status)
     ["LOG"] => :ask(:log)
     ["CONTRADICTIONS"] => :ask(:contradictions(0))
     ["CONTRADICTIONS", after] => :ask(:contradictions(parse_number(after)))
     ["FOLLOW"] => :follow(0)
     ["FOLLOW", after] => :follow(parse_number(after))
-    ["REPORT" | "STATUS" | "LOG" | "CONTRADICTIONS" | "FOLLOW", ..] => fail ParseError.bad
+    ["REPORT" | "PLAN" | "STATUS" | "LOG" | "CONTRADICTIONS" | "FOLLOW", ..] => fail ParseError.bad
     else => fail ParseError.unknown
   }
 }
@@ -68,6 +72,11 @@ fn parse_report(view: View, words: [Str]) -> Message {
   :report(view, votes)
 }
 
+fn parse_plan(view: View, words: [Str]) -> Message {
+  if words.size > vote.max_position { fail ParseError.bad }
+  :plan(view, words.map(word => parse_request(word)))
+}
+
 // View 0 begins without a change of leader.
 fn parse_new_view(word: Str) -> View {
   view = parse_view(word)
@@ -86,6 +95,7 @@ pub fn deliver(edit replica: Replica, member: Member, message: Message) -> Text 
   answer_text(match message {
     :vote(vote) => replica.hear_vote(member, vote)
     :report(view, votes) => replica.hear_report(member, view, votes)
+    :plan(view, requests) => replica.hear_plan(member, view, requests)
   })
 }
 
@@ -93,7 +103,12 @@ fn answer_text(answer: Answer) -> Text {
   match answer {
     :counted(stage) => "OK {stage.name}"
     :reported => "OK reported"
+    :accepted => "OK accepted"
     :early => "WAIT view"
+    :too_few_reports => "WAIT reports"
+    :unsupported(position, false) => "WAIT unsupported {position}"
+    :unsupported(position, true) => "ERR unsupported {position}"
+    :drops(position) => "ERR drops {position}"
     :stale => "ERR stale"
     :not_leader => "ERR not_leader"
     :contradiction => "ERR contradiction"
@@ -122,6 +137,7 @@ fn describe(conflict: Conflict) -> Text {
   match conflict {
     :votes(view, position, first, second) => "votes {view} {position} {first} {second}"
     :reports(view) => "reports {view}"
+    :plans(view) => "plans {view}"
   }
 }
 

@@ -15,6 +15,9 @@ test "a command with a wrong argument is bad" {
     "PREPARE 0 10001 x",
     "PREPARE 0 1 é",
     "LOG 1",
+    "PLAN",
+    "PLAN 0",
+    "PLAN 1 é",
     "REPORT",
     "REPORT 0",
     "REPORT 1 PREPARE 0 1",
@@ -25,6 +28,7 @@ test "a command with a wrong argument is bad" {
   }
 
   expect parse("PREPARE 0 1 {"x".repeat(65)}") fails :bad
+  expect parse("PLAN 1{" x".repeat(10_001)}") fails :bad
 }
 
 expect parse(each("", "prepare 0 1 x", "GET / HTTP/1.1")) fails :unknown

@@ -6,12 +6,16 @@ import server/saved_state
 import server/store
 import ./evidence { Evidence }
 import ./group { GroupSize, Member, View }
+import ./plan
 import ./report { Report }
 import ./round { Round, Stage }
 import ./vote { Phase, Position, Request, Vote }
 
 // A committed request, and the view in which it first committed.
 pub data Decision { view: View, request: Request }
+
+// A new leader's history, with a request for each position from 1 on.
+data Plan { requests: List<Request> }
 
 // A message from the replica to all the other members.
 pub type Broadcast = vote(Vote) | report(View)
@@ -23,6 +27,7 @@ pub type Replica {
   rounds: store.Table<(View, Position), Round> = store.Table(),
   pub readonly log: store.Table<Position, Decision> = store.Table(),
   pub readonly reports: store.Table<(Member, View), Report> = store.Table(),
+  plans: store.Table<View, Plan> = store.Table(),
   pub readonly evidence: Evidence = Evidence(),
 
   // All that the replica has said, numbered from 1. Sessions send only what's been saved here, so
@@ -31,7 +36,17 @@ pub type Replica {
 }
 
 // What became of a message. README.md explains each case.
-pub type Answer = counted(Stage) | reported | early | stale | not_leader | contradiction
+pub type Answer =
+  | counted(Stage)
+  | reported
+  | accepted
+  | early
+  | too_few_reports
+  | unsupported(position: Position, is_final: Bool)
+  | drops(Position)
+  | stale
+  | not_leader
+  | contradiction
 
 pub Replica is store.Tables
 
@@ -63,12 +78,25 @@ pub Replica is saved_state.Stored {
 
     tx.guard_rule("a request enters the log only when the group has committed it", log_was_voted)
 
+    has_begun = after.is_active and (not before.is_active or after.view != before.view)
+    tx.guard_rule(
+      "a view begins only with a plan that keeps every committed request",
+      not has_begun or after.plan_keeps_log(),
+    )
+
     says_its_votes = after.outbox.all_changes(before.outbox, (_, old_message, new_message) => {
       old_message is none and new_message is some(message) and after.stands_by(message)
     })
 
     tx.guard_rule("the replica sends only the votes that it has cast", says_its_votes)
   }
+}
+
+fn Replica.plan_keeps_log(self) -> Bool {
+  current = @plans.get(@view) else return false
+  @log.all()
+    .to_list()
+    .all(((position, decision)) => { current.requests.get(position - 1) == decision.request })
 }
 
 fn Replica.stands_by(self, message: Broadcast) -> Bool {

@@ -85,6 +85,97 @@ test "a vote that's only reported doesn't move a request on" {
     """)
 }
 
+// ## Plans
+
+test "a new leader carries the log over, fills a gap, and goes on to commit more" {
+  var replica = replica_after(commit_x)
+  play(edit replica, """
+    1 PROPOSE 0 3 z -> OK proposed
+    2 PREPARE 0 3 z -> OK prepared
+    2 REPORT 1 COMMIT 0 1 x COMMIT 0 3 z -> WAIT view
+    3 REPORT 1 -> OK reported
+    3 PLAN 1 x - z -> ERR not_leader
+    2 PLAN 1 x - z -> OK accepted
+    2 PLAN 1 x - z -> OK accepted
+    3 STATUS -> OK members 4 quorum 3 view 1 leader 2 active
+    3 FOLLOW 5 -> OK following | SAY 6 PREPARE 1 1 x | SAY 7 PREPARE 1 2 - | SAY 8 PREPARE 1 3 z
+    3 PREPARE 1 1 x -> OK prepared
+    3 COMMIT 1 1 x -> OK prepared
+    2 COMMIT 1 1 x -> OK committed
+    2 PROPOSE 1 2 y -> ERR contradiction
+    2 PROPOSE 1 4 w -> OK proposed
+    3 PREPARE 1 4 w -> OK prepared
+    3 COMMIT 1 4 w -> OK prepared
+    2 COMMIT 1 4 w -> OK committed
+    1 LOG -> OK 2 | 1 x | 4 w
+    """)
+}
+
+test "a plan that drops a committed request is refused, even if all three callers lie" {
+  var replica = replica_after(commit_x)
+  play(edit replica, """
+    1 REPORT 1 -> WAIT view
+    2 REPORT 1 -> OK reported
+    3 REPORT 1 -> OK reported
+    2 PLAN 1{each("", " -", " y", " - x")} -> ERR drops 1
+    2 PLAN 1 x -> ERR contradiction
+    3 STATUS -> OK members 4 quorum 3 view 1 leader 2 changing
+    3 FOLLOW 3 -> OK following
+    3 LOG -> OK 1 | 1 x
+    """)
+}
+
+test "a plan that comes early is checked against what commits while it waits" {
+  var replica = replica_after("2 PLAN 1 -> WAIT reports\n" + commit_x)
+  play(edit replica, """
+    1 REPORT 1 -> WAIT view
+    2 REPORT 1 -> OK reported
+    3 REPORT 1 -> OK reported
+    3 STATUS -> OK members 4 quorum 3 view 1 leader 2 changing
+    2 PLAN 1 -> ERR drops 1
+    """)
+}
+
+test "a plan waits for the report that supports it, and then the votes that waited count" {
+  _ = replica_after("""
+    2 PLAN 1 x -> WAIT reports
+    2 PROPOSE 1 2 y -> WAIT view
+    3 PREPARE 1 2 y -> WAIT view
+    2 REPORT 1 COMMIT 0 1 x -> WAIT view
+    3 REPORT 1 -> OK reported
+    2 PLAN 1 x -> WAIT unsupported 1
+    1 REPORT 1 PREPARE 0 1 x -> OK reported
+    1 FOLLOW 1 -> OK following | SAY 2 PREPARE 1 1 x | SAY 3 PREPARE 1 2 y | SAY 4 COMMIT 1 2 y
+    """)
+}
+
+test "a plan that nobody supports is refused once all have reported, and the next leader's isn't" {
+  _ = replica_after("""
+    2 REPORT 1 COMMIT 0 1 x -> WAIT view
+    3 REPORT 1 -> OK reported
+    1 REPORT 1 -> OK reported
+    2 PLAN 1 x -> ERR unsupported 1
+    1 REPORT 2 -> WAIT view
+    3 PLAN 2 -> WAIT reports
+    3 REPORT 2 -> OK reported
+    3 STATUS -> OK members 4 quorum 3 view 2 leader 3 active
+    2 PLAN 1 x -> ERR stale
+    """)
+}
+
+test "a proposal that's slipped in ahead of a plan doesn't take the place of the plan's request" {
+  var replica = replica_after(commit_x)
+  play(edit replica, """
+    2 PROPOSE 1 1 y -> WAIT view
+    2 REPORT 1 COMMIT 0 1 x -> WAIT view
+    1 REPORT 1 COMMIT 0 1 x -> OK reported
+    2 PLAN 1 x -> OK accepted
+    2 PLAN 1 y -> ERR contradiction
+    3 FOLLOW 3 -> OK following | SAY 4 PREPARE 1 1 x
+    3 CONTRADICTIONS -> OK 2 | 1 2 votes 1 1 y x | 2 2 plans 1
+    """)
+}
+
 // ## Contradictions
 
 test "two requests from one member in one round are listed once, whatever the phases or the view" {
@@ -169,4 +260,14 @@ test "the replica can't send a vote that it hasn't cast, or take one back" {
   expect not is_allowed(replica => replica.broadcast(:vote(Vote { ..prepare, request: "z" })))
   expect not is_allowed(replica => replica.broadcast(:vote(Vote { ..prepare, phase: :commit })))
   expect not is_allowed(replica => replica.outbox.remove(1))
+}
+
+test "a view can't begin without a plan, or with one that drops a committed request" {
+  expect not is_allowed(replica => { replica.view = 1 })
+  for (request, is_kept) in [("x", true), ("y", false)] {
+    expect is_kept == is_allowed(replica => {
+      replica.plans.put(1, Plan { requests: [request] })
+      replica.view = 1
+    })
+  }
 }

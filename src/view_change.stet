@@ -1,5 +1,7 @@
-// Replaces a leader. Members report their pasts, and the replica joins in once enough have.
+// Replaces a leader. Members report their pasts, and the new leader's plan is checked against them.
 part of replica
+
+// ## Reports
 
 // `votes` are the member's votes from before `view`. They bind the member as if it had sent each
 // one alone, but they don't move any request on.
@@ -17,6 +19,10 @@ pub fn Replica.hear_report(edit self, member: Member, view: View, votes: [Vote])
   callers_views = List.filled_by(@members() - 1, i => @latest_report_view(i + 1))
   wanted = wanted_view(@members(), callers_views)
   if wanted > @view { @move_to(wanted) }
+  if view == @view and @plans.get(view) is some(waiting) {
+    _ = @consider_plan(view, waiting.requests)
+  }
+
   @standing_in(view)
 }
 
@@ -64,4 +70,53 @@ fn latest_vote(key: (View, Position), round: Round, member: Member) -> Vote? {
   story = try round.stories.get(member)
   phase: Phase = if story.has_committed { :commit } else { :prepare }
   Vote { phase, view: key.0, position: key.1, request: story.request }
+}
+
+// ## Plans
+
+// The leader's first plan for a view is the one that stands. If it has to wait for reports, it's
+// checked again as each arrives.
+pub fn Replica.hear_plan(edit self, member: Member, view: View, requests: [Request]) -> Answer {
+  if member != group.leader(@members(), view) { return :not_leader }
+
+  if @plans.get(view) is some(earlier) {
+    if earlier.requests != requests {
+      @evidence.add(member, :plans(view))
+      return :contradiction
+    }
+  } else {
+    @plans.insert(view, Plan { requests })
+    for index, request in requests {
+      _ = @count_vote(member, Vote { phase: :propose, view, position: index + 1, request })
+    }
+  }
+
+  if view < @view { :stale } else { @consider_plan(view, requests) }
+}
+
+fn Replica.consider_plan(edit self, view: View, requests: [Request]) -> Answer {
+  if view == @view and @is_active { return :accepted }
+
+  reports = List.filled_by(@members(), member => @reports.get((member, view))).filter_map(it => it)
+  committed = @log.all().map(row => (row.key(), row.value().request))
+  match plan.check(@members(), requests, committed, reports) {
+    :accepted => {
+      @begin_view(view, requests)
+      :accepted
+    }
+    :drops(position) => :drops(position)
+    :too_few_reports => :too_few_reports
+    :unsupported(position) => :unsupported(position, is_final: reports.size == @members())
+  }
+}
+
+// Backs the plan's requests, and any later proposals that came while the replica was waiting.
+fn Replica.begin_view(edit self, view: View, requests: [Request]) {
+  require view == @view  // The reports that a plan needs have already moved the replica there.
+
+  @is_active = true
+  for index, request in requests { _ = @advance(index + 1, request) }
+  for (_, position) in @rounds.all().under(view).after((view, requests.size)).keys() {
+    _ = @advance(position, @round(view, position).proposal)
+  }
 }
