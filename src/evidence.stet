@@ -1,12 +1,13 @@
 // The contradictions that the replica has witnessed, numbered from 1 in the order it saw them.
 import server/store
 import ./group { Member, View }
-import ./vote { Position, Request }
+import ./vote { Position, Request, Vote }
 
 pub type Conflict =
   | votes(view: View, position: Position, first: Request, second: Request)
-  | reports(view: View)  // Two different reports for one view.
-  | plans(view: View)    // Two different plans for one view.
+  | reports(view: View)             // Two different reports for one view.
+  | plans(view: View)               // Two different plans for one view.
+  | denies(view: View, vote: Vote)  // The report for that view leaves out an earlier vote.
 
 pub data Contradiction { member: Member, conflict: Conflict }
 
@@ -25,6 +26,7 @@ fn subject_of(conflict: Conflict) -> Text {
     :votes(view, position, _, _) => "votes {view} {position}"
     :reports(view) => "reports {view}"
     :plans(view) => "plans {view}"
+    :denies(view, _) => "denies {view}"
   }
 }
 

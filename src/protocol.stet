@@ -138,6 +138,7 @@ fn describe(conflict: Conflict) -> Text {
     :votes(view, position, first, second) => "votes {view} {position} {first} {second}"
     :reports(view) => "reports {view}"
     :plans(view) => "plans {view}"
+    :denies(view, vote) => "denies {view} {vote_text(vote)}"
   }
 }
 

@@ -1,6 +1,6 @@
 // The replica's saved state, and the rules that every change to it has to follow. Its parts say
 // what each message does, and nothing in them waits.
-part voting, view_change
+part voting, view_change, denials
 
 import server/saved_state
 import server/store

@@ -54,3 +54,12 @@ pub fn Report.prepared_at(self, position: Position) -> Prepared? { @pasts.get(po
 pub fn Report.backed_since(self, position: Position, request: Request, view: View) -> Bool {
   @pasts.get(position) is some(past) and past.backed.get(request) is some(latest) and latest >= view
 }
+
+// Whether a member who had cast this vote could honestly go on to send this report.
+pub fn Report.admits(self, vote: Vote) -> Bool {
+  if not @backed_since(vote.position, vote.request, vote.view) { return false }
+  if vote.phase is not :commit { return true }
+
+  prepared = @prepared_at(vote.position) else return false
+  prepared.view > vote.view or prepared == Prepared { view: vote.view, request: vote.request }
+}

@@ -25,3 +25,29 @@ test "a report's votes make the same report again" (small_votes: List<SmallVote>
   report = Report.of(votes_of(small_votes))
   expect Report.of(report.votes()) == report
 }
+
+test "an honest report admits all of its member's votes" (small_votes: List<SmallVote>) {
+  var honest = List<Vote>()
+  for vote in votes_of(small_votes) {
+    is_second_story = honest.any(earlier => {
+      (earlier.view, earlier.position) == (vote.view, vote.position)
+        and earlier.request != vote.request
+    })
+
+    if not is_second_story { honest.push(vote) }
+  }
+
+  report = Report.of(honest)
+  expect honest.all(vote => report.admits(vote))
+}
+
+test "a report doesn't admit a vote that it leaves out, backdates or plays down" {
+  cast = Vote { phase: :commit, view: 1, position: 1, request: "x" }
+  reported = each(
+    Vote { ..cast, position: 2 },
+    Vote { ..cast, request: "y" },
+    Vote { ..cast, view: 0 },
+    Vote { ..cast, phase: :prepare },
+  )
+  expect not Report.of([reported]).admits(cast)
+}

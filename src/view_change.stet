@@ -14,6 +14,7 @@ pub fn Replica.hear_report(edit self, member: Member, view: View, votes: [Vote])
   }
 
   for vote in votes { @witness(member, vote) }
+  @check_report(member, view, report)
   @reports.insert((member, view), report)
 
   callers_views = List.filled_by(@members() - 1, i => @latest_report_view(i + 1))

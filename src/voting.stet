@@ -24,6 +24,7 @@ fn Replica.count_vote(edit self, member: Member, vote: Vote) -> Bool {
   }
 
   @rounds.put((vote.view, vote.position), round)
+  @check_next_report(member, vote.view, [vote])
   true
 }
 
