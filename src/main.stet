@@ -1,4 +1,4 @@
-// replica --listen HOST:PORT [--members N] [--data DIR]
+// replica --listen HOST:PORT [--members N] [--quota N] [--data DIR]
 //
 // One replica in a three-round Byzantine agreement. TOKENS has the other members' tokens, as in
 // "1:TOKEN,2:TOKEN,3:TOKEN". README.md describes the protocol.
@@ -11,13 +11,15 @@ import server/listener
 import server/rules
 import server/saved_state
 import ./group { GroupSize }
-import ./replica { database }
+import ./replica { database, default_quota }
+import ./seats { SeatCounts, Seats }
 import ./session
 
 data Options is cli.Cli {
-  listen: net.Address,     // where the other members connect
-  members: GroupSize = 4,  // the size of the group, including this replica
-  data: cli.File?,         // the folder that holds the replica's state (data by default)
+  listen: net.Address,          // where the other members connect
+  members: GroupSize = 4,       // the size of the group, including this replica
+  quota: Size = default_quota,  // how many votes, reports and plans to keep for each member
+  data: cli.File?,              // the folder that holds the replica's state (data by default)
 }
 
 fn read_tokens(members: GroupSize) -> config.Tokens {
@@ -29,8 +31,13 @@ fn read_tokens(members: GroupSize) -> config.Tokens {
   tokens
 }
 
-fn join_group(members: GroupSize) {
-  if not database.change(rules.no_caller(), (replica, _) => replica.join_group(members)) {
+fn save_settings(members: GroupSize, quota: Size) {
+  has_joined = database.change(rules.no_caller(), (replica, _) => {
+    replica.quota = quota
+    replica.join_group(members)
+  })
+
+  if not has_joined {
     fail config.exit_error(2, "the saved data needs --members {database.state().members()}")
   }
 }
@@ -55,7 +62,7 @@ fn main() {
   tokens = read_tokens(options.members)
   data: Path = options.data?.path() else "data"
   with saved_state.Store = database.open_in(data, saved_state.Options {}) {
-    join_group(options.members)
-    database.upkeep().run(() => serve(options.listen, tokens))
+    save_settings(options.members, options.quota)
+    with Seats = SeatCounts() { database.upkeep().run(() => serve(options.listen, tokens)) }
   }
 }

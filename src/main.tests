@@ -1,6 +1,8 @@
 // These tests run the real main on a simulated network, disk and clock.
 import tasks
-import server/scenarios { checkpoint, power_loss, send_sigterm, set_disk_fault, start, write_bytes }
+import server/scenarios {
+  checkpoint, close, power_loss, send_sigterm, set_disk_fault, start, wait, write_bytes,
+}
 
 with scenarios
 
@@ -141,5 +143,27 @@ test "whatever fails, the replica never backs two requests for one position unde
     kept_x = second_reply == "ERR contradiction" and said == "OK following\nSAY 1 PREPARE 0 1 x"
     backed_y = second_reply == "OK proposed" and said == "OK following\nSAY 1 PREPARE 0 1 y"
     expect kept_x or (backed_y and reply != "OK proposed" and pushed == "")
+  })
+}
+
+test "a member with too many sessions shuts out only itself, until one of them ends" {
+  with_server(() => {
+    for number in 0..16 { sign_in("liar-{number}", 3) }
+    expect_last_reply("extra", "HELLO {token(3)}\nSTATUS\n", "ERR busy\n")
+    sign_in("honest", 2)
+
+    close("liar-0")
+    wait(1s)
+    sign_in("again", 3)
+  })
+}
+
+test "a restart can raise the quota" {
+  with_server(() => {
+    for (quota, reply) in [("0", "ERR quota"), ("1", "OK proposed")] {
+      start(["--listen", "127.0.0.1:8090", "--quota", quota])
+      sign_in(quota, 1)
+      expect send(quota, "PROPOSE 0 1 x") == reply
+    }
   })
 }

@@ -112,6 +112,7 @@ fn answer_text(answer: Answer) -> Text {
     :stale => "ERR stale"
     :not_leader => "ERR not_leader"
     :contradiction => "ERR contradiction"
+    :over_quota => "ERR quota"
   }
 }
 

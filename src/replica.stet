@@ -11,6 +11,9 @@ import ./report { Report }
 import ./round { Round, Stage }
 import ./vote { Phase, Position, Request, Vote }
 
+// How many votes, reports and plans are kept for each member, so that a liar can't fill the store.
+pub const default_quota = 1_000_000
+
 // A committed request, and the view in which it first committed.
 pub data Decision { view: View, request: Request }
 
@@ -22,6 +25,8 @@ pub type Broadcast = vote(Vote) | report(View)
 
 pub type Replica {
   group_size: GroupSize? = none,  // This is none only until the first start has saved it.
+  pub quota: Size = default_quota,
+  spent: store.Table<Member, Size> = store.Table(),  // How much of the quota each member has used.
   pub readonly view: View = 0,
   pub readonly is_active: Bool = true,  // False while the view waits for its leader's plan.
   rounds: store.Table<(View, Position), Round> = store.Table(),
@@ -47,6 +52,7 @@ pub type Answer =
   | stale
   | not_leader
   | contradiction
+  | over_quota
 
 pub Replica is store.Tables
 
@@ -119,6 +125,14 @@ pub fn Replica.join_group(edit self, members: GroupSize) -> Bool {
 
 pub fn Replica.members(self) -> GroupSize {
   @group_size else panic("main joins a group before it listens")
+}
+
+// Returns false, and spends nothing, if the member hasn't that much of its quota left.
+fn Replica.spend(edit self, member: Member, cost: Size) -> Bool {
+  spent = @spent.get(member) else 0
+  if cost > @quota - spent { return false }
+  @spent.put(member, spent + cost)
+  true
 }
 
 fn Replica.broadcast(edit self, message: Broadcast) { @outbox.insert(@outbox.size() + 1, message) }

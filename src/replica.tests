@@ -256,6 +256,23 @@ test "contradictions are listed 1,000 at a time" {
   expect send(edit replica, 1, "CONTRADICTIONS 1000") == "OK 1\n1001 2 votes 0 1001 x y"
 }
 
+// ## Quotas
+
+test "a member that has used its quota adds nothing more, but is still caught lying" {
+  var replica = script.new_replica()
+  replica.quota = 3
+  play(edit replica, """
+    2 PLAN 1 x y z -> ERR quota
+    2 REPORT 1 PREPARE 0 1 x -> WAIT view
+    2 PREPARE 0 2 y -> OK unproposed
+    2 PREPARE 0 3 z -> ERR quota
+    2 REPORT 2 -> ERR quota
+    2 COMMIT 0 2 y -> OK unproposed
+    2 COMMIT 0 2 z -> ERR contradiction
+    3 PREPARE 0 3 z -> OK unproposed
+    """)
+}
+
 // ## The store's rules, which these tests break on purpose
 
 fn is_allowed(make_edit: fn(edit Replica)) -> Bool {

@@ -7,6 +7,7 @@ import server/rules
 import ./group { Member }
 import ./protocol
 import ./replica { database }
+import ./seats { Seats }
 
 const max_hello_size = 1_024
 
@@ -19,6 +20,7 @@ pub const options: listener.Options = listener.Options {
 
 pub fn handle_connection(edit connection: listener.Connection, tokens: config.Tokens) {
   member = sign_in(edit connection, tokens) else return
+  _seat = Seats.take_seat(member) else return connection.send("ERR busy\n")
   connection.send("OK member {member}\n")
   connection.idle_timeout = forever  // A member may have nothing to say for a long time.
 

@@ -7,12 +7,13 @@ part of replica
 // one alone, but they don't move any request on.
 pub fn Replica.hear_report(edit self, member: Member, view: View, votes: [Vote]) -> Answer {
   report = Report.of(votes)
-  if @reports.get((member, view)) is some(earlier) {
-    if earlier == report { return @standing_in(view) }
+  if @reports.read((member, view), earlier => earlier == report) is some(is_repeat) {
+    if is_repeat { return @standing_in(view) }
     @evidence.add(member, :reports(view))
     return :contradiction
   }
 
+  if not @spend(member, 1 + votes.size) { return :over_quota }
   for vote in votes { @witness(member, vote) }
   @check_report(member, view, report)
   @reports.insert((member, view), report)
@@ -86,6 +87,7 @@ pub fn Replica.hear_plan(edit self, member: Member, view: View, requests: [Reque
       return :contradiction
     }
   } else {
+    if not @spend(member, 1 + requests.size) { return :over_quota }
     @plans.insert(view, Plan { requests })
     for index, request in requests {
       _ = @count_vote(member, Vote { phase: :propose, view, position: index + 1, request })

@@ -4,6 +4,11 @@ part of replica
 // A vote is kept whatever its view, but only those in the current view move a request on.
 pub fn Replica.hear_vote(edit self, member: Member, vote: Vote) -> Answer {
   if vote.phase is :propose and member != group.leader(@members(), vote.view) { return :not_leader }
+
+  // Only a member's first word in a round costs, so running out can't hide a contradiction.
+  is_first = not @round(vote.view, vote.position).stories.has(member)
+  if is_first and not @spend(member, 1) { return :over_quota }
+
   if not @count_vote(member, vote) { return :contradiction }
   if vote.view < @view { return :stale }
   if vote.view > @view or not @is_active { return :early }
