@@ -84,10 +84,12 @@ pub Replica is saved_state.Stored {
 
     tx.guard_rule("a request enters the log only when the group has committed it", log_was_voted)
 
+    // It's the earlier log, since votes that were waiting may commit more as the view begins.
     has_begun = after.is_active and (not before.is_active or after.view != before.view)
     tx.guard_rule(
       "a view begins only with a plan that keeps every committed request",
-      not has_begun or after.plan_keeps_log(),
+      not has_begun
+        or (after.plans.get(after.view) is some(begun) and before.log_is_kept_by(begun)),
     )
 
     says_its_votes = after.outbox.all_changes(before.outbox, (_, old_message, new_message) => {
@@ -98,11 +100,9 @@ pub Replica is saved_state.Stored {
   }
 }
 
-fn Replica.plan_keeps_log(self) -> Bool {
-  current = @plans.get(@view) else return false
-  @log.all()
-    .to_list()
-    .all(((position, decision)) => { current.requests.get(position - 1) == decision.request })
+fn Replica.log_is_kept_by(self, new_plan: Plan) -> Bool {
+  entries = @log.all().to_list()
+  entries.all(((position, decision)) => new_plan.requests.get(position - 1) == decision.request)
 }
 
 fn Replica.stands_by(self, message: Broadcast) -> Bool {

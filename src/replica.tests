@@ -149,6 +149,19 @@ test "a plan waits for the report that supports it, and then the votes that wait
     """)
 }
 
+test "votes that waited can commit a position beyond the plan, just as the view begins" {
+  _ = replica_after("""
+    2 PROPOSE 1 1 y -> WAIT view
+    3 PREPARE 1 1 y -> WAIT view
+    2 COMMIT 1 1 y -> WAIT view
+    3 COMMIT 1 1 y -> WAIT view
+    2 REPORT 1 -> WAIT view
+    3 REPORT 1 -> OK reported
+    2 PLAN 1 -> OK accepted
+    1 LOG -> OK 1 | 1 y
+    """)
+}
+
 test "a plan that nobody supports is refused once all have reported, and the next leader's isn't" {
   _ = replica_after("""
     2 REPORT 1 COMMIT 0 1 x -> WAIT view
