@@ -62,27 +62,41 @@ pub Replica is saved_state.Stored {
   // This runs after every change, and nothing is saved if a rule is broken.
   fn rules(before: Replica, after: Replica, edit tx: saved_state.Tx) {
     same_group = before.group_size is none or after.group_size == before.group_size
-    tx.guard_rule("the group keeps its size", same_group)
-    tx.guard_rule("the view never goes back", after.view >= before.view)
+    kept_same_group = tx.keeps_rule("the group keeps its size", same_group)
+    proved require kept_same_group
+
+    same_quorums = after.rounds.all_new_values(
+      before.rounds,
+      round => round.members,
+      size => after.group_size == size,
+    )
+    tx.guard_rule("each round counts its votes against the whole group", same_quorums)
+
+    kept_view_order = tx.keeps_rule("the view never goes back", after.view >= before.view)
+    proved require kept_view_order
 
     backing_stays = after.rounds.all_changes(before.rounds, (_, old_round, new_round) => {
       old_round?.backed() is none or new_round?.backed() == old_round?.backed()
     })
 
-    tx.guard_rule("the replica never changes what it backs in a round", backing_stays)
+    kept_backing_stays =
+      tx.keeps_rule("the replica never changes what it backs in a round", backing_stays)
+    proved require kept_backing_stays
 
     log_stays = after.log.all_old_rows(before.log, _ => false)
-    tx.guard_rule("a committed request is never changed or removed", log_stays)
+    kept_log_stays = tx.keeps_rule("a committed request is never changed or removed", log_stays)
+    proved require kept_log_stays
 
     log_was_voted = after.log.all_changes(before.log, (position, _, added) => {
       added is some(decision)
         and after.rounds.get((decision.view, position)) is some(round)
         and round.is_committed
         and round.backed() == decision.request
-        and after.group_size == round.members
     })
 
-    tx.guard_rule("a request enters the log only when the group has committed it", log_was_voted)
+    kept_log_was_voted =
+      tx.keeps_rule("a request enters the log only when the group has committed it", log_was_voted)
+    proved require kept_log_was_voted
 
     // It's the earlier log, since votes that were waiting may commit more as the view begins.
     has_begun = after.is_active and (not before.is_active or after.view != before.view)
@@ -98,6 +112,28 @@ pub Replica is saved_state.Stored {
 
     tx.guard_rule("the replica sends only the votes that it has cast", says_its_votes)
   }
+}
+
+// What each step of a change keeps true, so that the rules on rounds and on the log can be proved.
+spec fn Replica.builds_on(self, earlier: Replica) -> Bool {
+  keeps_rounds = every key: (View, Position) {
+    if earlier.rounds.row(key) is some(was) {
+      @rounds.row(key) is some(now)
+        and (was.backed() is none or now.backed() == was.backed())
+        and (now.is_committed or not was.is_committed)
+    }
+  }
+
+  keeps_log = every position: Position {
+    @log.row(position) == earlier.log.row(position)
+      or (earlier.log.row(position) is none
+        and @log.row(position) is some(decision)
+        and @rounds.row((decision.view, position)) is some(round)
+        and round.is_committed
+        and round.backed() == decision.request)
+  }
+
+  keeps_rounds and keeps_log and @group_size == earlier.group_size and @view >= earlier.view
 }
 
 fn Replica.log_is_kept_by(self, new_plan: Plan) -> Bool {

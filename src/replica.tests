@@ -327,3 +327,7 @@ test "a view can't begin without a plan, or with one that drops a committed requ
     })
   }
 }
+
+test "a round can't count its votes against a group of another size" {
+  expect not is_allowed(replica => replica.rounds.put((0, 3), Round(5)))
+}

@@ -6,6 +6,8 @@ part of replica
 // `votes` are the member's votes from before `view`. They bind the member as if it had sent each
 // one alone, but they don't move any request on.
 pub fn Replica.hear_report(edit self, member: Member, view: View, votes: [Vote]) -> Answer {
+  claim @builds_on(old self)
+
   report = Report.of(votes)
   if @reports.read((member, view), earlier => earlier == report) is some(is_repeat) {
     if is_repeat { return @standing_in(view) }
@@ -14,7 +16,12 @@ pub fn Replica.hear_report(edit self, member: Member, view: View, votes: [Vote])
   }
 
   if not @spend(member, 1 + votes.size) { return :over_quota }
-  for vote in votes { @witness(member, vote) }
+  for vote in votes {
+    invariant @builds_on(old self)
+
+    @witness(member, vote)
+  }
+
   @check_report(member, view, report)
   @reports.insert((member, view), report)
 
@@ -79,6 +86,8 @@ fn latest_vote(key: (View, Position), round: Round, member: Member) -> Vote? {
 // The leader's first plan for a view is the one that stands. If it has to wait for reports, it's
 // checked again as each arrives.
 pub fn Replica.hear_plan(edit self, member: Member, view: View, requests: [Request]) -> Answer {
+  claim @builds_on(old self)
+
   if member != group.leader(@members(), view) { return :not_leader }
 
   if @plans.get(view) is some(earlier) {
@@ -90,6 +99,8 @@ pub fn Replica.hear_plan(edit self, member: Member, view: View, requests: [Reque
     if not @spend(member, 1 + requests.size) { return :over_quota }
     @plans.insert(view, Plan { requests })
     for index, request in requests {
+      invariant @builds_on(old self)
+
       _ = @count_vote(member, Vote { phase: :propose, view, position: index + 1, request })
     }
   }
@@ -98,6 +109,8 @@ pub fn Replica.hear_plan(edit self, member: Member, view: View, requests: [Reque
 }
 
 fn Replica.consider_plan(edit self, view: View, requests: [Request]) -> Answer {
+  claim @builds_on(old self)
+
   if view == @view and @is_active { return :accepted }
 
   reports = List.filled_by(@members(), member => @reports.get((member, view))).filter_map(it => it)
@@ -116,10 +129,18 @@ fn Replica.consider_plan(edit self, view: View, requests: [Request]) -> Answer {
 // Backs the plan's requests, and any later proposals that came while the replica was waiting.
 fn Replica.begin_view(edit self, view: View, requests: [Request]) {
   require view == @view  // The reports that a plan needs have already moved the replica there.
+  claim @builds_on(old self)
 
   @is_active = true
-  for index, request in requests { _ = @advance(index + 1, request) }
+  for index, request in requests {
+    invariant @builds_on(old self)
+
+    _ = @advance(index + 1, request)
+  }
+
   for (_, position) in @rounds.all().under(view).after((view, requests.size)).keys() {
+    invariant @builds_on(old self)
+
     _ = @advance(position, @round(view, position).proposal)
   }
 }

@@ -3,6 +3,8 @@ part of replica
 
 // A vote is kept whatever its view, but only those in the current view move a request on.
 pub fn Replica.hear_vote(edit self, member: Member, vote: Vote) -> Answer {
+  claim @builds_on(old self)
+
   if vote.phase is :propose and member != group.leader(@members(), vote.view) { return :not_leader }
 
   // Only a member's first word in a round costs, so running out can't hide a contradiction.
@@ -22,6 +24,8 @@ fn Replica.round(self, view: View, position: Position) -> Round {
 
 // Returns false if the vote contradicts an earlier one. Then it's listed, and doesn't count.
 fn Replica.count_vote(edit self, member: Member, vote: Vote) -> Bool {
+  claim @builds_on(old self)
+
   var round = @round(vote.view, vote.position)
   if round.count_vote(member, vote.phase, vote.request) is some(earlier) {
     @evidence.add(member, :votes(vote.view, vote.position, earlier, vote.request))
@@ -35,6 +39,8 @@ fn Replica.count_vote(edit self, member: Member, vote: Vote) -> Bool {
 
 // Holds a member to a vote that it says it has cast, without counting that vote.
 fn Replica.witness(edit self, member: Member, vote: Vote) {
+  claim @builds_on(old self)
+
   var round = @round(vote.view, vote.position)
   if round.stories.get(member)?.request == vote.request { return }
 
@@ -47,6 +53,8 @@ fn Replica.witness(edit self, member: Member, vote: Vote) {
 
 // Takes a position as far as its votes in the current view allow.
 fn Replica.advance(edit self, position: Position, proposal: Request?) -> Stage {
+  claim @builds_on(old self)
+
   var round = @round(@view, position)
   if proposal is some(request) and round.back(request) {
     @broadcast(:vote(Vote { phase: :prepare, view: @view, position, request }))
