@@ -131,10 +131,12 @@ pub proof fn accepted_plan_keeps_decision(
     plan.get(position - 1) == decided.request
   }
 
+  // To drop it, the plan would have to find the position free, or else carry a rival over.
   decided_is_not_free(members, reports, position, decided)
   prove every rival: Prepared {
     if rival.request != decided.request { not can_carry_over(members, reports, position, rival) }
   } by {
+    // The prover can do without this lemma, but it gives the reason.
     rival_is_not_carried(members, reports, position, decided, rival)
   }
 }

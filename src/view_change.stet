@@ -99,8 +99,6 @@ pub fn Replica.hear_plan(edit self, member: Member, view: View, requests: [Reque
     if not @spend(member, 1 + requests.size) { return :over_quota }
     @plans.insert(view, Plan { requests })
     for index, request in requests {
-      invariant @builds_on(old self)
-
       _ = @count_vote(member, Vote { phase: :propose, view, position: index + 1, request })
     }
   }
@@ -132,15 +130,9 @@ fn Replica.begin_view(edit self, view: View, requests: [Request]) {
   claim @builds_on(old self)
 
   @is_active = true
-  for index, request in requests {
-    invariant @builds_on(old self)
-
-    _ = @advance(index + 1, request)
-  }
+  for index, request in requests { _ = @advance(index + 1, request) }
 
   for (_, position) in @rounds.all().under(view).after((view, requests.size)).keys() {
-    invariant @builds_on(old self)
-
     _ = @advance(position, @round(view, position).proposal)
   }
 }
