@@ -1,14 +1,13 @@
 // Catches a member whose report denies a vote that it cast, whichever of the two arrives first.
 //
-// A vote is compared with just the member's next report, and that report with the one after it. To
-// compare every pair would let a liar with many reports keep the replica busy.
+// A vote is compared with just the member's next report, and that report with the one after it.
+// If a later report denies the vote, then one of those comparisons fails too.
 part of replica
 
 // Call this before a new report is stored.
 fn Replica.check_report(edit self, member: Member, view: View, report: Report) {
-  previous = @latest_report_view(member)
-  if view < previous { return @check_next_report(member, view, report.votes()) }
-
+  earlier_reports = @reports.all().under(member).before((member, view)).reversed().limit(1).keys()
+  previous: View = if earlier_reports.first() is some(key) { key.1 } else { 0 }
   var earlier_votes = @reports.get((member, previous))?.votes() else []
   for row in @rounds.all().from(previous).before(view) {
     if latest_vote(row.key(), row.value(), member) is some(vote) { earlier_votes.push(vote) }
@@ -17,9 +16,11 @@ fn Replica.check_report(edit self, member: Member, view: View, report: Report) {
   if first_denied(report, earlier_votes) is some(vote) {
     @evidence.add(member, :denies(view, vote))
   }
+
+  @check_next_report(member, view, report.votes())
 }
 
-// Checks votes that have arrived late, against the member's first report for a view after `view`.
+// Checks votes against the member's first report for a view after `view`.
 fn Replica.check_next_report(edit self, member: Member, view: View, votes: [Vote]) {
   later = @reports.all().under(member).after((member, view)).limit(1).keys()
   key = later.first() else return

@@ -247,6 +247,15 @@ test "a report that takes back an earlier report is listed, whichever comes firs
   expect send(edit replica, 1, "CONTRADICTIONS") == "OK 1\n1 3 denies 2 COMMIT 0 1 x"
 }
 
+test "a denial can't hide behind a report for a far-off view that admits the vote" {
+  _ = replica_after("""
+    3 REPORT 99 COMMIT 98 1 x -> WAIT view
+    3 COMMIT 0 1 x -> OK unproposed
+    3 REPORT 1 -> WAIT view
+    3 CONTRADICTIONS -> OK 1 | 1 3 denies 1 COMMIT 0 1 x
+    """)
+}
+
 test "a report needn't have the votes from its own view, or those that a later vote replaced" {
   _ = replica_after("""
     3 COMMIT 0 1 x -> OK unproposed
