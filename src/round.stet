@@ -56,7 +56,12 @@ pub fn Round.witness(edit self, member: Member, request: Request) -> Request? {
   // The answer is none exactly when the member has kept to one story.
   spec earlier = (old self).stories.get(member)?.request
   claim result == if earlier == request { none } else { earlier }
-  claim if result is none { @stories.get(member)?.request == request }
+
+  // It casts no vote, for this member or any other.
+  claim @stories.get(member) == ((old self).stories.get(member) else Story { request })
+  claim every other: Member {
+    other == member or @stories.get(other) == (old self).stories.get(other)
+  }
 
   if @stories.get(member) is some(story) {
     return if story.request == request { none } else { story.request }
