@@ -1,22 +1,7 @@
 # Notes
 
 ## Open questions
-SPEC.md is a brief, so these are my decisions. The owner may want others.
-
-- **Does the replica ever lead?** No. SPEC.md has callers play the leader, so leadership rotates
-  among the callers, and passes over the replica.
-- **What ties a session to a member?** A token, which the operator gives to each member. A member
-  may have several sessions, and is still one member.
-- **How is a plan checked, with no signatures?** By the rule of Castro and Liskov's PBFT of 2002,
-  which needs only the reports that members send to the replica themselves.
-- **Does the replica suspect a leader by itself?** No. It has no timer, so the same messages in the
-  same order always have the same effect. It follows once enough members have given up on a leader.
-- **May a leader mend its plan?** No. A second plan for a view is a contradiction, even if the first
-  was refused. So if a liar reports one thing to an honest leader and another to the replica, that
-  leader's plan may never pass here, and the group needs another view. PBFT's acknowledgments of
-  reports would close that gap, but SPEC.md says to go by the reports received directly.
-- **Are there checkpoints?** No, as SPEC.md has none. So the log ends at 10,000 positions, nothing
-  is ever discarded, and a replica that misses a position catches up only through a later plan.
+None.
 
 ## Rules that must always hold
 1. Nothing commits without matching votes from more than two thirds of the members, each counted
@@ -30,6 +15,21 @@ SPEC.md is a brief, so these are my decisions. The owner may want others.
 6. Nobody speaks for a member without that member's token.
 
 ## Other rules
+The owner has settled these six:
+- The replica never leads. Leadership rotates among the callers, and passes over the replica.
+- A token, which the operator gives to each member, ties a session to that member. A member may have
+  several sessions, and is still one member.
+- A plan is checked by the rule of Castro and Liskov's PBFT of 2002, which needs no signatures, but
+  only the reports that members send to the replica themselves.
+- The replica doesn't suspect a leader by itself. It has no timer, so the same messages in the same
+  order always have the same effect. It follows once enough members have given up on a leader.
+- A leader may not mend its plan. A second plan for a view is a contradiction, even if the first was
+  refused. So if a liar reports one thing to an honest leader and another to the replica, that
+  leader's plan may never pass here, and the group needs another view.
+- There are no checkpoints. So the log ends at 10,000 positions, nothing is ever discarded, and a
+  replica that misses a position catches up only through a later plan.
+
+The rest are smaller:
 - There are no clients. The leader may propose any request at any position, even the same one twice.
 - Positions commit in any order, so the log may have gaps.
 - The replica commits only what it has backed and prepared itself in the current view, however many
