@@ -167,3 +167,18 @@ test "a restart can raise the quota" {
     }
   })
 }
+
+test "a member is still held to the votes in its report after a restart" {
+  (earlier, later) = ("REPORT 1 PREPARE 0 1 x", "REPORT 2 COMMIT 0 1 x")
+  (first, second) = each((earlier, later), (later, earlier))
+  with_server(() => {
+    sign_in("a", 3)
+    expect send("a", first) == "WAIT view"
+
+    power_loss()
+    start([])
+    sign_in("b", 3)
+    expect send("b", second) == "WAIT view"
+    expect send("b", "CONTRADICTIONS") == "OK 1\n1 3 denies 1 COMMIT 0 1 x"
+  })
+}
