@@ -1,3 +1,5 @@
+import random
+import ./evidence { Conflict }
 import ./script { new_replica, replica_after, send }
 
 fn orders_of(lines: [Text]) -> List<List<Text>> {
@@ -20,7 +22,7 @@ fn listed_after(lines: [Text]) -> Text {
 }
 
 fn expect_in_every_order(lines: [Text], expected: Str) {
-  for order in orders_of(lines) { expect (order, listed_after(order)) == (order, expected) }
+  for order in orders_of(lines) { expect listed_after(order) == expected }
 }
 
 test "a member who holds up a plan with a vote that its earlier report hid is listed" {
@@ -88,4 +90,149 @@ test "a reported vote to commit binds its member, but doesn't help to commit" {
     1 LOG -> OK 0
     1 CONTRADICTIONS -> OK 1 | 1 3 denies 1 COMMIT 0 1 x
     """)
+}
+
+// ## Any story, in any order
+// The model keeps every message whole, and compares each with all the others.
+
+const views = 4
+
+// A report, or else a vote that was sent alone.
+data Said { member: Member, report_view: View?, votes: List<Vote> }
+
+fn words_of(vote: Vote) -> Text {
+  "{vote.phase.word} {vote.view} {vote.position} {vote.request}"
+}
+
+fn Said.line(self) -> Text {
+  words = @votes.map(vote => words_of(vote)).join(" ")
+  if @report_view is some(view) { "REPORT {view} {words}" } else { words }
+}
+
+// A report needs, at each position, the latest vote to commit and the latest for each request.
+fn Said.hides(self, cast: Vote) -> Bool {
+  view = @report_view else return false
+  if cast.view >= view { return false }
+
+  since = @votes.filter(vote => vote.position == cast.position and vote.view >= cast.view)
+  has_request = since.any(vote => vote.request == cast.request)
+  has_commit = since.any(vote => vote == cast or (vote.phase is :commit and vote.view > cast.view))
+  not has_request or (cast.phase is :commit and not has_commit)
+}
+
+fn has_two_requests_in_a_round(votes: [Vote]) -> Bool {
+  votes.any(a => {
+    votes.any(b => (a.view, a.position) == (b.view, b.position) and a.request != b.request)
+  })
+}
+
+fn draw_vote(edit rng: random.Rng, view: View, position: Position) -> Vote {
+  phase = [Phase.prepare, :commit][rng.below(2)]
+  Vote { phase, view, position, request: ["x", "x", "y"][rng.below(3)] }
+}
+
+// Some of the messages that a member with one past might send. A report may be sent twice, and
+// may have any of the votes that it doesn't need.
+fn draw_honest(edit rng: random.Rng, member: Member) -> List<Said> {
+  var past = List<Vote>(), messages = List<Said>()
+  for view in 0..views {
+    for position in 1..=2 {
+      if rng.below(2) == 0 { continue }
+      vote = draw_vote(edit rng, view, position)
+      past.push(vote)
+      if vote.phase is :commit { past.push(Vote { ..vote, phase: :prepare }) }
+    }
+
+    for _ in 0..[0, 1, 1, 2][rng.below(4)] {
+      var report = Said { member, report_view: view + 1, votes: past }
+      rng.shuffle(edit report.votes)
+      for index in reverse 0..past.size {
+        var shorter = copy report
+        shorter.votes.remove(index)
+        if rng.below(3) > 0 and not past.any(vote => shorter.hides(vote)) { report = shorter }
+      }
+
+      messages.push(report)
+    }
+  }
+
+  for vote in past {
+    if rng.below(4) == 0 {
+      messages.push(Said { member, report_view: none, votes: [vote] })
+    }
+  }
+
+  messages
+}
+
+// Drops, alters or invents one vote. With more lies than that, one would be listed for another.
+fn tamper(edit rng: random.Rng, edit said: Said) {
+  invented = draw_vote(edit rng, rng.below(said.report_view else views), 1 + rng.below(2))
+  if said.report_view is none {
+    said.votes = [invented]
+  } else if said.votes.is_empty() or rng.below(3) == 0 {
+    said.votes.push(invented)
+  } else {
+    changed = said.votes.remove(rng.below(said.votes.size))
+    if rng.below(2) == 0 { said.votes.push(Vote { ..changed, phase: invented.phase }) }
+  }
+}
+
+fn conflicts_of(replica: Replica, member: Member) -> List<Conflict> {
+  listed = replica.evidence.listed.all().values()
+  listed.filter(entry => entry.member == member).map(entry => entry.conflict)
+}
+
+// `story` is all that one member has sent, and `conflicts` is what it's listed for.
+fn expect_fair_listing(story: [Said], conflicts: [Conflict]) {
+  votes = story.flat_map(said => said.votes)
+  hidden = votes.filter(vote => story.any(said => said.hides(vote)))
+  can_be_true = hidden.is_empty() and not has_two_requests_in_a_round(votes)
+  if conflicts.is_empty() != can_be_true {
+    panic("{conflicts.size} lines are listed after {story.map(said => said.line())}")
+  }
+
+  // The rest is about a member whose every word was kept.
+  if conflicts.any(conflict => conflict is not :denies(_, _)) { return }
+
+  // Each line quotes a vote of the member's, and names a report that hides it.
+  for conflict in conflicts {
+    :denies(view, quoted) = conflict else continue
+    expect votes.any(vote => quoted == vote or quoted == Vote { ..vote, phase: :prepare })
+    expect story.any(said => said.report_view == view and said.hides(quoted))
+  }
+
+  // Each hidden vote has a line for one of the reports that hide it.
+  for vote in hidden {
+    expect conflicts.any(conflict => {
+      conflict is :denies(view, _)
+        and story.any(said => said.report_view == view and said.hides(vote))
+    })
+  }
+}
+
+test "a member is listed as soon as its votes and reports can't all be true, and not before" {
+  set_time_limit(120s)
+  var deniers = 0
+  for seed in 0..1_500 {
+    var rng = random.new(u64(seed))
+    var messages = draw_honest(edit rng, 3)
+    if not messages.is_empty() { tamper(edit rng, edit messages[rng.below(messages.size)]) }
+    messages += draw_honest(edit rng, 2)
+    rng.shuffle(edit messages)
+
+    var replica = new_replica()
+    for index, latest in messages {
+      _ = send(edit replica, latest.member, latest.line())
+      story = messages[..index + 1].filter(said => said.member == latest.member)
+      expect_fair_listing(story, conflicts_of(replica, latest.member))
+    }
+
+    expect conflicts_of(replica, 2).is_empty()
+    conflicts = conflicts_of(replica, 3)
+    if conflicts is [:denies(_, _)] { deniers += 1 }
+  }
+
+  // The runs would show little if few lies were denials and nothing else.
+  expect deniers >= 150
 }
