@@ -1,7 +1,10 @@
 # Notes
 
 ## Open questions
-None.
+- **Is a report that repeats an earlier one in other words kept?** I've taken it that it is, since
+  otherwise the order of the two would decide who's listed. So its votes bind the member, and each
+  takes from the quota what it would alone. One that the quota can't cover is left out, and the
+  reply is still that of a repeat.
 
 ## Rules that must always hold
 1. Nothing commits without matching votes from more than two thirds of the members, each counted
@@ -11,7 +14,8 @@ None.
 4. A lying minority can't get a plan accepted that drops a request which another member may have
    committed, and can't change the leader by itself.
 5. A member who contradicts a message that the replica has kept is listed, and an honest member
-   never is.
+   never is. So a member whose kept votes and reports can't all be true is listed, in whatever order
+   they arrived.
 6. Nobody speaks for a member without that member's token.
 
 ## Other rules
@@ -36,7 +40,13 @@ The rest are smaller:
   others vote to commit.
 - A vote to commit isn't counted as a vote to prepare, though in a report it stands for both.
 - A member that's caught lying still has its first vote, report or plan counted.
-- The votes in a report bind its member, but don't move a request on.
+- Each vote in a report binds its member, in its phase, as it would if sent alone, even if a later
+  vote in that report replaces it. It doesn't move a request on.
+- A report for any view after a vote's has to show that vote, or one that replaces it. Where several
+  reports hide one vote, there may be a line for only one of them.
+- A reported vote that contradicts an earlier vote is listed as `votes`, as it would be alone, and
+  may get no `denies` line as well.
+- A `denies` line may quote a `PROPOSE` as the `PREPARE` that it stands for.
 - A report that denies a vote, or a plan that contradicts a proposal, is listed but still counts.
 - A member is listed once for each round, and once for each kind of lie about a report or a plan.
 - A message that gets `ERR not_leader`, `ERR bad` or `ERR quota` isn't kept, and isn't evidence.

@@ -1,10 +1,11 @@
 // Catches a member whose report denies a vote that it cast, whichever of the two arrives first.
 //
-// A vote is compared with just the member's next report, and that report with the one after it.
-// If a later report denies the vote, then one of those comparisons fails too.
+// A vote, whether it was sent alone or in a report, is compared with just the member's first report
+// for a view after the vote's, and that report with the one after it. If a later report denies the
+// vote, then one of those comparisons fails too.
 part of replica
 
-// Call this before a new report is stored.
+// Checks a new report against the member's reports on either side, and the votes since the earlier.
 fn Replica.check_report(edit self, member: Member, view: View, report: Report) {
   earlier_reports = @reports.all().under(member).before((member, view)).reversed().limit(1).keys()
   previous: View = if earlier_reports.first() is some(key) { key.1 } else { 0 }

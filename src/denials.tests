@@ -69,6 +69,13 @@ test "a vote binds its member even if only a rewording of a report names it" {
   )
 }
 
+test "a reported vote that contradicts an earlier one is listed as it would be alone" {
+  lie = each("PREPARE 0 1 y", "REPORT 2 PREPARE 0 1 x PREPARE 0 1 y")
+  var replica = replica_after("3 REPORT 1 PREPARE 0 1 x -> WAIT view")
+  _ = send(edit replica, 3, lie)
+  expect send(edit replica, 1, "CONTRADICTIONS") == "OK 1\n1 3 votes 0 1 x y"
+}
+
 test "an honest member's reports list nothing" {
   expect_in_every_order(
     [

@@ -8,7 +8,7 @@ import ./evidence { Evidence }
 import ./group { GroupSize, Member, View }
 import ./plan
 import ./report { Report }
-import ./round { Round, Stage }
+import ./round { Round, Stage, Story }
 import ./vote { Phase, Position, Request, Vote }
 
 // How many votes, reports and plans are kept for each member, so that a liar can't fill the store.

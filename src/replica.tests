@@ -295,6 +295,18 @@ test "a member that has used its quota adds nothing more, but is still caught ly
     """)
 }
 
+test "a reworded report pays for each new round that it names, and gets the same reply regardless" {
+  var replica = script.new_replica()
+  replica.quota = 3
+  play(edit replica, """
+    3 REPORT 3 COMMIT 2 1 x -> WAIT view
+    3 REPORT 3 COMMIT 2 1 x -> WAIT view
+    3 REPORT 3 COMMIT 2 1 x COMMIT 1 1 x COMMIT 0 1 x -> WAIT view
+    3 PREPARE 0 1 y -> ERR quota
+    3 PREPARE 1 1 y -> ERR contradiction
+    """)
+}
+
 // ## The store's rules, which these tests break on purpose
 
 fn is_allowed(make_edit: fn(edit Replica)) -> Bool {

@@ -5,7 +5,15 @@ import ./group { GroupSize, Member, own_member }
 import ./vote { Phase, Request }
 
 // The first request that a member named in a round, and the votes that it has cast for it.
-pub data Story { request: Request, has_prepared: Bool = false, has_committed: Bool = false }
+pub data Story {
+  request: Request,
+  has_prepared: Bool = false,
+  has_committed: Bool = false,
+  has_reported_commit: Bool = false,  // Such a vote binds the member, but isn't counted.
+}
+
+// Whether the member has said that it voted to commit, either alone or in a report.
+pub fn Story.says_committed(self) -> Bool { @has_committed or @has_reported_commit }
 
 pub type Stage = unproposed | proposed | prepared | committed
 
@@ -49,25 +57,31 @@ pub fn Round.stage(self) -> Stage {
   if @is_committed { :committed } else if own.has_committed { :prepared } else { :proposed }
 }
 
-// Notes that a caller has named a request. If it named another before, this returns that one.
-pub fn Round.witness(edit self, member: Member, request: Request) -> Request? {
+// Notes a vote in a caller's report, unless it named another request before. Then this returns that
+// one.
+pub fn Round.witness(edit self, member: Member, phase: Phase, request: Request) -> Request? {
   require own_member < member < @members
 
   // The answer is none exactly when the member has kept to one story.
   spec earlier = (old self).stories.get(member)?.request
   claim result == if earlier == request { none } else { earlier }
 
-  // It casts no vote, for this member or any other.
-  claim @stories.get(member) == ((old self).stories.get(member) else Story { request })
+  // It casts no vote, for this member or any other, but a vote to commit is remembered as one.
+  spec before = (old self).stories.get(member) else Story { request }
+  claim @stories.get(member) == Story {
+    ..before,
+    has_reported_commit: before.has_reported_commit or (result is none and phase is :commit),
+  }
+
   claim every other: Member {
     other == member or @stories.get(other) == (old self).stories.get(other)
   }
 
-  if @stories.get(member) is some(story) {
-    return if story.request == request { none } else { story.request }
-  }
+  var story = @stories.get(member) else Story { request }
+  if story.request != request { return story.request }
 
-  @stories[member] = Story { request }
+  if phase is :commit { story.has_reported_commit = true }
+  @stories[member] = story
   none
 }
 
@@ -90,6 +104,7 @@ pub fn Round.count_vote(edit self, member: Member, phase: Phase, request: Reques
       request,
       has_prepared: before.has_prepared or phase is not :commit,
       has_committed: before.has_committed or phase is :commit,
+      has_reported_commit: before.has_reported_commit,
     }
   }
 

@@ -47,9 +47,9 @@ test "a vote for another request doesn't count, and can't be changed to match" {
 test "a request that's only been named isn't a vote, though it binds the member" {
   var round = Round(4)
   expect round.back("x")
-  for member in 1..4 { expect round.witness(member, "x") is none }
+  for member in 1..4 { expect round.witness(member, each(Phase.all), "x") is none }
   expect settle(edit round) == :proposed
-  expect round.witness(1, "y") == "x"
+  expect round.witness(1, :prepare, "y") == "x"
   expect round.count_vote(1, :prepare, "y") == "x"
 }
 

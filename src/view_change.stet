@@ -10,12 +10,25 @@ pub fn Replica.hear_report(edit self, member: Member, view: View, votes: [Vote])
 
   report = Report.of(votes)
   if @reports.read((member, view), earlier => earlier == report) is some(is_repeat) {
-    if is_repeat { return @standing_in(view) }
-    @evidence.add(member, :reports(view))
-    return :contradiction
+    if not is_repeat {
+      @evidence.add(member, :reports(view))
+      return :contradiction
+    }
+
+    // The same report in other words may name more of the votes that its latest ones replaced.
+    for vote in votes {
+      invariant @builds_on(old self)
+
+      if @spend_on_vote(member, vote) { @witness(member, vote) }
+    }
+
+    return @standing_in(view)
   }
 
   if not @spend(member, 1 + votes.size) { return :over_quota }
+
+  // The report is stored first, so that its votes aren't compared with a later one in its place.
+  @reports.insert((member, view), report)
   for vote in votes {
     invariant @builds_on(old self)
 
@@ -23,7 +36,6 @@ pub fn Replica.hear_report(edit self, member: Member, view: View, votes: [Vote])
   }
 
   @check_report(member, view, report)
-  @reports.insert((member, view), report)
 
   callers_views = List.filled_by(@members() - 1, i => @latest_report_view(i + 1))
   wanted = wanted_view(@members(), callers_views)
@@ -77,7 +89,7 @@ fn Replica.move_to(edit self, view: View) {
 
 fn latest_vote(key: (View, Position), round: Round, member: Member) -> Vote? {
   story = try round.stories.get(member)
-  phase: Phase = if story.has_committed { :commit } else { :prepare }
+  phase: Phase = if story.says_committed() { :commit } else { :prepare }
   Vote { phase, view: key.0, position: key.1, request: story.request }
 }
 

@@ -7,15 +7,22 @@ pub fn Replica.hear_vote(edit self, member: Member, vote: Vote) -> Answer {
 
   if vote.phase is :propose and member != group.leader(@members(), vote.view) { return :not_leader }
 
-  // Only a member's first word in a round costs, so running out can't hide a contradiction.
-  is_first = not @round(vote.view, vote.position).stories.has(member)
-  if is_first and not @spend(member, 1) { return :over_quota }
-
+  if not @spend_on_vote(member, vote) { return :over_quota }
   if not @count_vote(member, vote) { return :contradiction }
   if vote.view < @view { return :stale }
   if vote.view > @view or not @is_active { return :early }
 
   :counted(@advance(vote.position, @round(@view, vote.position).proposal))
+}
+
+// Only a member's first word in a round costs, so running out can't hide a contradiction.
+fn Replica.spend_on_vote(edit self, member: Member, vote: Vote) -> Bool {
+  @story(member, vote) is not none or @spend(member, 1)
+}
+
+// What the member has said so far in a vote's round.
+fn Replica.story(self, member: Member, vote: Vote) -> Story? {
+  try @rounds.read((vote.view, vote.position), round => copy round.stories.get(member))
 }
 
 fn Replica.round(self, view: View, position: Position) -> Round {
@@ -41,14 +48,21 @@ fn Replica.count_vote(edit self, member: Member, vote: Vote) -> Bool {
 fn Replica.witness(edit self, member: Member, vote: Vote) {
   claim @builds_on(old self)
 
-  var round = @round(vote.view, vote.position)
-  if round.stories.get(member)?.request == vote.request { return }
+  // Reports mostly repeat what's known, and then the round needn't be saved again.
+  is_known = @story(member, vote) is some(story)
+    and story.request == vote.request
+    and (vote.phase is not :commit or story.says_committed())
+  if not is_known {
+    var round = @round(vote.view, vote.position)
+    if round.witness(member, vote.phase, vote.request) is some(earlier) {
+      @evidence.add(member, :votes(vote.view, vote.position, earlier, vote.request))
+      return
+    }
 
-  if round.witness(member, vote.request) is some(earlier) {
-    @evidence.add(member, :votes(vote.view, vote.position, earlier, vote.request))
-  } else {
     @rounds.put((vote.view, vote.position), round)
   }
+
+  @check_next_report(member, vote.view, [vote])
 }
 
 // Takes a position as far as its votes in the current view allow.
