@@ -55,3 +55,6 @@ The rest are smaller:
   has entries. A full default quota takes about 500 MB of memory. A restart can change the quota.
 - A member may have 16 sessions at once. One that has signed in may stay silent for good.
 - The replica won't start with saved data from a group of another size.
+- The first start on an earlier build's data checks its reports again, and lists what they hide.
+  That build can't open the data afterwards. It saved a `COMMIT` that was only reported, and that
+  the same report replaced, as a `PREPARE`, so such a vote binds as one.

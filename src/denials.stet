@@ -5,7 +5,29 @@
 // vote, then one of those comparisons fails too.
 part of replica
 
-// Checks a new report against the member's reports on either side, and the votes since the earlier.
+// Holds a member to a saved report, as if it had just arrived. It's safe to do that again.
+pub fn Replica.recheck_report(edit self, member: Member, view: View) {
+  claim @builds_on(old self)
+
+  report = @reports.get((member, view)) else panic("reports are kept")
+  @hold_to_report(member, view, report, report.votes())
+}
+
+// Binds a member to a stored report, and to the votes that it was made of. Storing it first keeps
+// those votes from being compared with a later report in its place.
+fn Replica.hold_to_report(edit self, member: Member, view: View, report: Report, votes: [Vote]) {
+  claim @builds_on(old self)
+
+  for vote in votes {
+    invariant @builds_on(old self)
+
+    @witness(member, vote)
+  }
+
+  @check_report(member, view, report)
+}
+
+// Checks a report against the member's reports on either side, and the votes since the earlier.
 fn Replica.check_report(edit self, member: Member, view: View, report: Report) {
   earlier_reports = @reports.all().under(member).before((member, view)).reversed().limit(1).keys()
   previous: View = if earlier_reports.first() is some(key) { key.1 } else { 0 }

@@ -42,6 +42,19 @@ fn save_settings(members: GroupSize, quota: Size) {
   }
 }
 
+// Data from an earlier build may have reports whose votes were never held against their members.
+// Each report gets its own change, since a change's size is limited. The latest go first, so that a
+// vote to commit is known as one before it's quoted.
+fn recheck_saved_reports() {
+  if database.state().has_rechecked_reports { return }
+  for (member, view) in database.state().reports.all().reversed().keys() {
+    if member == group.own_member { continue }
+    database.change(rules.no_caller(), (replica, _) => replica.recheck_report(member, view))
+  }
+
+  database.change(rules.no_caller(), (replica, _) => { replica.has_rechecked_reports = true })
+}
+
 fn serve(address: net.Address, tokens: config.Tokens) {
   has_listened = listener.serve(
     address.host,
@@ -63,6 +76,7 @@ fn main() {
   data: Path = options.data?.path() else "data"
   with saved_state.Store = database.open_in(data, saved_state.Options {}) {
     save_settings(options.members, options.quota)
+    recheck_saved_reports()
     with Seats = SeatCounts() { database.upkeep().run(() => serve(options.listen, tokens)) }
   }
 }

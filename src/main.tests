@@ -9,9 +9,11 @@ with scenarios
 fn token(member: Int) -> Text { "the-token-of-member-{member}" }
 
 // Starts a replica in a group of four, and runs `scenario` against it.
-fn with_server(scenario: fn()) {
+fn with_server(scenario: fn()) { with_server_on([], scenario) }
+
+fn with_server_on(files: [(Str, [u8])], scenario: fn()) {
   tokens = "TOKENS=1:{token(1)},2:{token(2)},3:{token(3)}"
-  scenarios.run(main, settings: [tokens, "--listen", "127.0.0.1:8090"], scenario)
+  scenarios.run(main, settings: [tokens, "--listen", "127.0.0.1:8090"], files: files, scenario)
 }
 
 // Sends a line on the named session, which stays open, and returns the lines that come back.
@@ -180,5 +182,25 @@ test "a member is still held to the votes in its report after a restart" {
     sign_in("b", 3)
     expect send("b", second) == "WAIT view"
     expect send("b", "CONTRADICTIONS") == "OK 1\n1 3 denies 1 COMMIT 0 1 x"
+  })
+}
+
+// The first build saved these files. It committed x, and then kept these and listed nobody:
+//   1 REPORT 1 COMMIT 0 1 x
+//   1 REPORT 2 COMMIT 0 1 x COMMIT 0 2 y
+//   2 REPORT 1 COMMIT 0 1 x
+//   2 REPORT 2 COMMIT 0 1 x PREPARE 0 2 y PREPARE 1 2 y
+//   3 REPORT 2 COMMIT 0 1 x
+const old_state_0: [u8] = embed "first_build_data/state.0"
+const old_state_1: [u8] = embed "first_build_data/state.1"
+
+test "an earlier build's data opens, and its reports bind their members" {
+  with_server_on([("data/state.0", old_state_0), ("data/state.1", old_state_1)], () => {
+    sign_in("a", 3)
+    expect send("a", "LOG") == "OK 1\n1 x"
+    expect send("a", "CONTRADICTIONS")
+      == "OK 2\n1 2 denies 1 PREPARE 0 2 y\n2 1 denies 1 COMMIT 0 2 y"
+    expect send("a", "REPORT 1 PREPARE 0 1 x") == "ERR stale"
+    expect send("a", "CONTRADICTIONS 2") == "OK 1\n3 3 denies 1 COMMIT 0 1 x"
   })
 }

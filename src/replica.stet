@@ -34,6 +34,7 @@ pub type Replica {
   pub readonly reports: store.Table<(Member, View), Report> = store.Table(),
   plans: store.Table<View, Plan> = store.Table(),
   pub readonly evidence: Evidence = Evidence(),
+  pub has_rechecked_reports: Bool = false,  // See `recheck_saved_reports` in main.
 
   // All that the replica has said, numbered from 1. Sessions send only what's been saved here, so
   // a crash can't make the replica forget a vote that a member has seen.

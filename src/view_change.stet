@@ -26,16 +26,8 @@ pub fn Replica.hear_report(edit self, member: Member, view: View, votes: [Vote])
   }
 
   if not @spend(member, 1 + votes.size) { return :over_quota }
-
-  // The report is stored first, so that its votes aren't compared with a later one in its place.
   @reports.insert((member, view), report)
-  for vote in votes {
-    invariant @builds_on(old self)
-
-    @witness(member, vote)
-  }
-
-  @check_report(member, view, report)
+  @hold_to_report(member, view, report, votes)
 
   callers_views = List.filled_by(@members() - 1, i => @latest_report_view(i + 1))
   wanted = wanted_view(@members(), callers_views)
