@@ -97,7 +97,8 @@ only the votes that it has cast.
 The rest is only tested. That includes signing in, reading each line as its sender's word, gathering
 the reports for a check, the replica's own reports, listing contradictions, quotas, and that votes
 survive a crash. So is agreement as a whole, by running three replicas against a lying leader on a
-network that loses and reorders messages.
+network that loses and reorders messages. Who is listed is compared with a plain model, on drawn
+votes and reports in a shuffled order.
 
 ## Where things are
 In src/, `round` counts votes and `plan` checks a plan. `replica` has the saved state and its rules,

@@ -104,6 +104,17 @@ fn check_saved(port: net.Port) {
   }
 }
 
+// Only the longest report had member 3's votes from view 0, and its later votes replaced them all.
+fn deny_longest_report(port: net.Port) {
+  var third = sign_in(port, 3)
+  third.ask("REPORT 1", "ERR stale")
+  third.ask("CONTRADICTIONS", "OK 1")
+  third.expect_line("1 3 denies 1 COMMIT 0 1 {request(1)}")
+
+  third.ask("REPORT 11{List.filled_by(10, view => commits(view)).join("")}", "WAIT view")
+  third.ask("CONTRADICTIONS 1", "OK 0")
+}
+
 fn main() {
   port = settings.port("PORT") else panic("PORT isn't set")
   first_run = start_replica(port)
@@ -113,6 +124,7 @@ fn main() {
 
   second_run = start_replica(port)
   check_saved(port)
+  deny_longest_report(port)
   if exec.stop(second_run, :term, 10s) is not :exited(0) {
     panic("the replica didn't stop cleanly")
   }
