@@ -18,11 +18,7 @@ pub fn Replica.recheck_report(edit self, member: Member, view: View) {
 fn Replica.hold_to_report(edit self, member: Member, view: View, report: Report, votes: [Vote]) {
   claim @builds_on(old self)
 
-  for vote in votes {
-    invariant @builds_on(old self)
-
-    @witness(member, vote)
-  }
+  for vote in votes { @witness(member, vote) }
 
   @check_report(member, view, report)
 }

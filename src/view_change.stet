@@ -17,8 +17,6 @@ pub fn Replica.hear_report(edit self, member: Member, view: View, votes: [Vote])
 
     // The same report in other words may name more of the votes that its latest ones replaced.
     for vote in votes {
-      invariant @builds_on(old self)
-
       if @spend_on_vote(member, vote) { @witness(member, vote) }
     }
 
