@@ -76,8 +76,8 @@ each position the reports show one of these:
 | `ERR hello`, `token`, `unknown`, `long`, `busy` | The session is closed, for no `HELLO`, a wrong token, an unknown command, a line that's too long, or too many sessions. |
 
 A contradiction is `votes view position first second` for two requests in one round, `reports view`
-or `plans view` for two different ones, or `denies view vote` for a report that hides a vote. The
-member may have sent that vote alone or in any of its reports, before or after the one that hides it.
+or `plans view` for two different ones, or `denies view vote` for a report that hides a vote. That
+vote may have come alone or in any of the member's reports, before or after the one that hides it.
 
 ## What's proved
 - A request enters the log only when more than two thirds of the members have voted to prepare it
