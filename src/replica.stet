@@ -1,6 +1,6 @@
 // The replica's saved state, and the rules that every change to it has to follow. Its parts say
 // what each message does, and nothing in them waits.
-part voting, view_change, denials
+part voting, view_change, denials, proofs/steps
 
 import server/saved_state
 import server/store
@@ -71,7 +71,9 @@ pub Replica is saved_state.Stored {
       round => round.members,
       size => after.group_size == size,
     )
-    tx.guard_rule("each round counts its votes against the whole group", same_quorums)
+    kept_same_quorums =
+      tx.keeps_rule("each round counts its votes against the whole group", same_quorums)
+    proved require kept_same_quorums
 
     kept_view_order = tx.keeps_rule("the view never goes back", after.view >= before.view)
     proved require kept_view_order
@@ -111,30 +113,10 @@ pub Replica is saved_state.Stored {
       old_message is none and new_message is some(message) and after.stands_by(message)
     })
 
-    tx.guard_rule("the replica sends only the votes that it has cast", says_its_votes)
+    kept_says_its_votes =
+      tx.keeps_rule("the replica sends only the votes that it has cast", says_its_votes)
+    proved require kept_says_its_votes
   }
-}
-
-// What each step of a change keeps true, so that the rules on rounds and on the log can be proved.
-spec fn Replica.builds_on(self, earlier: Replica) -> Bool {
-  keeps_rounds = every key: (View, Position) {
-    if earlier.rounds.row(key) is some(was) {
-      @rounds.row(key) is some(now)
-        and (was.backed() is none or now.backed() == was.backed())
-        and (now.is_committed or not was.is_committed)
-    }
-  }
-
-  keeps_log = every position: Position {
-    @log.row(position) == earlier.log.row(position)
-      or (earlier.log.row(position) is none
-        and @log.row(position) is some(decision)
-        and @rounds.row((decision.view, position)) is some(round)
-        and round.is_committed
-        and round.backed() == decision.request)
-  }
-
-  keeps_rounds and keeps_log and @group_size == earlier.group_size and @view >= earlier.view
 }
 
 fn Replica.log_is_kept_by(self, new_plan: Plan) -> Bool {

@@ -52,6 +52,10 @@ pub fn Round.new(members: GroupSize) -> Round { Round { members } }
 // The request that the replica has voted to prepare.
 pub fn Round.backed(self) -> Request? { @stories.get(own_member)?.request }
 
+pub spec fn Round.has_voted_to_commit(self) -> Bool {
+  @stories.get(own_member) is some(own) and own.has_committed
+}
+
 pub fn Round.stage(self) -> Stage {
   own = @stories.get(own_member) else return :unproposed
   if @is_committed { :committed } else if own.has_committed { :prepared } else { :proposed }

@@ -1,0 +1,61 @@
+// What each step of a change keeps true, so that the rules in replica.stet can be proved.
+part of replica
+
+spec fn Replica.builds_on(self, earlier: Replica) -> Bool {
+  @keeps_rounds(earlier)
+    and @keeps_log(earlier)
+    and @keeps_reports(earlier)
+    and @keeps_outbox(earlier)
+    and @group_size == earlier.group_size
+    and @view >= earlier.view
+}
+
+// No round loses the replica's votes, and a new one is for the whole group.
+spec fn Replica.keeps_rounds(self, earlier: Replica) -> Bool {
+  every key: (View, Position) {
+    if earlier.rounds.row(key) is some(was) {
+      @rounds.row(key) is some(now)
+        and now.members == was.members
+        and (was.backed() is none or now.backed() == was.backed())
+        and (now.has_voted_to_commit() or not was.has_voted_to_commit())
+        and (now.is_committed or not was.is_committed)
+    } else {
+      @rounds.row(key) is none or @rounds.row(key)?.members == @group_size
+    }
+  }
+}
+
+spec fn Replica.keeps_log(self, earlier: Replica) -> Bool {
+  every position: Position {
+    @log.row(position) == earlier.log.row(position)
+      or (earlier.log.row(position) is none
+        and @log.row(position) is some(decision)
+        and @rounds.row((decision.view, position)) is some(round)
+        and round.is_committed
+        and round.backed() == decision.request)
+  }
+}
+
+spec fn Replica.keeps_reports(self, earlier: Replica) -> Bool {
+  every key: (Member, View) {
+    earlier.reports.row(key) is none or identical(@reports.row(key), earlier.reports.row(key))
+  }
+}
+
+spec fn Replica.keeps_outbox(self, earlier: Replica) -> Bool {
+  every number: Int {
+    @outbox.row(number) == earlier.outbox.row(number)
+      or (earlier.outbox.row(number) is none
+        and @outbox.row(number) is some(message)
+        and @has_made(message))
+  }
+}
+
+spec fn Replica.has_made(self, message: Broadcast) -> Bool {
+  match message {
+    :vote(vote) => @rounds.row((vote.view, vote.position)) is some(round)
+      and round.backed() == vote.request
+      and (round.has_voted_to_commit() or vote.phase is :prepare)
+    :report(view) => @reports.row((group.own_member, view)) is not none
+  }
+}
