@@ -8,6 +8,7 @@ part of replica
 // Holds a member to a saved report, as if it had just arrived. It's safe to do that again.
 pub fn Replica.recheck_report(edit self, member: Member, view: View) {
   claim @builds_on(old self)
+  claim @only_notes(old self)
 
   report = @reports.get((member, view)) else panic("reports are kept")
   @hold_to_report(member, view, report, report.votes())
@@ -17,6 +18,7 @@ pub fn Replica.recheck_report(edit self, member: Member, view: View) {
 // those votes from being compared with a later report in its place.
 fn Replica.hold_to_report(edit self, member: Member, view: View, report: Report, votes: [Vote]) {
   claim @builds_on(old self)
+  claim @only_notes(old self)
 
   for vote in votes { @witness(member, vote) }
 

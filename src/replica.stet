@@ -103,11 +103,12 @@ pub Replica is saved_state.Stored {
 
     // It's the earlier log, since votes that were waiting may commit more as the view begins.
     has_begun = after.is_active and (not before.is_active or after.view != before.view)
-    tx.guard_rule(
+    kept_log_in_plan = tx.keeps_rule(
       "a view begins only with a plan that keeps every committed request",
       not has_begun
         or (after.plans.get(after.view) is some(begun) and before.log_is_kept_by(begun)),
     )
+    proved require kept_log_in_plan
 
     says_its_votes = after.outbox.all_changes(before.outbox, (_, old_message, new_message) => {
       old_message is none and new_message is some(message) and after.stands_by(message)
@@ -120,6 +121,8 @@ pub Replica is saved_state.Stored {
 }
 
 fn Replica.log_is_kept_by(self, new_plan: Plan) -> Bool {
+  claim result == @log_is_in(new_plan.requests)
+
   entries = @log.all().to_list()
   entries.all(((position, decision)) => new_plan.requests.get(position - 1) == decision.request)
 }

@@ -7,6 +7,7 @@ part of replica
 // one alone, but they don't move any request on.
 pub fn Replica.hear_report(edit self, member: Member, view: View, votes: [Vote]) -> Answer {
   claim @builds_on(old self)
+  claim @begins_safely(old self)
 
   report = Report.of(votes)
   if @reports.read((member, view), earlier => earlier == report) is some(is_repeat) {
@@ -89,6 +90,7 @@ fn latest_vote(key: (View, Position), round: Round, member: Member) -> Vote? {
 // checked again as each arrives.
 pub fn Replica.hear_plan(edit self, member: Member, view: View, requests: [Request]) -> Answer {
   claim @builds_on(old self)
+  claim @begins_safely(old self)
 
   if member != group.leader(@members(), view) { return :not_leader }
 
@@ -109,13 +111,14 @@ pub fn Replica.hear_plan(edit self, member: Member, view: View, requests: [Reque
 }
 
 fn Replica.consider_plan(edit self, view: View, requests: [Request]) -> Answer {
+  proved require @plans.row(view) is some(saved) and saved.requests == requests
   claim @builds_on(old self)
+  claim @begins_safely(old self)
 
   if view == @view and @is_active { return :accepted }
 
   reports = List.filled_by(@members(), member => @reports.get((member, view))).filter_map(it => it)
-  committed = @log.all().map(row => (row.key(), row.value().request))
-  match plan.check(@members(), requests, committed, reports) {
+  match plan.check(@members(), requests, @committed(), reports) {
     :accepted => {
       @begin_view(view, requests)
       :accepted
@@ -126,10 +129,21 @@ fn Replica.consider_plan(edit self, view: View, requests: [Request]) -> Answer {
   }
 }
 
+fn Replica.committed(self) -> List<(Position, Request)> {
+  claim every position: Position {
+    if @log.row(position) is some(decision) { result.has((position, decision.request)) }
+  }
+
+  claim every (position, request) in result { @log.row(position)?.request == request }
+
+  @log.all().to_list().map(((position, decision)) => (position, decision.request))
+}
+
 // Backs the plan's requests, and any later proposals that came while the replica was waiting.
 fn Replica.begin_view(edit self, view: View, requests: [Request]) {
   require view == @view  // The reports that a plan needs have already moved the replica there.
   claim @builds_on(old self)
+  claim @only_votes(Replica { ..old self, is_active: true })
 
   @is_active = true
   for index, request in requests { _ = @advance(index + 1, request) }

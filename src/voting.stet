@@ -4,6 +4,7 @@ part of replica
 // A vote is kept whatever its view, but only those in the current view move a request on.
 pub fn Replica.hear_vote(edit self, member: Member, vote: Vote) -> Answer {
   claim @builds_on(old self)
+  claim not @has_begun_since(old self)
 
   if vote.phase is :propose and member != group.leader(@members(), vote.view) { return :not_leader }
 
@@ -32,6 +33,7 @@ fn Replica.round(self, view: View, position: Position) -> Round {
 // Returns false if the vote contradicts an earlier one. Then it's listed, and doesn't count.
 fn Replica.count_vote(edit self, member: Member, vote: Vote) -> Bool {
   claim @builds_on(old self)
+  claim @only_notes(old self)
 
   var round = @round(vote.view, vote.position)
   if round.count_vote(member, vote.phase, vote.request) is some(earlier) {
@@ -47,6 +49,7 @@ fn Replica.count_vote(edit self, member: Member, vote: Vote) -> Bool {
 // Holds a member to a vote that it says it has cast, without counting that vote.
 fn Replica.witness(edit self, member: Member, vote: Vote) {
   claim @builds_on(old self)
+  claim @only_notes(old self)
 
   // Reports mostly repeat what's known, and then the round needn't be saved again.
   is_known = @story(member, vote) is some(story)
@@ -68,6 +71,7 @@ fn Replica.witness(edit self, member: Member, vote: Vote) {
 // Takes a position as far as its votes in the current view allow.
 fn Replica.advance(edit self, position: Position, proposal: Request?) -> Stage {
   claim @builds_on(old self)
+  claim @only_votes(old self)
 
   var round = @round(@view, position)
   if proposal is some(request) and round.back(request) {

@@ -59,3 +59,31 @@ spec fn Replica.has_made(self, message: Broadcast) -> Bool {
     :report(view) => @reports.row((group.own_member, view)) is not none
   }
 }
+
+// ## Beginning a view
+
+spec fn Replica.log_is_in(self, requests: [Request]) -> Bool {
+  every position: Position {
+    if @log.row(position) is some(decision) { requests.get(position - 1) == decision.request }
+  }
+}
+
+spec fn Replica.has_begun_since(self, earlier: Replica) -> Bool {
+  @is_active and (not earlier.is_active or @view != earlier.view)
+}
+
+spec fn Replica.begins_safely(self, earlier: Replica) -> Bool {
+  if @has_begun_since(earlier) {
+    @plans.row(@view) is some(begun) and earlier.log_is_in(begun.requests)
+  }
+}
+
+// It has only taken note of what a member said.
+spec fn Replica.only_notes(self, earlier: Replica) -> Bool {
+  identical(self, Replica { ..earlier, rounds: @rounds, evidence: @evidence })
+}
+
+// It has only voted and committed, in the view that it was in.
+spec fn Replica.only_votes(self, earlier: Replica) -> Bool {
+  identical(self, Replica { ..earlier, rounds: @rounds, log: @log, outbox: @outbox })
+}
