@@ -7,8 +7,9 @@ part of replica
 
 // Holds a member to a saved report, as if it had just arrived. It's safe to do that again.
 pub fn Replica.recheck_report(edit self, member: Member, view: View) {
+  proved require member != group.own_member
   claim @builds_on(old self)
-  claim @only_notes(old self)
+  claim @only_notes(old self, member)
 
   report = @reports.get((member, view)) else panic("reports are kept")
   @hold_to_report(member, view, report, report.votes())
@@ -17,8 +18,9 @@ pub fn Replica.recheck_report(edit self, member: Member, view: View) {
 // Binds a member to a stored report, and to the votes that it was made of. Storing it first keeps
 // those votes from being compared with a later report in its place.
 fn Replica.hold_to_report(edit self, member: Member, view: View, report: Report, votes: [Vote]) {
+  proved require member != group.own_member
   claim @builds_on(old self)
-  claim @only_notes(old self)
+  claim @only_notes(old self, member)
 
   for vote in votes { @witness(member, vote) }
 

@@ -92,6 +92,8 @@ fn parse_request(word: Str) -> Request { Request.of(word) else fail ParseError.b
 
 // Gives the replica a member's message, and returns the reply.
 pub fn deliver(edit replica: Replica, member: Member, message: Message) -> Text {
+  require member != group.own_member
+
   answer_text(match message {
     :vote(vote) => replica.hear_vote(member, vote)
     :report(view, votes) => replica.hear_report(member, view, votes)

@@ -117,8 +117,26 @@ pub Replica is saved_state.Stored {
     kept_says_its_votes =
       tx.keeps_rule("the replica sends only the votes that it has cast", says_its_votes)
     proved require kept_says_its_votes
+
+    casts_in_view = after.rounds.all_changes(before.rounds, (key, old_round, new_round) => {
+      after.votes_in(key.0) or own_story(new_round) == own_story(old_round)
+    })
+
+    sends_in_view = after.outbox.all_changes(before.outbox, (_, _, message) => {
+      if message is some(:vote(vote)) { after.votes_in(vote.view) } else { true }
+    })
+
+    kept_in_view = tx.keeps_rule(
+      "the replica votes only in its current view, once that has begun",
+      casts_in_view and sends_in_view,
+    )
+    proved require kept_in_view
   }
 }
+
+fn Replica.votes_in(self, view: View) -> Bool { @is_active and @view == view }
+
+fn own_story(round: Round?) -> Story? { (try round).stories.get(group.own_member) }
 
 fn Replica.log_is_kept_by(self, new_plan: Plan) -> Bool {
   claim result == @log_is_in(new_plan.requests)

@@ -352,3 +352,26 @@ test "a view can't begin without a plan, or with one that drops a committed requ
 test "a round can't count its votes against a group of another size" {
   expect not is_allowed(replica => replica.rounds.put((0, 3), Round(5)))
 }
+
+fn back(edit replica: Replica, view: View, position: Position) {
+  var round = replica.round(view, position)
+  expect round.back("z")
+  replica.rounds.put((view, position), round)
+}
+
+test "the replica can't vote in a view that it has left, or that hasn't begun" {
+  expect is_allowed(replica => back(edit replica, 0, 3))
+  expect not is_allowed(replica => back(edit replica, 1, 3))
+  expect not is_allowed(replica => {
+    replica.move_to(1)
+    back(edit replica, each(0, 1), 3)
+  })
+}
+
+test "the replica can't send a vote from a view that it has left" {
+  expect is_allowed(replica => replica.move_to(1))
+  expect not is_allowed(replica => {
+    replica.move_to(1)
+    replica.broadcast(:vote(Vote { phase: :prepare, view: 0, position: 2, request: "y" }))
+  })
+}

@@ -6,8 +6,10 @@ part of replica
 // `votes` are the member's votes from before `view`. They bind the member as if it had sent each
 // one alone, but they don't move any request on.
 pub fn Replica.hear_report(edit self, member: Member, view: View, votes: [Vote]) -> Answer {
+  proved require member != group.own_member
   claim @builds_on(old self)
   claim @begins_safely(old self)
+  claim @votes_in_view(old self)
 
   report = Report.of(votes)
   if @reports.read((member, view), earlier => earlier == report) is some(is_repeat) {
@@ -89,8 +91,10 @@ fn latest_vote(key: (View, Position), round: Round, member: Member) -> Vote? {
 // The leader's first plan for a view is the one that stands. If it has to wait for reports, it's
 // checked again as each arrives.
 pub fn Replica.hear_plan(edit self, member: Member, view: View, requests: [Request]) -> Answer {
+  proved require member != group.own_member
   claim @builds_on(old self)
   claim @begins_safely(old self)
+  claim @votes_in_view(old self)
 
   if member != group.leader(@members(), view) { return :not_leader }
 
@@ -114,6 +118,7 @@ fn Replica.consider_plan(edit self, view: View, requests: [Request]) -> Answer {
   proved require @plans.row(view) is some(saved) and saved.requests == requests
   claim @builds_on(old self)
   claim @begins_safely(old self)
+  claim @votes_in_view(old self)
 
   if view == @view and @is_active { return :accepted }
 

@@ -3,8 +3,10 @@ part of replica
 
 // A vote is kept whatever its view, but only those in the current view move a request on.
 pub fn Replica.hear_vote(edit self, member: Member, vote: Vote) -> Answer {
+  proved require member != group.own_member
   claim @builds_on(old self)
   claim not @has_begun_since(old self)
+  claim @votes_in_view(old self)
 
   if vote.phase is :propose and member != group.leader(@members(), vote.view) { return :not_leader }
 
@@ -32,8 +34,9 @@ fn Replica.round(self, view: View, position: Position) -> Round {
 
 // Returns false if the vote contradicts an earlier one. Then it's listed, and doesn't count.
 fn Replica.count_vote(edit self, member: Member, vote: Vote) -> Bool {
+  proved require member != group.own_member
   claim @builds_on(old self)
-  claim @only_notes(old self)
+  claim @only_notes(old self, member)
 
   var round = @round(vote.view, vote.position)
   if round.count_vote(member, vote.phase, vote.request) is some(earlier) {
@@ -48,8 +51,9 @@ fn Replica.count_vote(edit self, member: Member, vote: Vote) -> Bool {
 
 // Holds a member to a vote that it says it has cast, without counting that vote.
 fn Replica.witness(edit self, member: Member, vote: Vote) {
+  proved require member != group.own_member
   claim @builds_on(old self)
-  claim @only_notes(old self)
+  claim @only_notes(old self, member)
 
   // Reports mostly repeat what's known, and then the round needn't be saved again.
   is_known = @story(member, vote) is some(story)
@@ -70,6 +74,7 @@ fn Replica.witness(edit self, member: Member, vote: Vote) {
 
 // Takes a position as far as its votes in the current view allow.
 fn Replica.advance(edit self, position: Position, proposal: Request?) -> Stage {
+  proved require @is_active
   claim @builds_on(old self)
   claim @only_votes(old self)
 

@@ -78,12 +78,43 @@ spec fn Replica.begins_safely(self, earlier: Replica) -> Bool {
   }
 }
 
-// It has only taken note of what a member said.
-spec fn Replica.only_notes(self, earlier: Replica) -> Bool {
+// ## Who votes, and when
+
+spec fn Replica.story_at(self, member: Member, key: (View, Position)) -> Story? {
+  (try @rounds.row(key)).stories.get(member)
+}
+
+// Any vote that the replica has cast or sent since then is for its current view, which has begun.
+spec fn Replica.votes_in_view(self, earlier: Replica) -> Bool {
+  casts_in_view = every key: (View, Position) {
+    @story_at(group.own_member, key) == earlier.story_at(group.own_member, key)
+      or (@is_active and key.0 == @view)
+  }
+
+  casts_in_view and every number: Int {
+    if @outbox.row(number) is some(:vote(vote)) and earlier.outbox.row(number) is none {
+      @is_active and vote.view == @view
+    }
+  }
+}
+
+// It has only taken note of what this member said.
+spec fn Replica.only_notes(self, earlier: Replica, member: Member) -> Bool {
   identical(self, Replica { ..earlier, rounds: @rounds, evidence: @evidence })
+    and @keeps_other_stories(earlier, member)
+}
+
+spec fn Replica.keeps_other_stories(self, earlier: Replica, member: Member) -> Bool {
+  every other: Member {
+    every key: (View, Position) {
+      other == member or @story_at(other, key) == earlier.story_at(other, key)
+    }
+  }
 }
 
 // It has only voted and committed, in the view that it was in.
 spec fn Replica.only_votes(self, earlier: Replica) -> Bool {
   identical(self, Replica { ..earlier, rounds: @rounds, log: @log, outbox: @outbox })
+    and @keeps_other_stories(earlier, group.own_member)
+    and @votes_in_view(earlier)
 }
