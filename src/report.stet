@@ -13,13 +13,40 @@ pub data Past {
 pub data Report { pasts: Map<Position, Past> = Map() }
 
 pub fn Report.of(votes: [Vote]) -> Report {
+  // It leaves no vote out, and makes none up.
+  claim every vote in votes { result.covers(vote) }
+  claim every named: Vote {
+    if result.names(named) {
+      any vote in votes { vote.implies(named) }
+    }
+  }
+
   var report = Report {}
-  for vote in votes { report.add(vote) }
+  for done, vote in votes {
+    invariant every earlier in votes[..done] { report.covers(earlier) }
+    invariant every named: Vote {
+      if report.names(named) {
+        any earlier in votes[..done] { earlier.implies(named) }
+      }
+    }
+
+    report.add(vote)
+  }
+
   report
 }
 
 // Votes may be added in any order. A vote to commit implies the vote to prepare before it.
 pub fn Report.add(edit self, vote: Vote) {
+  claim @covers(vote)
+  claim every other: Vote {
+    if (old self).covers(other) { @covers(other) }
+  }
+
+  claim every named: Vote {
+    if @names(named) { (old self).names(named) or vote.implies(named) }
+  }
+
   edit past = @pasts.get_or_insert(vote.position, Past {})
   edit latest = past.backed.get_or_insert(vote.request, vote.view)
   latest = max(latest, vote.view)
@@ -32,13 +59,36 @@ pub fn Report.add(edit self, vote: Vote) {
 
 // Returns the fewest votes that make up this report, by position and then by view.
 pub fn Report.votes(self) -> List<Vote> {
+  claim every vote in result { @names(vote) }
+  claim every vote: Vote {
+    if @needs(vote) { result.has(vote) }
+  }
+
   var votes = List<Vote>()
   for position, past in @pasts {
+    invariant every vote: Vote {
+      if @needs(vote) and not _rest.has(vote.position) { votes.has(vote) }
+    }
+
     if past.prepared is some(Prepared { view, request }) {
       votes.push(Vote { phase: :commit, view, position, request })
     }
 
+    spec so_far = votes
     for request, view in past.backed {
+      invariant every vote: Vote {
+        if so_far.has(vote) { votes.has(vote) }
+      }
+
+      invariant every vote: Vote {
+        if @needs(vote)
+            and vote.position == position
+            and vote.phase is :prepare
+            and not _rest.has(vote.request) {
+          votes.has(vote)
+        }
+      }
+
       if past.prepared != Prepared { view, request } {
         votes.push(Vote { phase: :prepare, view, position, request })
       }
@@ -57,9 +107,49 @@ pub fn Report.backed_since(self, position: Position, request: Request, view: Vie
 
 // Whether a member who had cast this vote could honestly go on to send this report.
 pub fn Report.admits(self, vote: Vote) -> Bool {
+  claim result == @shows(vote)
+
   if not @backed_since(vote.position, vote.request, vote.view) { return false }
   if vote.phase is not :commit { return true }
 
   prepared = @prepared_at(vote.position) else return false
   prepared.view > vote.view or prepared == Prepared { view: vote.view, request: vote.request }
+}
+
+// ## What a report says, for claims
+
+// The report has this very vote as the latest for its request, or as the latest to commit.
+pub spec fn Report.names(self, vote: Vote) -> Bool {
+  past = @pasts.get(vote.position) else return false
+  if vote.phase is :commit {
+    past.prepared is some(prepared)
+      and prepared.view == vote.view
+      and prepared.request == vote.request
+  } else {
+    past.backed.get(vote.request) == vote.view
+  }
+}
+
+// It names the vote, and no other vote that it names implies this one.
+pub spec fn Report.needs(self, vote: Vote) -> Bool {
+  @names(vote)
+    and (vote.phase is :commit
+      or (vote.phase is :prepare and not @names(Vote { ..vote, phase: :commit })))
+}
+
+// It has a vote for the request from that view or later, and likewise a vote to commit if it's one.
+pub spec fn Report.covers(self, vote: Vote) -> Bool {
+  past = @pasts.get(vote.position) else return false
+  past.backed.get(vote.request) is some(latest)
+    and latest >= vote.view
+    and (vote.phase is not :commit
+      or (past.prepared is some(prepared) and prepared.view >= vote.view))
+}
+
+// It has the vote, or one from a later view that replaces it.
+pub spec fn Report.shows(self, vote: Vote) -> Bool {
+  @covers(vote)
+    and (vote.phase is not :commit
+      or @names(vote)
+      or (@pasts.get(vote.position)?.prepared is some(prepared) and prepared.view > vote.view))
 }

@@ -20,3 +20,11 @@ pub table Phase | word: Str {
 }
 
 pub data Vote { phase: Phase, view: View, position: Position, request: Request }
+
+// Whoever has cast this vote has cast the other too, since a vote to commit follows one to prepare.
+pub spec fn Vote.implies(self, other: Vote) -> Bool {
+  @view == other.view
+    and @position == other.position
+    and @request == other.request
+    and (@phase is :commit or other.phase is not :commit)
+}
