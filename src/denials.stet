@@ -32,10 +32,7 @@ fn Replica.check_report(edit self, member: Member, view: View, report: Report) {
   earlier_reports = @reports.all().under(member).before((member, view)).reversed().limit(1).keys()
   previous: View = if earlier_reports.first() is some(key) { key.1 } else { 0 }
   var earlier_votes = @reports.get((member, previous))?.votes() else []
-  for row in @rounds.all().from(previous).before(view) {
-    if latest_vote(row.key(), row.value(), member) is some(vote) { earlier_votes.push(vote) }
-  }
-
+  earlier_votes.append(@votes_between(member, previous, view))
   if first_denied(report, earlier_votes) is some(vote) {
     @evidence.add(member, :denies(view, vote))
   }

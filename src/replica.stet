@@ -1,6 +1,6 @@
 // The replica's saved state, and the rules that every change to it has to follow. Its parts say
 // what each message does, and nothing in them waits.
-part voting, view_change, denials, proofs/steps
+part voting, view_change, denials, proofs/steps, proofs/views
 
 import server/saved_state
 import server/store
@@ -131,6 +131,12 @@ pub Replica is saved_state.Stored {
       casts_in_view and sends_in_view,
     )
     proved require kept_in_view
+
+    // These rules would cost too much to check as it runs, so they're only proved. The `if` leaves
+    // out the tests that break a rule on purpose.
+    if not tx.skips_proof {
+      proved require after.reports_truly(before)
+    }
   }
 }
 

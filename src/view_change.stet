@@ -10,6 +10,7 @@ pub fn Replica.hear_report(edit self, member: Member, view: View, votes: [Vote])
   claim @builds_on(old self)
   claim @begins_safely(old self)
   claim @votes_in_view(old self)
+  claim @reports_truly(old self)
 
   report = Report.of(votes)
   if @reports.read((member, view), earlier => earlier == report) is some(is_repeat) {
@@ -69,15 +70,45 @@ fn wanted_view(members: GroupSize, callers_views: [View]) -> View {
 
 // Stops voting under the current leader, and tells the others what the replica has voted for.
 fn Replica.move_to(edit self, view: View) {
-  var report = Report {}
-  for row in @rounds.all().before(view) {
-    if latest_vote(row.key(), row.value(), group.own_member) is some(vote) { report.add(vote) }
+  claim @reports.row((group.own_member, view)) is some(report)
+    and (old self).is_true_report(group.own_member, view, report)
+
+  report = Report.of(@votes_between(group.own_member, 0, view))
+  prove every vote: Vote {
+    if vote.view < view and @has_said(group.own_member, vote) { report.covers(vote) }
   }
+
+  proof covering_report_is_true(self, group.own_member, view, report)
 
   @view = view
   @is_active = false
   @reports.insert((group.own_member, view), report)
   @broadcast(:report(view))
+}
+
+// Returns the member's latest vote in each round, from view `first` up to but not including `end`.
+fn Replica.votes_between(self, member: Member, first: View, end: View) -> List<Vote> {
+  claim every vote in result { first <= vote.view < end and @has_said(member, vote) }
+  claim every said: Vote {
+    if first <= said.view < end and @has_said(member, said) {
+      any vote in result { vote.implies(said) }
+    }
+  }
+
+  var votes = List<Vote>()
+  for row in @rounds.all().from(first).before(end) {
+    invariant every said: Vote {
+      if first <= said.view < end
+          and @has_said(member, said)
+          and _rest.rows_left().get((said.view, said.position)) is none {
+        any vote in votes { vote.implies(said) }
+      }
+    }
+
+    if latest_vote(row.key(), row.value(), member) is some(vote) { votes.push(vote) }
+  }
+
+  votes
 }
 
 fn latest_vote(key: (View, Position), round: Round, member: Member) -> Vote? {
@@ -118,7 +149,7 @@ fn Replica.consider_plan(edit self, view: View, requests: [Request]) -> Answer {
   proved require @plans.row(view) is some(saved) and saved.requests == requests
   claim @builds_on(old self)
   claim @begins_safely(old self)
-  claim @votes_in_view(old self)
+  claim @only_votes(Replica { ..old self, is_active: @is_active })
 
   if view == @view and @is_active { return :accepted }
 
