@@ -29,10 +29,7 @@ pub fn check(
   claim (result is :drops(_)) == not keeps_committed
 
   // A plan is accepted exactly when it also has the reports' support, even beyond its end.
-  claim (result is :accepted)
-    == (keeps_committed and 3 * reports.size > 2 * members and every position in 1..=max_position {
-      is_supported(members, reports, position, plan.get(position - 1))
-    })
+  claim (result is :accepted) == (keeps_committed and has_support(members, plan, reports))
 
   for (position, request) in committed {
     if plan.get(position - 1) != request { return :drops(position) }
@@ -47,6 +44,14 @@ pub fn check(
   }
 
   :accepted
+}
+
+pub spec fn has_support(members: GroupSize, plan: [Request], reports: [Report]) -> Bool {
+  3 * reports.size > 2 * members
+    and reports.size <= 1 << 48
+    and every position in 1..=max_position {
+      is_supported(members, reports, position, plan.get(position - 1))
+    }
 }
 
 // `entry` is none if the plan ends before the position, which leaves it open to a new proposal.
@@ -99,7 +104,7 @@ spec fn upholds(report: Report, position: Position, decided: Prepared) -> Bool {
 }
 
 // What holds of the reports once a request has committed at any member, while the liars are few.
-spec fn follow_decision(
+pub spec fn follow_decision(
   members: GroupSize,
   reports: [Report],
   position: Position,
@@ -130,6 +135,19 @@ pub proof fn accepted_plan_keeps_decision(
   claim if check(members, plan, committed, reports) is :accepted {
     plan.get(position - 1) == decided.request
   }
+
+  supported_plan_keeps_decision(members, plan, reports, position, decided)
+}
+
+pub proof fn supported_plan_keeps_decision(
+  members: GroupSize,
+  plan: [Request],
+  reports: [Report],
+  position: Position,
+  decided: Prepared,
+) {
+  require reports.size <= 1 << 48, follow_decision(members, reports, position, decided)
+  claim if has_support(members, plan, reports) { plan.get(position - 1) == decided.request }
 
   // To drop it, the plan would have to find the position free, or else carry a rival over.
   decided_is_not_free(members, reports, position, decided)

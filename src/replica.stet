@@ -7,7 +7,7 @@ import server/store
 import ./evidence { Evidence }
 import ./group { GroupSize, Member, View }
 import ./plan
-import ./report { Report }
+import ./report { Prepared, Report }
 import ./round { Round, Stage, Story }
 import ./vote { Phase, Position, Request, Vote }
 
@@ -136,6 +136,8 @@ pub Replica is saved_state.Stored {
     // out the tests that break a rule on purpose.
     if not tx.skips_proof {
       proved require after.reports_truly(before)
+      proved require after.moves_when_asked(before)
+      proved require after.begins_with_support(before)
     }
   }
 }

@@ -9,8 +9,10 @@ pub fn Replica.hear_report(edit self, member: Member, view: View, votes: [Vote])
   proved require member != group.own_member
   claim @builds_on(old self)
   claim @begins_safely(old self)
+  claim @begins_with_support(old self)
   claim @votes_in_view(old self)
   claim @reports_truly(old self)
+  claim @moves_when_asked(old self)
 
   report = Report.of(votes)
   if @reports.read((member, view), earlier => earlier == report) is some(is_repeat) {
@@ -31,8 +33,7 @@ pub fn Replica.hear_report(edit self, member: Member, view: View, votes: [Vote])
   @reports.insert((member, view), report)
   @hold_to_report(member, view, report, votes)
 
-  callers_views = List.filled_by(@members() - 1, i => @latest_report_view(i + 1))
-  wanted = wanted_view(@members(), callers_views)
+  wanted = @latest_wanted_view()
   if wanted > @view { @move_to(wanted) }
   if view == @view and @plans.get(view) is some(waiting) {
     _ = @consider_plan(view, waiting.requests)
@@ -45,8 +46,19 @@ fn Replica.standing_in(self, view: View) -> Answer {
   if view < @view { :stale } else if view > @view { :early } else { :reported }
 }
 
+fn Replica.latest_wanted_view(self) -> View {
+  claim result == 0 or @is_wanted(result)
+
+  callers_views = List.filled_by(@members() - 1, i => @latest_report_view(i + 1))
+  wanted_view(@members(), callers_views)
+}
+
 // No report is for view 0, so that stands for a member who has sent none.
 fn Replica.latest_report_view(self, member: Member) -> View {
+  claim every view: View {
+    view == 0 or (result >= view) == @has_asked_for(member, view)
+  }
+
   latest = @reports.all().under(member).reversed().limit(1).keys()
   if latest.first() is some((_, view)) { view } else { 0 }
 }
@@ -125,6 +137,7 @@ pub fn Replica.hear_plan(edit self, member: Member, view: View, requests: [Reque
   proved require member != group.own_member
   claim @builds_on(old self)
   claim @begins_safely(old self)
+  claim @begins_with_support(old self)
   claim @votes_in_view(old self)
 
   if member != group.leader(@members(), view) { return :not_leader }
@@ -149,11 +162,12 @@ fn Replica.consider_plan(edit self, view: View, requests: [Request]) -> Answer {
   proved require @plans.row(view) is some(saved) and saved.requests == requests
   claim @builds_on(old self)
   claim @begins_safely(old self)
+  claim @begins_with_support(old self)
   claim @only_votes(Replica { ..old self, is_active: @is_active })
 
   if view == @view and @is_active { return :accepted }
 
-  reports = List.filled_by(@members(), member => @reports.get((member, view))).filter_map(it => it)
+  reports = @gather_reports(view)
   match plan.check(@members(), requests, @committed(), reports) {
     :accepted => {
       @begin_view(view, requests)
@@ -163,6 +177,22 @@ fn Replica.consider_plan(edit self, view: View, requests: [Request]) -> Answer {
     :too_few_reports => :too_few_reports
     :unsupported(position) => :unsupported(position, is_final: reports.size == @members())
   }
+}
+
+fn Replica.gather_reports(self, view: View) -> List<Report> {
+  claim @group_size is some(members) and identical(result[..], @reports_in(members, view))
+
+  var reports = List<Report>()
+  for member in 0..@members() {
+    invariant identical(
+      reports[..],
+      range_list(0, member).filter_map(done => @reports.row((done, view))),
+    )
+
+    if @reports.get((member, view)) is some(report) { reports.push(report) }
+  }
+
+  reports
 }
 
 fn Replica.committed(self) -> List<(Position, Request)> {

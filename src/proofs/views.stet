@@ -57,3 +57,57 @@ proof fn covering_report_is_true(replica: Replica, member: Member, view: View, r
     }
   }
 }
+
+// ## Changing the view
+
+spec fn Replica.has_asked_for(self, member: Member, view: View) -> Bool {
+  any later: View { later >= view and @reports.row((member, later)) is not none }
+}
+
+// **No coups.** The view changes only once a third of the group, not counting the replica, have
+// each asked for that view or a later one. The liars are fewer than a third.
+spec fn Replica.moves_when_asked(self, earlier: Replica) -> Bool {
+  @view == earlier.view or @is_wanted(@view)
+}
+
+spec fn Replica.is_wanted(self, view: View) -> Bool {
+  @group_size is some(members)
+    and 3 * range_list(1, members).count(member => @has_asked_for(member, view)) >= members
+}
+
+// ## Beginning a view
+
+// Each member's report for just this view, if it has sent one.
+spec fn Replica.reports_in(self, members: GroupSize, view: View) -> [Report] {
+  range_list(0, members).filter_map(member => @reports.row((member, view)))
+}
+
+// **A view begins only with a plan that its reports support.**
+spec fn Replica.begins_with_support(self, earlier: Replica) -> Bool {
+  if @has_begun_since(earlier) {
+    @group_size is some(members)
+      and @plans.row(@view) is some(begun)
+      and plan.has_support(members, begun.requests, @reports_in(members, @view))
+  }
+}
+
+// **So no view begins with a plan that drops what may have committed elsewhere.**
+pub proof fn begun_view_keeps_decision(
+  before: Replica,
+  after: Replica,
+  members: GroupSize,
+  position: Position,
+  decided: Prepared,
+) {
+  spec reports = after.reports_in(members, after.view)
+
+  require after.has_begun_since(before), after.begins_with_support(before)
+  require after.group_size == members, plan.follow_decision(members, reports, position, decided)
+
+  claim after.plans.row(after.view) is some(begun)
+    and begun.requests.get(position - 1) == decided.request
+
+  if after.plans.row(after.view) is some(begun) {
+    plan.supported_plan_keeps_decision(members, begun.requests, reports, position, decided)
+  }
+}
