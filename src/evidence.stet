@@ -39,6 +39,26 @@ pub Evidence is store.Tables
 pub fn Evidence.new() -> Evidence { Evidence {} }
 
 pub fn Evidence.add(edit self, member: Member, conflict: Conflict) {
-  (number, contradiction) = (@listed.size() + 1, Contradiction { member, conflict })
-  if not @listed.has_conflict(number, contradiction) { @listed.insert(number, contradiction) }
+  claim @lists(member)
+  claim @adds_only_for(old self, member)
+
+  if @listed.find(keys => keys.subject, (member, subject_of(conflict))) is none {
+    @listed.insert(@listed.size() + 1, Contradiction { member, conflict })
+  }
+}
+
+pub spec fn Evidence.lists(self, member: Member) -> Bool {
+  any number: Int { @listed.row(number)?.member == member }
+}
+
+pub spec fn Evidence.keeps(self, earlier: Evidence) -> Bool {
+  every number: Int {
+    earlier.listed.row(number) is none or @listed.row(number) == earlier.listed.row(number)
+  }
+}
+
+pub spec fn Evidence.adds_only_for(self, earlier: Evidence, member: Member) -> Bool {
+  @keeps(earlier) and every other: Member {
+    @lists(other) == earlier.lists(other) or (other == member and @lists(other))
+  }
 }

@@ -93,6 +93,7 @@ fn parse_request(word: Str) -> Request { Request.of(word) else fail ParseError.b
 // Gives the replica a member's message, and returns the reply.
 pub fn deliver(edit replica: Replica, member: Member, message: Message) -> Text {
   require member != group.own_member
+  claim replica.heard_only(old replica, member)
 
   answer_text(match message {
     :vote(vote) => replica.hear_vote(member, vote)

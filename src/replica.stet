@@ -1,6 +1,6 @@
 // The replica's saved state, and the rules that every change to it has to follow. Its parts say
 // what each message does, and nothing in them waits.
-part voting, view_change, denials, proofs/steps, proofs/views
+part voting, view_change, denials, proofs/steps, proofs/views, proofs/records
 
 import server/saved_state
 import server/store
@@ -138,6 +138,7 @@ pub Replica is saved_state.Stored {
       proved require after.reports_truly(before)
       proved require after.moves_when_asked(before)
       proved require after.begins_with_support(before)
+      proved require after.remembers(before)
     }
   }
 }

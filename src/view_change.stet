@@ -13,6 +13,7 @@ pub fn Replica.hear_report(edit self, member: Member, view: View, votes: [Vote])
   claim @votes_in_view(old self)
   claim @reports_truly(old self)
   claim @moves_when_asked(old self)
+  claim @remembers(old self) and @heard_only(old self, member)
 
   report = Report.of(votes)
   if @reports.read((member, view), earlier => earlier == report) is some(is_repeat) {
@@ -139,6 +140,7 @@ pub fn Replica.hear_plan(edit self, member: Member, view: View, requests: [Reque
   claim @begins_safely(old self)
   claim @begins_with_support(old self)
   claim @votes_in_view(old self)
+  claim @remembers(old self) and @heard_only(old self, member)
 
   if member != group.leader(@members(), view) { return :not_leader }
 

@@ -7,6 +7,7 @@ pub fn Replica.hear_vote(edit self, member: Member, vote: Vote) -> Answer {
   claim @builds_on(old self)
   claim not @has_begun_since(old self)
   claim @votes_in_view(old self)
+  claim @remembers(old self) and @heard_only(old self, member)
 
   if vote.phase is :propose and member != group.leader(@members(), vote.view) { return :not_leader }
 

@@ -102,6 +102,8 @@ spec fn Replica.votes_in_view(self, earlier: Replica) -> Bool {
 spec fn Replica.only_notes(self, earlier: Replica, member: Member) -> Bool {
   identical(self, Replica { ..earlier, rounds: @rounds, evidence: @evidence })
     and @keeps_other_stories(earlier, member)
+    and @evidence.adds_only_for(earlier.evidence, member)
+    and @keeps_votes(earlier, member)
 }
 
 spec fn Replica.keeps_other_stories(self, earlier: Replica, member: Member) -> Bool {

@@ -1,13 +1,6 @@
 // Rule 4: what the replica reports, and what it takes for a view to change or begin.
 part of replica
 
-// Whether the replica has kept this vote of the member's, sent alone or in a report.
-spec fn Replica.has_said(self, member: Member, vote: Vote) -> Bool {
-  @story_at(member, (vote.view, vote.position)) is some(story)
-    and story.request == vote.request
-    and (vote.phase is not :commit or story.has_committed or story.has_reported_commit)
-}
-
 // The report shows each of the member's votes from before its view, and makes none up.
 spec fn Replica.is_true_report(self, member: Member, view: View, report: Report) -> Bool {
   shows_all = every vote: Vote {
