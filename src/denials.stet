@@ -27,6 +27,17 @@ fn Replica.hold_to_report(edit self, member: Member, view: View, report: Report,
   @check_report(member, view, report)
 }
 
+// The same report in other words may name more of the votes that its latest ones replaced.
+fn Replica.hold_to_rewording(edit self, member: Member, votes: [Vote]) {
+  proved require member != group.own_member
+  claim @builds_on(old self)
+  claim @only_notes(old self, member)
+
+  for vote in votes {
+    if @spend_on_vote(member, vote) { @witness(member, vote) }
+  }
+}
+
 // Checks a report against the member's reports on either side, and the votes since the earlier.
 fn Replica.check_report(edit self, member: Member, view: View, report: Report) {
   earlier_reports = @reports.all().under(member).before((member, view)).reversed().limit(1).keys()

@@ -7,13 +7,7 @@ part of replica
 // one alone, but they don't move any request on.
 pub fn Replica.hear_report(edit self, member: Member, view: View, votes: [Vote]) -> Answer {
   proved require member != group.own_member
-  claim @builds_on(old self)
-  claim @begins_safely(old self)
-  claim @begins_with_support(old self)
-  claim @votes_in_view(old self)
-  claim @reports_truly(old self)
-  claim @moves_when_asked(old self)
-  claim @remembers(old self) and @heard_only(old self, member)
+  claim @keeps_rules(old self) and @heard_only(old self, member)
 
   report = Report.of(votes)
   if @reports.read((member, view), earlier => earlier == report) is some(is_repeat) {
@@ -22,25 +16,33 @@ pub fn Replica.hear_report(edit self, member: Member, view: View, votes: [Vote])
       return :contradiction
     }
 
-    // The same report in other words may name more of the votes that its latest ones replaced.
-    for vote in votes {
-      if @spend_on_vote(member, vote) { @witness(member, vote) }
-    }
-
+    @hold_to_rewording(member, votes)
     return @standing_in(view)
   }
 
   if not @spend(member, 1 + votes.size) { return :over_quota }
   @reports.insert((member, view), report)
   @hold_to_report(member, view, report, votes)
+  @act_on_report(view)
+  @standing_in(view)
+}
 
-  wanted = @latest_wanted_view()
-  if wanted > @view { @move_to(wanted) }
+// A new report may move the replica on, or be the one that a plan was waiting for.
+fn Replica.act_on_report(edit self, view: View) {
+  claim @keeps_rules(old self) and @heard_only(old self, group.own_member)
+
+  @follow_callers()
   if view == @view and @plans.get(view) is some(waiting) {
     _ = @consider_plan(view, waiting.requests)
   }
+}
 
-  @standing_in(view)
+fn Replica.follow_callers(edit self) {
+  claim @keeps_rules(old self) and @heard_only(old self, group.own_member)
+  claim identical(self, old self) or @only_moves(old self)
+
+  wanted = @latest_wanted_view()
+  if wanted > @view { @move_to(wanted) }
 }
 
 fn Replica.standing_in(self, view: View) -> Answer {
@@ -85,6 +87,7 @@ fn wanted_view(members: GroupSize, callers_views: [View]) -> View {
 fn Replica.move_to(edit self, view: View) {
   claim @reports.row((group.own_member, view)) is some(report)
     and (old self).is_true_report(group.own_member, view, report)
+  claim @view == view and @only_moves(old self)
 
   report = Report.of(@votes_between(group.own_member, 0, view))
   prove every vote: Vote {
@@ -136,11 +139,7 @@ fn latest_vote(key: (View, Position), round: Round, member: Member) -> Vote? {
 // checked again as each arrives.
 pub fn Replica.hear_plan(edit self, member: Member, view: View, requests: [Request]) -> Answer {
   proved require member != group.own_member
-  claim @builds_on(old self)
-  claim @begins_safely(old self)
-  claim @begins_with_support(old self)
-  claim @votes_in_view(old self)
-  claim @remembers(old self) and @heard_only(old self, member)
+  claim @keeps_rules(old self) and @heard_only(old self, member)
 
   if member != group.leader(@members(), view) { return :not_leader }
 
@@ -152,19 +151,25 @@ pub fn Replica.hear_plan(edit self, member: Member, view: View, requests: [Reque
   } else {
     if not @spend(member, 1 + requests.size) { return :over_quota }
     @plans.insert(view, Plan { requests })
-    for index, request in requests {
-      _ = @count_vote(member, Vote { phase: :propose, view, position: index + 1, request })
-    }
+    @count_proposals(member, view, requests)
   }
 
   if view < @view { :stale } else { @consider_plan(view, requests) }
 }
 
+fn Replica.count_proposals(edit self, leader: Member, view: View, requests: [Request]) {
+  proved require leader != group.own_member
+  claim @builds_on(old self)
+  claim @only_notes(old self, leader)
+
+  for index, request in requests {
+    _ = @count_vote(leader, Vote { phase: :propose, view, position: index + 1, request })
+  }
+}
+
 fn Replica.consider_plan(edit self, view: View, requests: [Request]) -> Answer {
   proved require @plans.row(view) is some(saved) and saved.requests == requests
-  claim @builds_on(old self)
-  claim @begins_safely(old self)
-  claim @begins_with_support(old self)
+  claim @keeps_rules(old self)
   claim @only_votes(Replica { ..old self, is_active: @is_active })
 
   if view == @view and @is_active { return :accepted }

@@ -4,10 +4,7 @@ part of replica
 // A vote is kept whatever its view, but only those in the current view move a request on.
 pub fn Replica.hear_vote(edit self, member: Member, vote: Vote) -> Answer {
   proved require member != group.own_member
-  claim @builds_on(old self)
-  claim not @has_begun_since(old self)
-  claim @votes_in_view(old self)
-  claim @remembers(old self) and @heard_only(old self, member)
+  claim @keeps_rules(old self) and @heard_only(old self, member)
 
   if vote.phase is :propose and member != group.leader(@members(), vote.view) { return :not_leader }
 

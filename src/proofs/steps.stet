@@ -1,6 +1,17 @@
 // What each step of a change keeps true, so that the rules in replica.stet can be proved.
 part of replica
 
+// All that the rules ask of a whole change.
+spec fn Replica.keeps_rules(self, earlier: Replica) -> Bool {
+  @builds_on(earlier)
+    and @begins_safely(earlier)
+    and @votes_in_view(earlier)
+    and @reports_truly(earlier)
+    and @moves_when_asked(earlier)
+    and @begins_with_support(earlier)
+    and @remembers(earlier)
+}
+
 spec fn Replica.builds_on(self, earlier: Replica) -> Bool {
   @keeps_rounds(earlier)
     and @keeps_log(earlier)
@@ -100,7 +111,7 @@ spec fn Replica.votes_in_view(self, earlier: Replica) -> Bool {
 
 // It has only taken note of what this member said.
 spec fn Replica.only_notes(self, earlier: Replica, member: Member) -> Bool {
-  identical(self, Replica { ..earlier, rounds: @rounds, evidence: @evidence })
+  identical(self, Replica { ..earlier, rounds: @rounds, evidence: @evidence, spent: @spent })
     and @keeps_other_stories(earlier, member)
     and @evidence.adds_only_for(earlier.evidence, member)
     and @keeps_votes(earlier, member)
@@ -119,4 +130,23 @@ spec fn Replica.only_votes(self, earlier: Replica) -> Bool {
   identical(self, Replica { ..earlier, rounds: @rounds, log: @log, outbox: @outbox })
     and @keeps_other_stories(earlier, group.own_member)
     and @votes_in_view(earlier)
+}
+
+// It has only moved to another view, and reported.
+spec fn Replica.only_moves(self, earlier: Replica) -> Bool {
+  identical(self, Replica {
+    ..earlier,
+    view: @view,
+    is_active: false,
+    reports: @reports,
+    outbox: @outbox,
+  })
+    and @reports.differs_only_at(earlier.reports, (group.own_member, @view))
+    and earlier.reports.row((group.own_member, @view)) is none
+    and every number: Int {
+      @outbox.row(number) == earlier.outbox.row(number)
+        or (earlier.outbox.row(number) is none
+          and @outbox.row(number) is some(:report(view))
+          and view == @view)
+    }
 }
