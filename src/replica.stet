@@ -1,9 +1,10 @@
 // The replica's saved state, and the rules that every change to it has to follow. Its parts say
 // what each message does, and nothing in them waits.
-part voting, view_change, denials, proofs/steps, proofs/views, proofs/records
+part voting, view_change, denials, proofs/steps, proofs/views, proofs/records, proofs/honesty
 
 import server/saved_state
 import server/store
+import ./conduct { Conduct }
 import ./evidence { Evidence }
 import ./group { GroupSize, Member, View }
 import ./plan

@@ -13,16 +13,11 @@ pub data Past {
 pub data Report { pasts: Map<Position, Past> = Map() }
 
 pub fn Report.of(votes: [Vote]) -> Report {
-  // It leaves no vote out, and makes none up.
-  claim every vote in votes { result.covers(vote) }
-  claim every named: Vote {
-    if result.names(named) {
-      any vote in votes { vote.implies(named) }
-    }
-  }
+  claim result.is_made_of(votes)
 
   var report = Report {}
   for done, vote in votes {
+    invariant report.has_no_blanks()
     invariant every earlier in votes[..done] { report.covers(earlier) }
     invariant every named: Vote {
       if report.names(named) {
@@ -39,6 +34,7 @@ pub fn Report.of(votes: [Vote]) -> Report {
 // Votes may be added in any order. A vote to commit implies the vote to prepare before it.
 pub fn Report.add(edit self, vote: Vote) {
   claim @covers(vote)
+  claim if (old self).has_no_blanks() { @has_no_blanks() }
   claim every other: Vote {
     if (old self).covers(other) { @covers(other) }
   }
@@ -152,4 +148,69 @@ pub spec fn Report.shows(self, vote: Vote) -> Bool {
     and (vote.phase is not :commit
       or @names(vote)
       or (@pasts.get(vote.position)?.prepared is some(prepared) and prepared.view > vote.view))
+}
+
+// It leaves none of the votes out, and makes none up.
+pub spec fn Report.is_made_of(self, votes: [Vote]) -> Bool {
+  covers_all = every vote in votes { @covers(vote) }
+  covers_all and @has_no_blanks() and every named: Vote {
+    if @names(named) {
+      any vote in votes { vote.implies(named) }
+    }
+  }
+}
+
+pub spec fn Report.has_no_blanks(self) -> Bool {
+  every position: Position {
+    if @pasts.get(position) is some(past) { not past.backed.is_empty() }
+  }
+}
+
+// It shows every vote in the other report.
+pub spec fn Report.carries(self, other: Report) -> Bool {
+  every vote: Vote {
+    if other.names(vote) { @shows(vote) }
+  }
+}
+
+pub proof fn mutual_reports_are_equal(first: Report, second: Report) {
+  require first.has_no_blanks(), second.has_no_blanks()
+  require first.carries(second), second.carries(first)
+  claim first == second
+
+  prove every position: Position { first.pasts.get(position) == second.pasts.get(position) } by {
+    carried_past(first, second, position)
+    carried_past(second, first, position)
+  }
+}
+
+proof fn carried_past(later: Report, earlier: Report, position: Position) {
+  require later.carries(earlier), earlier.has_no_blanks()
+  claim if earlier.pasts.get(position) is some(was) {
+    later.pasts.get(position) is some(now)
+      and (was.prepared is none
+        or now.prepared == was.prepared
+        or (was.prepared is some(a) and now.prepared is some(b) and b.view > a.view))
+      and every request: Request {
+        if was.backed.get(request) is some(view) {
+          now.backed.get(request) is some(latest) and latest >= view
+        }
+      }
+  }
+
+  if earlier.pasts.get(position) is some(was) {
+    prove every request: Request {
+      if was.backed.get(request) is some(view) {
+        later.shows(Vote { phase: :prepare, view, position, request })
+      }
+    }
+
+    if was.backed.entry_list().first() is some(entry) {
+      prove later.shows(Vote { phase: :prepare, view: entry.value, position, request: entry.key })
+    }
+
+    if was.prepared is some(Prepared { view, request }) {
+      prove later.shows(Vote { phase: :commit, view, position, request })
+    }
+  }
 }
