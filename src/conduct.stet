@@ -15,6 +15,10 @@ pub spec fn Conduct.has_cast(self, vote: Vote) -> Bool {
     and (vote.phase is not :commit or cast.has_committed)
 }
 
+pub spec fn Conduct.has_cast_all(self, votes: [Vote]) -> Bool {
+  every vote in votes { @has_cast(vote) }
+}
+
 // A plan is also a proposal of each of its requests.
 pub spec fn Conduct.has_planned(self, view: View, requests: [Request]) -> Bool {
   @plans.get(view) is some(plan) and plan == requests and every position: Position {

@@ -10,6 +10,7 @@ pub fn Replica.recheck_report(edit self, member: Member, view: View) {
   proved require member != group.own_member
   claim @builds_on(old self)
   claim @only_notes(old self, member)
+  claim @is_fair_to(old self, member, [])
 
   report = @reports.get((member, view)) else panic("reports are kept")
   @hold_to_report(member, view, report, report.votes())
@@ -18,9 +19,10 @@ pub fn Replica.recheck_report(edit self, member: Member, view: View) {
 // Binds a member to a stored report, and to the votes that it was made of. Storing it first keeps
 // those votes from being compared with a later report in its place.
 fn Replica.hold_to_report(edit self, member: Member, view: View, report: Report, votes: [Vote]) {
-  proved require member != group.own_member
+  proved require member != group.own_member, identical(@reports.row((member, view)), some(report))
   claim @builds_on(old self)
   claim @only_notes(old self, member)
+  claim @is_fair_to(old self, member, votes)
 
   for vote in votes { @witness(member, vote) }
 
@@ -32,6 +34,7 @@ fn Replica.hold_to_rewording(edit self, member: Member, votes: [Vote]) {
   proved require member != group.own_member
   claim @builds_on(old self)
   claim @only_notes(old self, member)
+  claim @is_fair_to(old self, member, votes)
 
   for vote in votes {
     if @spend_on_vote(member, vote) { @witness(member, vote) }
@@ -40,6 +43,10 @@ fn Replica.hold_to_rewording(edit self, member: Member, votes: [Vote]) {
 
 // Checks a report against the member's reports on either side, and the votes since the earlier.
 fn Replica.check_report(edit self, member: Member, view: View, report: Report) {
+  proved require identical(@reports.row((member, view)), some(report))
+  claim @only_lists(old self, member)
+  claim @is_fair_to(old self, member, [])
+
   earlier_reports = @reports.all().under(member).before((member, view)).reversed().limit(1).keys()
   previous: View = if earlier_reports.first() is some(key) { key.1 } else { 0 }
   var earlier_votes = @reports.get((member, previous))?.votes() else []
@@ -53,6 +60,9 @@ fn Replica.check_report(edit self, member: Member, view: View, report: Report) {
 
 // Checks votes against the member's first report for a view after `view`.
 fn Replica.check_next_report(edit self, member: Member, view: View, votes: [Vote]) {
+  claim @only_lists(old self, member)
+  claim if votes.all(vote => vote.view <= view) { @is_fair_to(old self, member, votes) }
+
   later = @reports.all().under(member).after((member, view)).limit(1).keys()
   key = later.first() else return
   if @reports.read(key, report => first_denied(report, votes)) is some(some(vote)) {

@@ -1,4 +1,5 @@
 // The lines that callers send, and the lines that they get. README.md describes them.
+import ./conduct { Conduct }
 import ./evidence { Conflict }
 import ./group { Member, View }
 import ./replica { Answer, Broadcast, Replica }
@@ -95,11 +96,30 @@ pub fn deliver(edit replica: Replica, member: Member, message: Message) -> Text 
   require member != group.own_member
   claim replica.heard_only(old replica, member)
 
+  // **An honest member is never listed,** whatever the others send, and in whatever order.
+  claim every caller: Member {
+    every honest: Conduct {
+      if caller != group.own_member
+          and (old replica).trusts(caller, honest)
+          and (caller != member or is_true(message, honest)) {
+        replica.trusts(caller, honest)
+      }
+    }
+  }
+
   answer_text(match message {
     :vote(vote) => replica.hear_vote(member, vote)
     :report(view, votes) => replica.hear_report(member, view, votes)
     :plan(view, requests) => replica.hear_plan(member, view, requests)
   })
+}
+
+spec fn is_true(message: Message, honest: Conduct) -> Bool {
+  match message {
+    :vote(vote) => honest.has_cast(vote)
+    :report(view, votes) => honest.may_report(view, votes)
+    :plan(view, requests) => honest.has_planned(view, requests)
+  }
 }
 
 fn answer_text(answer: Answer) -> Text {

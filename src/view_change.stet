@@ -8,10 +8,31 @@ part of replica
 pub fn Replica.hear_report(edit self, member: Member, view: View, votes: [Vote]) -> Answer {
   proved require member != group.own_member
   claim @keeps_rules(old self) and @heard_only(old self, member)
+  claim every honest: Conduct {
+    if (old self).trusts(member, honest) and honest.may_report(view, votes) {
+      @trusts(member, honest)
+    }
+  }
 
   report = Report.of(votes)
+  prove every honest: Conduct {
+    if honest.may_report(view, votes) { honest.is_told_by(view, report) }
+  } by {
+    conduct.honest_report_tells_all(honest, view, votes, report)
+  }
+
   if @reports.read((member, view), earlier => earlier == report) is some(is_repeat) {
     if not is_repeat {
+      prove every honest: Conduct {
+        not (@trusts(member, honest) and honest.may_report(view, votes))
+      } by {
+        if @trusts(member, honest)
+            and honest.may_report(view, votes)
+            and @reports.row((member, view)) is some(earlier) {
+          conduct.honest_reports_agree(honest, view, earlier, report)
+        }
+      }
+
       @evidence.add(member, :reports(view))
       return :contradiction
     }
@@ -140,6 +161,11 @@ fn latest_vote(key: (View, Position), round: Round, member: Member) -> Vote? {
 pub fn Replica.hear_plan(edit self, member: Member, view: View, requests: [Request]) -> Answer {
   proved require member != group.own_member
   claim @keeps_rules(old self) and @heard_only(old self, member)
+  claim every honest: Conduct {
+    if (old self).trusts(member, honest) and honest.has_planned(view, requests) {
+      @trusts(member, honest)
+    }
+  }
 
   if member != group.leader(@members(), view) { return :not_leader }
 
@@ -161,6 +187,11 @@ fn Replica.count_proposals(edit self, leader: Member, view: View, requests: [Req
   proved require leader != group.own_member
   claim @builds_on(old self)
   claim @only_notes(old self, leader)
+  claim every honest: Conduct {
+    if (old self).trusts(leader, honest) and honest.has_planned(view, requests) {
+      @trusts(leader, honest)
+    }
+  }
 
   for index, request in requests {
     _ = @count_vote(leader, Vote { phase: :propose, view, position: index + 1, request })

@@ -5,6 +5,7 @@ part of replica
 pub fn Replica.hear_vote(edit self, member: Member, vote: Vote) -> Answer {
   proved require member != group.own_member
   claim @keeps_rules(old self) and @heard_only(old self, member)
+  claim @is_fair_to(old self, member, [vote])
 
   if vote.phase is :propose and member != group.leader(@members(), vote.view) { return :not_leader }
 
@@ -35,9 +36,11 @@ fn Replica.count_vote(edit self, member: Member, vote: Vote) -> Bool {
   proved require member != group.own_member
   claim @builds_on(old self)
   claim @only_notes(old self, member)
+  claim @is_fair_to(old self, member, [vote])
 
   var round = @round(vote.view, vote.position)
   if round.count_vote(member, vote.phase, vote.request) is some(earlier) {
+    prove @has_said(member, Vote { ..vote, phase: :prepare, request: earlier })
     @evidence.add(member, :votes(vote.view, vote.position, earlier, vote.request))
     return false
   }
@@ -52,6 +55,7 @@ fn Replica.witness(edit self, member: Member, vote: Vote) {
   proved require member != group.own_member
   claim @builds_on(old self)
   claim @only_notes(old self, member)
+  claim @is_fair_to(old self, member, [vote])
 
   // Reports mostly repeat what's known, and then the round needn't be saved again.
   is_known = @story(member, vote) is some(story)
@@ -60,6 +64,7 @@ fn Replica.witness(edit self, member: Member, vote: Vote) {
   if not is_known {
     var round = @round(vote.view, vote.position)
     if round.witness(member, vote.phase, vote.request) is some(earlier) {
+      prove @has_said(member, Vote { ..vote, phase: :prepare, request: earlier })
       @evidence.add(member, :votes(vote.view, vote.position, earlier, vote.request))
       return
     }

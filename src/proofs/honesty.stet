@@ -26,3 +26,15 @@ pub spec fn Replica.trusts(self, member: Member, honest: Conduct) -> Bool {
 pub proof fn new_replica_trusts_all(member: Member, honest: Conduct) {
   claim Replica {}.trusts(member, honest)
 }
+
+// Hearing these votes costs the member no trust, if it has really cast them.
+spec fn Replica.is_fair_to(self, earlier: Replica, member: Member, votes: [Vote]) -> Bool {
+  every honest: Conduct {
+    if earlier.trusts(member, honest) and honest.has_cast_all(votes) { @trusts(member, honest) }
+  }
+}
+
+pub proof fn same_record_keeps_trust(now: Replica, earlier: Replica, member: Member) {
+  require now.has_same_record(earlier, member)
+  claim now.is_fair_to(earlier, member, [])
+}

@@ -117,6 +117,12 @@ spec fn Replica.only_notes(self, earlier: Replica, member: Member) -> Bool {
     and @keeps_votes(earlier, member)
 }
 
+// It has done nothing, or else listed this member.
+spec fn Replica.only_lists(self, earlier: Replica, member: Member) -> Bool {
+  identical(self, Replica { ..earlier, evidence: @evidence })
+    and @evidence.adds_only_for(earlier.evidence, member)
+}
+
 spec fn Replica.keeps_other_stories(self, earlier: Replica, member: Member) -> Bool {
   every other: Member {
     every key: (View, Position) {
