@@ -11,9 +11,11 @@ pub fn Replica.recheck_report(edit self, member: Member, view: View) {
   claim @builds_on(old self)
   claim @only_notes(old self, member)
   claim @is_fair_to(old self, member, [])
+  claim @catches_liars(old self)
 
   report = @reports.get((member, view)) else panic("reports are kept")
   @hold_to_report(member, view, report, report.votes())
+  proof new_votes_hide_no_lie(self, old self, member)
 }
 
 // Binds a member to a stored report, and to the votes that it was made of. Storing it first keeps
@@ -23,6 +25,8 @@ fn Replica.hold_to_report(edit self, member: Member, view: View, report: Report,
   claim @builds_on(old self)
   claim @only_notes(old self, member)
   claim @is_fair_to(old self, member, votes)
+  claim @binds(member, votes) and @checks_new_votes(old self, member)
+  claim @evidence.lists(member) or @fits_neighbors(member, view, report)
 
   for vote in votes { @witness(member, vote) }
 
@@ -35,6 +39,7 @@ fn Replica.hold_to_rewording(edit self, member: Member, votes: [Vote]) {
   claim @builds_on(old self)
   claim @only_notes(old self, member)
   claim @is_fair_to(old self, member, votes)
+  claim @checks_new_votes(old self, member)
 
   for vote in votes {
     if @spend_on_vote(member, vote) { @witness(member, vote) }
@@ -46,11 +51,20 @@ fn Replica.check_report(edit self, member: Member, view: View, report: Report) {
   proved require identical(@reports.row((member, view)), some(report))
   claim @only_lists(old self, member)
   claim @is_fair_to(old self, member, [])
+  claim @evidence.lists(member) or @fits_neighbors(member, view, report)
 
   earlier_reports = @reports.all().under(member).before((member, view)).reversed().limit(1).keys()
   previous: View = if earlier_reports.first() is some(key) { key.1 } else { 0 }
   var earlier_votes = @reports.get((member, previous))?.votes() else []
   earlier_votes.append(@votes_between(member, previous, view))
+  prove every honest: Conduct {
+    if @trusts(member, honest) {
+      every vote in earlier_votes {
+        vote.view < view and honest.has_cast(vote) and report.shows(vote)
+      }
+    }
+  }
+
   if first_denied(report, earlier_votes) is some(vote) {
     @evidence.add(member, :denies(view, vote))
   }
@@ -62,6 +76,7 @@ fn Replica.check_report(edit self, member: Member, view: View, report: Report) {
 fn Replica.check_next_report(edit self, member: Member, view: View, votes: [Vote]) {
   claim @only_lists(old self, member)
   claim if votes.all(vote => vote.view <= view) { @is_fair_to(old self, member, votes) }
+  claim @evidence.lists(member) or every vote in votes { @is_shown_after(member, view, vote) }
 
   later = @reports.all().under(member).after((member, view)).limit(1).keys()
   key = later.first() else return

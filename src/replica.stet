@@ -1,6 +1,13 @@
 // The replica's saved state, and the rules that every change to it has to follow. Its parts say
 // what each message does, and nothing in them waits.
-part voting, view_change, denials, proofs/steps, proofs/views, proofs/records, proofs/honesty
+part voting
+part view_change
+part denials
+part proofs/steps
+part proofs/views
+part proofs/records
+part proofs/honesty
+part proofs/liars
 
 import server/saved_state
 import server/store
@@ -8,7 +15,7 @@ import ./conduct { Conduct }
 import ./evidence { Evidence }
 import ./group { GroupSize, Member, View }
 import ./plan
-import ./report { Prepared, Report }
+import ./report { carried_vote_is_shown, Prepared, Report }
 import ./round { Round, Stage, Story }
 import ./vote { Phase, Position, Request, Vote }
 
@@ -140,6 +147,7 @@ pub Replica is saved_state.Stored {
       proved require after.moves_when_asked(before)
       proved require after.begins_with_support(before)
       proved require after.remembers(before)
+      proved require after.catches_liars(before)
     }
   }
 }

@@ -60,6 +60,14 @@ pub fn Report.votes(self) -> List<Vote> {
     if @needs(vote) { result.has(vote) }
   }
 
+  claim every named: Vote {
+    if @names(named) {
+      any vote in result { vote.implies(named) }
+    }
+  } by {
+    prove @needs(Vote { ..named, phase: :commit }) or @needs(Vote { ..named, phase: :prepare })
+  }
+
   var votes = List<Vote>()
   for position, past in @pasts {
     invariant every vote: Vote {
@@ -170,6 +178,21 @@ pub spec fn Report.has_no_blanks(self) -> Bool {
 pub spec fn Report.carries(self, other: Report) -> Bool {
   every vote: Vote {
     if other.names(vote) { @shows(vote) }
+  }
+}
+
+pub proof fn carried_vote_is_shown(later: Report, earlier: Report, vote: Vote) {
+  require later.carries(earlier)
+  claim if earlier.shows(vote) { later.shows(vote) }
+
+  if earlier.pasts.get(vote.position) is some(was) {
+    if was.backed.get(vote.request) is some(view) {
+      prove later.shows(Vote { ..vote, phase: :prepare, view })
+    }
+
+    if was.prepared is some(Prepared { view, request }) {
+      prove later.shows(Vote { phase: :commit, view, position: vote.position, request })
+    }
   }
 }
 

@@ -6,6 +6,7 @@ part of replica
 // `votes` are the member's votes from before `view`. They bind the member as if it had sent each
 // one alone, but they don't move any request on.
 pub fn Replica.hear_report(edit self, member: Member, view: View, votes: [Vote]) -> Answer {
+  require every vote in votes { vote.view < view }
   proved require member != group.own_member
   claim @keeps_rules(old self) and @heard_only(old self, member)
   claim every honest: Conduct {
@@ -13,6 +14,11 @@ pub fn Replica.hear_report(edit self, member: Member, view: View, votes: [Vote])
       @trusts(member, honest)
     }
   }
+
+  claim @catches_liars(old self)
+  claim result is :over_quota
+    or @evidence.lists(member)
+    or @reports.row((member, view)) == Report.of(votes)
 
   report = Report.of(votes)
   prove every honest: Conduct {
@@ -38,12 +44,14 @@ pub fn Replica.hear_report(edit self, member: Member, view: View, votes: [Vote])
     }
 
     @hold_to_rewording(member, votes)
+    proof new_votes_hide_no_lie(self, old self, member)
     return @standing_in(view)
   }
 
   if not @spend(member, 1 + votes.size) { return :over_quota }
   @reports.insert((member, view), report)
   @hold_to_report(member, view, report, votes)
+  proof new_report_hides_no_lie(self, old self, member, view, report, votes)
   @act_on_report(view)
   @standing_in(view)
 }
@@ -167,6 +175,11 @@ pub fn Replica.hear_plan(edit self, member: Member, view: View, requests: [Reque
     }
   }
 
+  claim @catches_liars(old self)
+  claim result is :not_leader | :over_quota
+    or @evidence.lists(member)
+    or (@plans.row(view) is some(saved) and saved.requests == requests)
+
   if member != group.leader(@members(), view) { return :not_leader }
 
   if @plans.get(view) is some(earlier) {
@@ -178,6 +191,7 @@ pub fn Replica.hear_plan(edit self, member: Member, view: View, requests: [Reque
     if not @spend(member, 1 + requests.size) { return :over_quota }
     @plans.insert(view, Plan { requests })
     @count_proposals(member, view, requests)
+    proof new_votes_hide_no_lie(self, old self, member)
   }
 
   if view < @view { :stale } else { @consider_plan(view, requests) }
@@ -191,6 +205,12 @@ fn Replica.count_proposals(edit self, leader: Member, view: View, requests: [Req
     if (old self).trusts(leader, honest) and honest.has_planned(view, requests) {
       @trusts(leader, honest)
     }
+  }
+
+  claim @checks_new_votes(old self, leader)
+  claim @evidence.lists(leader) or every index, request in requests {
+    Position.of(index + 1) is some(position)
+      and @has_said(leader, Vote { phase: :propose, view, position, request })
   }
 
   for index, request in requests {

@@ -6,11 +6,16 @@ pub fn Replica.hear_vote(edit self, member: Member, vote: Vote) -> Answer {
   proved require member != group.own_member
   claim @keeps_rules(old self) and @heard_only(old self, member)
   claim @is_fair_to(old self, member, [vote])
+  claim @catches_liars(old self)
+  claim result is :not_leader | :over_quota or @binds(member, [vote])
 
   if vote.phase is :propose and member != group.leader(@members(), vote.view) { return :not_leader }
 
   if not @spend_on_vote(member, vote) { return :over_quota }
-  if not @count_vote(member, vote) { return :contradiction }
+
+  is_counted = @count_vote(member, vote)
+  proof new_votes_hide_no_lie(self, old self, member)
+  if not is_counted { return :contradiction }
   if vote.view < @view { return :stale }
   if vote.view > @view or not @is_active { return :early }
 
@@ -37,6 +42,7 @@ fn Replica.count_vote(edit self, member: Member, vote: Vote) -> Bool {
   claim @builds_on(old self)
   claim @only_notes(old self, member)
   claim @is_fair_to(old self, member, [vote])
+  claim @binds(member, [vote]) and @checks_new_votes(old self, member)
 
   var round = @round(vote.view, vote.position)
   if round.count_vote(member, vote.phase, vote.request) is some(earlier) {
@@ -56,6 +62,7 @@ fn Replica.witness(edit self, member: Member, vote: Vote) {
   claim @builds_on(old self)
   claim @only_notes(old self, member)
   claim @is_fair_to(old self, member, [vote])
+  claim @binds(member, [vote]) and @checks_new_votes(old self, member)
 
   // Reports mostly repeat what's known, and then the round needn't be saved again.
   is_known = @story(member, vote) is some(story)
