@@ -40,8 +40,12 @@ fn Replica.hold_to_rewording(edit self, member: Member, votes: [Vote]) {
   claim @only_notes(old self, member)
   claim @is_fair_to(old self, member, votes)
   claim @checks_new_votes(old self, member)
+  claim if (old self).quota_left(member) >= votes.size { @binds(member, votes) }
 
-  for vote in votes {
+  for done, vote in votes {
+    invariant @quota_left(member) >= (old self).quota_left(member) - done
+    invariant if (old self).quota_left(member) >= votes.size { @binds(member, votes[..done]) }
+
     if @spend_on_vote(member, vote) { @witness(member, vote) }
   }
 }

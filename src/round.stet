@@ -56,6 +56,17 @@ pub spec fn Round.has_voted_to_commit(self) -> Bool {
   @stories.get(own_member) is some(own) and own.has_committed
 }
 
+// The replica's request has gone as far as the votes for it allow.
+pub spec fn Round.is_settled(self) -> Bool {
+  own = @stories.get(own_member) else return true
+  stories = @stories.values()
+  prepares = stories.count(story => story.request == own.request and story.has_prepared)
+  commits = stories.count(story => story.request == own.request and story.has_committed)
+  if 3 * prepares > 2 * @members {
+    own.has_committed and (@is_committed or 3 * commits <= 2 * @members)
+  }
+}
+
 pub fn Round.stage(self) -> Stage {
   own = @stories.get(own_member) else return :unproposed
   if @is_committed { :committed } else if own.has_committed { :prepared } else { :proposed }

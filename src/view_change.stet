@@ -16,6 +16,13 @@ pub fn Replica.hear_report(edit self, member: Member, view: View, votes: [Vote])
   }
 
   claim @catches_liars(old self)
+
+  // Unless the quota can't cover it, a report is kept with all of its votes, or its member is
+  // listed.
+  spec is_new = (old self).reports.row((member, view)) is none
+  spec can_pay = (old self).quota_left(member) > votes.size
+  claim (result is :over_quota) == (is_new and not can_pay)
+  claim if can_pay { @binds(member, votes) }
   claim result is :over_quota
     or @evidence.lists(member)
     or @reports.row((member, view)) == Report.of(votes)
@@ -176,9 +183,17 @@ pub fn Replica.hear_plan(edit self, member: Member, view: View, requests: [Reque
   }
 
   claim @catches_liars(old self)
-  claim result is :not_leader | :over_quota
-    or @evidence.lists(member)
-    or (@plans.row(view) is some(saved) and saved.requests == requests)
+
+  // Likewise, a leader's plan is kept with all of its proposals, or the leader is listed.
+  spec is_new = (old self).plans.row(view) is none
+  spec can_pay = (old self).quota_left(member) > requests.size
+  claim (result is :not_leader) == not @leads(member, view)
+  claim (result is :over_quota) == (@leads(member, view) and is_new and not can_pay)
+  claim if result is not :not_leader | :over_quota and not @evidence.lists(member) {
+    @plans.row(view) is some(saved)
+      and saved.requests == requests
+      and (not is_new or @has_proposed(member, view, requests))
+  }
 
   if member != group.leader(@members(), view) { return :not_leader }
 
@@ -208,10 +223,7 @@ fn Replica.count_proposals(edit self, leader: Member, view: View, requests: [Req
   }
 
   claim @checks_new_votes(old self, leader)
-  claim @evidence.lists(leader) or every index, request in requests {
-    Position.of(index + 1) is some(position)
-      and @has_said(leader, Vote { phase: :propose, view, position, request })
-  }
+  claim @evidence.lists(leader) or @has_proposed(leader, view, requests)
 
   for index, request in requests {
     _ = @count_vote(leader, Vote { phase: :propose, view, position: index + 1, request })

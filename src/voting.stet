@@ -7,7 +7,21 @@ pub fn Replica.hear_vote(edit self, member: Member, vote: Vote) -> Answer {
   claim @keeps_rules(old self) and @heard_only(old self, member)
   claim @is_fair_to(old self, member, [vote])
   claim @catches_liars(old self)
+
+  // A vote is turned away only for these reasons. Otherwise it's kept, or its member is listed.
+  spec story = (old self).story_at(member, (vote.view, vote.position))
+  claim (result is :not_leader) == (vote.phase is :propose and not @leads(member, vote.view))
+  claim if result is :over_quota { story is none and (old self).quota_left(member) < 1 }
   claim result is :not_leader | :over_quota or @binds(member, [vote])
+
+  // One that's kept in the current view is counted, and takes its request as far as it can go.
+  claim if @votes_in(vote.view) and (story is none or story?.request == vote.request) {
+    result is :not_leader | :over_quota
+      or (@has_counted(member, vote)
+        and @is_settled(vote.position)
+        and (vote.phase is not :propose
+          or @story_at(group.own_member, (@view, vote.position)) is not none))
+  }
 
   if vote.phase is :propose and member != group.leader(@members(), vote.view) { return :not_leader }
 
@@ -43,6 +57,7 @@ fn Replica.count_vote(edit self, member: Member, vote: Vote) -> Bool {
   claim @only_notes(old self, member)
   claim @is_fair_to(old self, member, [vote])
   claim @binds(member, [vote]) and @checks_new_votes(old self, member)
+  claim if result { @has_counted(member, vote) }
 
   var round = @round(vote.view, vote.position)
   if round.count_vote(member, vote.phase, vote.request) is some(earlier) {
@@ -87,6 +102,8 @@ fn Replica.advance(edit self, position: Position, proposal: Request?) -> Stage {
   proved require @is_active
   claim @builds_on(old self)
   claim @only_votes(old self)
+  claim if proposal is not none { @story_at(group.own_member, (@view, position)) is not none }
+  claim @is_settled(position)
 
   var round = @round(@view, position)
   if proposal is some(request) and round.back(request) {

@@ -29,6 +29,13 @@ spec fn Replica.binds(self, member: Member, votes: [Vote]) -> Bool {
   @evidence.lists(member) or every vote in votes { @has_said(member, vote) }
 }
 
+spec fn Replica.has_proposed(self, leader: Member, view: View, requests: [Request]) -> Bool {
+  every index, request in requests {
+    Position.of(index + 1) is some(position)
+      and @has_said(leader, Vote { phase: :propose, view, position, request })
+  }
+}
+
 // ## What the code checks
 
 // Each of the member's reports for a view after `view` shows the vote, or follows one that does.

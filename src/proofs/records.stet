@@ -57,3 +57,5 @@ pub spec fn Replica.heard_only(self, earlier: Replica, sender: Member) -> Bool {
     member == sender or member == group.own_member or @has_same_record(earlier, member)
   }
 }
+
+spec fn Replica.quota_left(self, member: Member) -> Int { @quota - (@spent.row(member) else 0) }

@@ -156,3 +156,15 @@ spec fn Replica.only_moves(self, earlier: Replica) -> Bool {
           and view == @view)
     }
 }
+
+// ## Progress
+
+spec fn Replica.has_counted(self, member: Member, vote: Vote) -> Bool {
+  @story_at(member, (vote.view, vote.position)) is some(story)
+    and story.request == vote.request
+    and if vote.phase is :commit { story.has_committed } else { story.has_prepared }
+}
+
+spec fn Replica.is_settled(self, position: Position) -> Bool {
+  if @rounds.row((@view, position)) is some(round) { round.is_settled() }
+}
