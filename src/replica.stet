@@ -7,7 +7,7 @@ part proofs/steps
 part proofs/views
 part proofs/records
 part proofs/honesty
-part proofs/liars
+part proofs/liars, proofs/harms
 
 import server/saved_state
 import server/store
@@ -148,6 +148,9 @@ pub Replica is saved_state.Stored {
       proved require after.begins_with_support(before)
       proved require after.remembers(before)
       proved require after.catches_liars(before)
+
+      proof rules_keep_it_valid(before, after)
+      proved require if before.is_valid() { after.is_valid() }
     }
   }
 }

@@ -280,9 +280,17 @@ fn Replica.begin_view(edit self, view: View, requests: [Request]) {
   require view == @view  // The reports that a plan needs have already moved the replica there.
   claim @builds_on(old self)
   claim @only_votes(Replica { ..old self, is_active: true })
+  claim @backs_plan(old self, requests)
 
   @is_active = true
-  for index, request in requests { _ = @advance(index + 1, request) }
+  for index, request in requests {
+    invariant @backs_plan(old self, requests[..index])
+    invariant every position: Position {
+      position <= index or @backed_at(view, position) == (old self).backed_at(view, position)
+    }
+
+    _ = @advance(index + 1, request)
+  }
 
   for (_, position) in @rounds.all().under(view).after((view, requests.size)).keys() {
     _ = @advance(position, @round(view, position).proposal)

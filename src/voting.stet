@@ -19,8 +19,7 @@ pub fn Replica.hear_vote(edit self, member: Member, vote: Vote) -> Answer {
     result is :not_leader | :over_quota
       or (@has_counted(member, vote)
         and @is_settled(vote.position)
-        and (vote.phase is not :propose
-          or @story_at(group.own_member, (@view, vote.position)) is not none))
+        and (vote.phase is not :propose or @backed_at(@view, vote.position) is not none))
   }
 
   if vote.phase is :propose and member != group.leader(@members(), vote.view) { return :not_leader }
@@ -102,7 +101,11 @@ fn Replica.advance(edit self, position: Position, proposal: Request?) -> Stage {
   proved require @is_active
   claim @builds_on(old self)
   claim @only_votes(old self)
-  claim if proposal is not none { @story_at(group.own_member, (@view, position)) is not none }
+  claim @backed_at(@view, position) == ((old self).backed_at(@view, position) else proposal)
+  claim every other: Position {
+    other == position or @backed_at(@view, other) == (old self).backed_at(@view, other)
+  }
+
   claim @is_settled(position)
 
   var round = @round(@view, position)

@@ -17,8 +17,10 @@ spec fn Replica.builds_on(self, earlier: Replica) -> Bool {
     and @keeps_log(earlier)
     and @keeps_reports(earlier)
     and @keeps_outbox(earlier)
+    and @never_witnesses_itself(earlier)
     and @group_size == earlier.group_size
     and @view >= earlier.view
+    and (@view > earlier.view or @is_active or not earlier.is_active)
 }
 
 // No round loses the replica's votes, and a new one is for the whole group.
@@ -32,6 +34,14 @@ spec fn Replica.keeps_rounds(self, earlier: Replica) -> Bool {
         and (now.is_committed or not was.is_committed)
     } else {
       @rounds.row(key) is none or @rounds.row(key)?.members == @group_size
+    }
+  }
+}
+
+spec fn Replica.never_witnesses_itself(self, earlier: Replica) -> Bool {
+  every key: (View, Position) {
+    if @story_at(group.own_member, key)?.has_reported_commit == true {
+      earlier.story_at(group.own_member, key)?.has_reported_commit == true
     }
   }
 }
@@ -85,7 +95,18 @@ spec fn Replica.has_begun_since(self, earlier: Replica) -> Bool {
 
 spec fn Replica.begins_safely(self, earlier: Replica) -> Bool {
   if @has_begun_since(earlier) {
-    @plans.row(@view) is some(begun) and earlier.log_is_in(begun.requests)
+    @plans.row(@view) is some(begun)
+      and earlier.log_is_in(begun.requests)
+      and @backs_plan(earlier, begun.requests)
+  }
+}
+
+// The replica backs each of these requests, unless it had already backed one there in this view.
+spec fn Replica.backs_plan(self, earlier: Replica, requests: [Request]) -> Bool {
+  every position: Position {
+    if requests.get(position - 1) is some(request) and earlier.backed_at(@view, position) is none {
+      @backed_at(@view, position) == request
+    }
   }
 }
 
@@ -95,14 +116,24 @@ spec fn Replica.story_at(self, member: Member, key: (View, Position)) -> Story? 
   (try @rounds.row(key)).stories.get(member)
 }
 
-// Any vote that the replica has cast or sent since then is for its current view, which has begun.
+spec fn Replica.backed_at(self, view: View, position: Position) -> Request? {
+  @story_at(group.own_member, (view, position))?.request
+}
+
+// All that the replica has cast, sent or committed since then is in its current view, which has
+// begun.
 spec fn Replica.votes_in_view(self, earlier: Replica) -> Bool {
   casts_in_view = every key: (View, Position) {
     @story_at(group.own_member, key) == earlier.story_at(group.own_member, key)
       or (@is_active and key.0 == @view)
   }
 
-  casts_in_view and every number: Int {
+  commits_in_view = every position: Position {
+    @log.row(position) == earlier.log.row(position)
+      or (@is_active and @log.row(position)?.view == @view)
+  }
+
+  casts_in_view and commits_in_view and every number: Int {
     if @outbox.row(number) is some(:vote(vote)) and earlier.outbox.row(number) is none {
       @is_active and vote.view == @view
     }

@@ -1,0 +1,125 @@
+// What must never happen, said of all that the replica has ever logged and sent. Each follows from
+// `is_valid`, which is true of a new replica and which every change keeps true.
+part of replica
+
+// **Rule 1.** More than two thirds of the real group have voted to commit each request in the log.
+pub proof fn log_has_quorums(replica: Replica, position: Position) {
+  require replica.is_valid()
+  claim if replica.log.row(position) is some(decision) {
+    replica.group_size is some(members)
+      and replica.rounds.row((decision.view, position)) is some(round)
+      and 3 * round.stories.values()
+          .count(story => story.request == decision.request and story.has_committed)
+        > 2 * members
+  }
+}
+
+// **Rule 2.** The replica never sends votes for two requests at one position in one view.
+pub proof fn sends_one_request(replica: Replica, first: Vote, second: Vote) {
+  require replica.is_valid(), replica.has_sent(first), replica.has_sent(second)
+  claim if first.view == second.view and first.position == second.position {
+    first.request == second.request
+  }
+}
+
+// **Rule 3.** Once a request has committed, the replica never votes for another in its place.
+pub proof fn never_turns_on_log(replica: Replica, vote: Vote) {
+  require replica.is_valid(), replica.has_sent(vote)
+  claim if replica.log.row(vote.position) is some(decision) and vote.view >= decision.view {
+    vote.request == decision.request
+  }
+}
+
+// **Rule 4.** The replica's report shows each vote that it ever sends for an earlier view, and has
+// no vote that it didn't cast.
+pub proof fn owns_up_to_votes(replica: Replica, view: View, vote: Vote) {
+  require replica.is_valid(), vote.phase is not :propose
+  claim if replica.reports.row((group.own_member, view)) is some(report) {
+    (not replica.has_sent(vote) or vote.view >= view or report.shows(vote))
+      and (not report.names(vote) or replica.has_made(:vote(vote)))
+  }
+}
+
+spec fn Replica.has_sent(self, vote: Vote) -> Bool {
+  any number: Int { @outbox.row(number) is some(:vote(sent)) and sent == vote }
+}
+
+// ## Valid states
+
+spec fn Replica.is_valid(self) -> Bool {
+  @has_valid_rounds() and @has_valid_log() and @has_valid_reports() and every number: Int {
+    if @outbox.row(number) is some(message) { @has_made(message) }
+  }
+}
+
+spec fn Replica.has_valid_rounds(self) -> Bool {
+  every key: (View, Position) {
+    if @rounds.row(key) is some(round) {
+      @group_size == round.members
+        and if round.stories.get(group.own_member) is some(own) {
+          (key.0 < @view or (key.0 == @view and @is_active)) and not own.has_reported_commit
+        }
+    }
+  }
+}
+
+spec fn Replica.has_valid_log(self) -> Bool {
+  every position: Position { @stands_by_decision(position) }
+}
+
+spec fn Replica.stands_by_decision(self, position: Position) -> Bool {
+  decision = @log.row(position) else return true
+  @rounds.row((decision.view, position))?.is_committed == true
+    and @backed_at(decision.view, position) == decision.request
+    and (not @is_active or @backed_at(@view, position) == decision.request)
+    and every view: View {
+      if view >= decision.view and @backed_at(view, position) is some(request) {
+        request == decision.request
+      }
+    }
+}
+
+spec fn Replica.has_valid_reports(self) -> Bool {
+  @is_consistent(group.own_member) and every view: View {
+    view <= @view or @reports.row((group.own_member, view)) is none
+  }
+}
+
+pub proof fn new_replica_is_valid() { claim Replica {}.is_valid() }
+
+proof fn rules_keep_it_valid(before: Replica, after: Replica) {
+  claim if before.is_valid() and after.keeps_rules(before) { after.is_valid() }
+
+  if before.is_valid() and after.keeps_rules(before) {
+    prove after.has_valid_rounds()
+    prove every position: Position { after.stands_by_decision(position) } by {
+      decision_stands(before, after, position)
+    }
+
+    prove after.has_valid_reports()
+  }
+}
+
+// In its own view the replica has backed the request already, and a later view's plan has it.
+proof fn decision_stands(before: Replica, after: Replica, position: Position) {
+  require before.has_valid_rounds(), after.has_valid_rounds(), before.stands_by_decision(position)
+  require after.builds_on(before), after.votes_in_view(before), after.begins_safely(before)
+  claim after.stands_by_decision(position)
+
+  prove every view: View {
+    if before.backed_at(view, position) is some(request) {
+      after.backed_at(view, position) == request
+    }
+  }
+
+  prove every view: View {
+    after.backed_at(view, position) == before.backed_at(view, position)
+      or (after.is_active and view == after.view)
+  }
+
+  if before.log.row(position) is some(decision) {
+    prove after.log.row(position) == decision
+    if after.has_begun_since(before) { prove before.backed_at(after.view, position) is none }
+    prove not after.is_active or after.backed_at(after.view, position) == decision.request
+  }
+}
