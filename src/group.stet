@@ -39,7 +39,9 @@ pub fn leader(members: GroupSize, view: View) -> Member {
 
 // Returns the caller that a name in TOKENS stands for.
 pub fn caller_named(members: GroupSize, name: Str) -> Member? {
-  claim if result is some(member) { own_member < member < members }
+  claim if result is some(member) {
+    own_member < member < members and name.parse_digits(10) == member
+  }
 
   number = try name.parse_digits(10)
   if own_member < number < members { number } else { none }

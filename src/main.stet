@@ -6,14 +6,45 @@ import cli
 import net
 import system
 import tasks
+import server/auth_throttle
 import server/config
 import server/listener
 import server/rules
 import server/saved_state
 import ./group { GroupSize }
-import ./replica { database, default_quota }
+import ./protocol
+import ./replica { database, default_quota, Replica }
 import ./seats { SeatCounts, Seats }
 import ./session
+
+// **Nobody speaks for a member without its token.** Each message is taken as the word of the member
+// that its own connection signed in as, and there's no other way for one to reach the replica.
+claim before session.deliver(speaker, _) inside session.handle_connection {
+  any session.sign_in(_, _) returned member { member == speaker }
+}
+
+claim never uses saved_state.Database.change except [
+  session.deliver,
+  save_settings,
+  recheck_saved_reports,
+]
+
+claim never uses Replica.hear_vote except [protocol.deliver]
+claim never uses Replica.hear_report except [protocol.deliver]
+claim never uses Replica.hear_plan except [protocol.deliver]
+claim never uses protocol.deliver except [session.deliver]
+
+// **No reply depends on a token, apart from the reply to HELLO.** Only the library reads TOKENS,
+// and it keeps just their hashes. Only `sign_in` can ask it about one, and its claims say what it
+// tells.
+claim never uses Env except [
+  config.tokens_from_env,
+  cli.read,
+  saved_state.Database.open_in,  // These two read the store's own settings.
+  saved_state.Database.attend,
+]
+
+claim never uses auth_throttle.verify_token_text except [session.sign_in]
 
 data Options is cli.Cli {
   listen: net.Address,          // where the other members connect

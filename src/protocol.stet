@@ -28,7 +28,11 @@ pub type ParseError =
 // ## Reading
 
 // Returns the token in a session's first line.
-pub fn parse_hello(line: [u8]) -> Str? { (try line.utf8()).strip_prefix("HELLO ") }
+pub fn parse_hello(line: [u8]) -> Str? {
+  claim if result is some(token) { line == "HELLO ".bytes + token.bytes }
+
+  (try line.utf8()).strip_prefix("HELLO ")
+}
 
 pub fn parse(line: [u8]) -> Command {
   text = line.utf8() else fail ParseError.unknown

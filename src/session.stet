@@ -4,6 +4,7 @@ import server/auth_throttle
 import server/config
 import server/listener
 import server/rules
+import server/saved_state
 import ./group { Member }
 import ./protocol
 import ./replica { database }
@@ -19,7 +20,17 @@ pub const options: listener.Options = listener.Options {
 }
 
 pub fn handle_connection(edit connection: listener.Connection, tokens: config.Tokens) {
+  claim never uses network except [sign_in, serve_member]
+
   member = sign_in(edit connection, tokens) else return
+  serve_member(edit connection, member)
+}
+
+// This is never given a token, and main's claims keep it from looking one up. So nothing that it
+// sends or saves depends on one.
+fn serve_member(edit connection: listener.Connection, member: Member) {
+  proved require member != group.own_member
+
   _seat = Seats.take_seat(member) else return connection.send("ERR busy\n")
   connection.send("OK member {member}\n")
   connection.idle_timeout = forever  // A member may have nothing to say for a long time.
@@ -77,6 +88,8 @@ fn follow_until_line(edit connection: listener.Connection, edit last: Int) -> Li
 
 // The reply comes once the message's effects are on disk.
 fn deliver(member: Member, message: protocol.Message) -> Text {
+  claim before protocol.deliver(_, speaker, said) { speaker == member and identical(said, message) }
+
   database.change(
     rules.no_caller(),
     (replica, _) => protocol.deliver(edit replica, member, message),
@@ -88,6 +101,32 @@ fn deliver(member: Member, message: protocol.Message) -> Text {
 
 // Returns none once it has told the caller why it can't sign in.
 fn sign_in(edit connection: listener.Connection, tokens: config.Tokens) -> Member? {
+  // It's the member to whom the library says that the token in the caller's line belongs.
+  claim if succeeds and result is some(member) {
+    any auth_throttle.verify_token_text(_, token, known) returned outcome {
+      identical(known, tokens)
+        and outcome is :valid(name)
+        and name.parse_digits(10) == member
+        and any listener.Connection.read_line(_, _) returned line {
+          protocol.parse_hello(line) == token
+        }
+    }
+  }
+
+  // A token goes no further. A refusal is one of these fixed lines, and nothing is saved or logged.
+  claim before listener.Connection.send(_, bytes) {
+    bytes == "ERR hello\n" or bytes == "ERR token\n" or bytes == "ERR busy\n"
+  }
+
+  claim never uses network except [
+    listener.Connection.read_line,
+    listener.Connection.send,
+    auth_throttle.verify_token_text,
+  ]
+  claim never uses Log except [listener.Connection.send, auth_throttle.verify_token_text]
+  claim never uses Stdout
+  claim never uses saved_state.Database.change
+
   connection.mark_idle()
   line = connection.read_line(max_hello_size)
   token = protocol.parse_hello(line) else {
