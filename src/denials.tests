@@ -104,14 +104,18 @@ test "a reported vote to commit binds its member, but doesn't help to commit" {
 
 const views = 4
 
-// A report, or else a vote that was sent alone.
-data Said { member: Member, report_view: View?, votes: List<Vote> }
+// A report, a plan with the proposals that it stands for, or else a vote that was sent alone.
+data Said { member: Member, report_view: View? = none, plan_view: View? = none, votes: List<Vote> }
 
 fn words_of(vote: Vote) -> Text {
   "{vote.phase.word} {vote.view} {vote.position} {vote.request}"
 }
 
 fn Said.line(self) -> Text {
+  if @plan_view is some(view) {
+    return "PLAN {view} {@votes.map(vote => vote.request).join(" ")}"
+  }
+
   words = @votes.map(vote => words_of(vote)).join(" ")
   if @report_view is some(view) { "REPORT {view} {words}" } else { words }
 }
@@ -133,21 +137,36 @@ fn has_two_requests_in_a_round(votes: [Vote]) -> Bool {
   })
 }
 
+fn has_two_plans_for_a_view(story: [Said]) -> Bool {
+  story.any(a => {
+    story.any(b => a.plan_view is not none and a.plan_view == b.plan_view and a.votes != b.votes)
+  })
+}
+
+fn leads(member: Member, view: View) -> Bool { [1, 2, 3, 1][view] == member }
+
 fn draw_vote(edit rng: random.Rng, view: View, position: Position) -> Vote {
-  phase = [Phase.prepare, :commit][rng.below(2)]
+  phase = [Phase.propose, :prepare, :commit, :commit][rng.below(4)]
   Vote { phase, view, position, request: ["x", "x", "y"][rng.below(3)] }
 }
 
-// Some of the messages that a member with one past might send. A report may be sent twice, and
-// may have any of the votes that it doesn't need.
+// Some of the messages that a member with one past might send. A report or a plan may be sent
+// twice, and a report may have any of the votes that it doesn't need.
 fn draw_honest(edit rng: random.Rng, member: Member) -> List<Said> {
   var past = List<Vote>(), messages = List<Said>()
   for view in 0..views {
+    var plan = Said { member, plan_view: view, votes: [] }
     for position in 1..=2 {
       if rng.below(2) == 0 { continue }
       vote = draw_vote(edit rng, view, position)
-      past.push(vote)
-      if vote.phase is :commit { past.push(Vote { ..vote, phase: :prepare }) }
+      first = Vote { ..vote, phase: if leads(member, view) { :propose } else { :prepare } }
+      past.push(first)
+      if vote.phase is :commit { past.push(vote) }
+      if plan.votes.size == position - 1 { plan.votes.push(first) }
+    }
+
+    if view > 0 and leads(member, view) {
+      for _ in 0..rng.below(3) { messages.push(plan) }
     }
 
     for _ in 0..[0, 1, 1, 2][rng.below(4)] {
@@ -164,9 +183,7 @@ fn draw_honest(edit rng: random.Rng, member: Member) -> List<Said> {
   }
 
   for vote in past {
-    if rng.below(4) == 0 {
-      messages.push(Said { member, report_view: none, votes: [vote] })
-    }
+    if rng.below(4) == 0 { messages.push(Said { member, votes: [vote] }) }
   }
 
   messages
@@ -175,7 +192,14 @@ fn draw_honest(edit rng: random.Rng, member: Member) -> List<Said> {
 // Drops, alters or invents one vote. With more lies than that, one would be listed for another.
 fn tamper(edit rng: random.Rng, edit said: Said) {
   invented = draw_vote(edit rng, rng.below(said.report_view else views), 1 + rng.below(2))
-  if said.report_view is none {
+  if said.plan_view is some(view) {
+    next = said.votes.size + 1
+    match rng.below(3) {
+      0 => said.votes.push(Vote { ..invented, phase: :propose, view, position: next })
+      1 => _ = said.votes.pop()
+      else => if next > 1 { said.votes[rng.below(next - 1)].request = "z" }
+    }
+  } else if said.report_view is none {
     said.votes = [invented]
   } else if said.votes.is_empty() or rng.below(3) == 0 {
     said.votes.push(invented)
@@ -190,11 +214,14 @@ fn conflicts_of(replica: Replica, member: Member) -> List<Conflict> {
   listed.filter(entry => entry.member == member).map(entry => entry.conflict)
 }
 
-// `story` is all that one member has sent, and `conflicts` is what it's listed for.
+// `story` is all that the replica has kept from one member, and `conflicts` is what it's listed
+// for.
 fn expect_fair_listing(story: [Said], conflicts: [Conflict]) {
   votes = story.flat_map(said => said.votes)
   hidden = votes.filter(vote => story.any(said => said.hides(vote)))
-  can_be_true = hidden.is_empty() and not has_two_requests_in_a_round(votes)
+  can_be_true = hidden.is_empty()
+    and not has_two_requests_in_a_round(votes)
+    and not has_two_plans_for_a_view(story)
   if conflicts.is_empty() != can_be_true {
     panic("{conflicts.size} lines are listed after {story.map(said => said.line())}")
   }
@@ -218,28 +245,100 @@ fn expect_fair_listing(story: [Said], conflicts: [Conflict]) {
   }
 }
 
-test "a member is listed as soon as its votes and reports can't all be true, and not before" {
-  set_time_limit(120s)
-  var deniers = 0
-  for seed in 0..1_500 {
-    var rng = random.new(u64(seed))
-    var messages = draw_honest(edit rng, 3)
-    if not messages.is_empty() { tamper(edit rng, edit messages[rng.below(messages.size)]) }
-    messages += draw_honest(edit rng, 2)
-    rng.shuffle(edit messages)
+// What the replica should keep of one member's messages, by the rules on leaders and quotas.
+type Ledger { quota_left: Int, rounds: Set<(View, Position)> = Set(), story: List<Said> = [] }
 
-    var replica = new_replica()
-    for index, latest in messages {
-      _ = send(edit replica, latest.member, latest.line())
-      story = messages[..index + 1].filter(said => said.member == latest.member)
-      expect_fair_listing(story, conflicts_of(replica, latest.member))
+fn Ledger.pay(edit self, cost: Int, votes: [Vote]) -> Bool {
+  if cost > @quota_left { return false }
+  @quota_left -= cost
+  for vote in votes { @rounds.add((vote.view, vote.position)) }
+  true
+}
+
+fn Ledger.pay_for_vote(edit self, vote: Vote) -> Bool {
+  @pay(if @rounds.has((vote.view, vote.position)) { 0 } else { 1 }, [vote])
+}
+
+// Returns the reply if the message should be turned away.
+fn Ledger.hear(edit self, said: Said) -> Text? {
+  var kept = copy said
+  if said.report_view is none and said.plan_view is none {
+    vote = said.votes[0]
+    if vote.phase is :propose and not leads(said.member, vote.view) { return "ERR not_leader" }
+    if not @pay_for_vote(vote) { return "ERR quota" }
+  } else if @story.first_where(earlier => is_same_subject(earlier, said)) is some(first) {
+    if is_rewording(first, said) {
+      kept.votes.clear()
+      for vote in said.votes {
+        if @pay_for_vote(vote) { kept.votes.push(vote) }
+      }
     }
-
-    expect conflicts_of(replica, 2).is_empty()
-    conflicts = conflicts_of(replica, 3)
-    if conflicts is [:denies(_, _)] { deniers += 1 }
+  } else if not @pay(1 + said.votes.size, said.votes) {
+    return "ERR quota"
   }
 
-  // The runs would show little if few lies were denials and nothing else.
-  expect deniers >= 150
+  @story.push(kept)
+  none
+}
+
+fn is_same_subject(a: Said, b: Said) -> Bool {
+  (a.report_view, a.plan_view) == (b.report_view, b.plan_view)
+}
+
+fn is_rewording(a: Said, b: Said) -> Bool {
+  a.report_view is not none
+    and not a.votes.any(vote => b.hides(vote))
+    and not b.votes.any(vote => a.hides(vote))
+}
+
+// How a run ended: what member 3 is listed for, and whether its quota turned anything away.
+data Outcome { conflicts: List<Conflict>, ran_out: Bool }
+
+// Member 3 tells at most one lie, member 2 is honest, and their messages come in any order.
+fn run_stories(seed: Int, quota: Size) -> Outcome {
+  var rng = random.new(u64(seed))
+  var messages = draw_honest(edit rng, 3)
+  if not messages.is_empty() { tamper(edit rng, edit messages[rng.below(messages.size)]) }
+  messages += draw_honest(edit rng, 2)
+  rng.shuffle(edit messages)
+
+  var replica = new_replica(), ran_out = false
+  replica.quota = quota
+  var ledgers = List.filled(4, Ledger { quota_left: quota })
+  for latest in messages {
+    edit ledger = ledgers[latest.member]
+
+    // A report with two requests in one round has no one meaning, so the model can't tell whether
+    // another repeats it, or what that costs. Its member has been listed by then.
+    is_clear = not has_two_requests_in_a_round(ledger.story.flat_map(said => said.votes))
+    refusal = ledger.hear(latest)
+    reply = send(edit replica, latest.member, latest.line())
+    if is_clear {
+      expect refusal == if reply is "ERR quota" | "ERR not_leader" { some(reply) } else { none }
+    }
+
+    expect_fair_listing(ledger.story, conflicts_of(replica, latest.member))
+    if latest.member == 3 and reply == "ERR quota" { ran_out = true }
+  }
+
+  expect conflicts_of(replica, 2).is_empty()
+  Outcome { conflicts: conflicts_of(replica, 3), ran_out }
+}
+
+test "a member is listed as soon as its votes, reports and plans can't all be true, and not before" {
+  set_time_limit(120s)
+  outcomes = List.filled_by(2_000, seed => run_stories(seed, default_quota))
+
+  // The runs would show little if few lies were of these kinds and no other.
+  expect outcomes.count(outcome => outcome.conflicts is [:denies(_, _)]) >= 150
+  expect outcomes.count(outcome => outcome.conflicts is [:plans(_)]) >= 20
+  expect outcomes.count(outcome => outcome.conflicts is [:votes(_, _, _, _)]) >= 20
+}
+
+test "as quotas run out, a member is listed for just what the replica has kept" {
+  set_time_limit(120s)
+  outcomes = List.filled_by(1_500, seed => run_stories(seed, seed % 20))
+
+  // The runs would show little if few members had both lied and run out.
+  expect outcomes.count(outcome => outcome.ran_out and not outcome.conflicts.is_empty()) >= 100
 }
