@@ -1,39 +1,48 @@
-// Three real replicas and one liar make a group of four, on a network that loses and reorders
-// messages. The liar leads every view, and tells each replica whatever it likes.
+// Real replicas make up a group with as many liars as it can survive, on a network that loses and
+// reorders messages. A liar leads every view, and they all tell each replica whatever they like.
 //
-// Each replica numbers the group in its own way. It's member 0, the liar is member 1, and the other
-// two follow. Member 1 leads every third view, so the group uses just those.
+// Each replica numbers the group in its own way. It's member 0, the liars are the members from 1
+// on, and the other replicas follow. The group uses just the views that a liar leads.
 import random
 import ./protocol
 import ./script { new_replica, send }
 
-const liar = 1
-const views_per_turn = 3
+const turns = 6
 const positions = 2
 
 // A line on its way to a replica. `sender` is in that replica's numbering.
 data Packet { receiver: Int, sender: Member, line: Text }
 
 type Cluster {
+  members: GroupSize,
+  liars: Size,
   rng: random.Rng,
-  replicas: List<Replica> = List.filled_by(3, _ => new_replica()),
-  history: List<Text> = ["x", "y"],  // What the liar tells most replicas, in most views.
+  replicas: List<Replica>,
+  posted: List<Int>,                 // How much of each replica's outbox is on the network.
+  history: List<Text> = ["x", "y"],  // What the liars tell most replicas, in most views.
   in_flight: List<Packet> = [],
-  posted: List<Int> = [0, 0, 0],  // How much of each replica's outbox is on the network.
+}
+
+fn Cluster.new(members: GroupSize, liars: Size, seed: Int) -> Cluster {
+  replicas = List.filled_by(members - liars, _ => new_replica(members))
+  posted = List.filled(replicas.size, 0)
+  Cluster { members, liars, rng: random.new(u64(seed)), replicas, posted }
 }
 
 fn Cluster.post_broadcasts(edit self, from: Int) {
   while protocol.broadcast_after(@replicas[from], @posted[from]) is some(said) {
     @posted[from] += 1
     line = said.words().list()[2..].join(" ")
-    @in_flight.push(Packet { receiver: (from + 1) % 3, sender: 3, line })
-    @in_flight.push(Packet { receiver: (from + 2) % 3, sender: 2, line })
+    for step in 1..@replicas.size {
+      receiver = (from + step) % @replicas.size
+      @in_flight.push(Packet { receiver, sender: @members - step, line })
+    }
   }
 }
 
 // Delivers packets in a random order. A few are lost, and a few may be left for a later view.
 fn Cluster.run_network(edit self) {
-  while not @in_flight.is_empty() and @rng.below(100) > 0 {
+  while not @in_flight.is_empty() and @rng.below(11 * @replicas.size * @replicas.size) > 0 {
     packet = @in_flight.swap_remove(@rng.below(@in_flight.size))
     if @rng.below(15) == 0 { continue }
     _ = send(edit @replicas[packet.receiver], packet.sender, packet.line)
@@ -41,30 +50,34 @@ fn Cluster.run_network(edit self) {
   }
 }
 
-fn Cluster.lie(edit self, receiver: Int, line: Str) {
+fn Cluster.lie(edit self, liar: Member, receiver: Int, line: Str) {
   @in_flight.push(Packet { receiver, sender: liar, line })
 }
 
 fn Cluster.any_request(edit self) -> Text { ["x", "y", "-"][@rng.below(3)] }
 
-// The liar mostly keeps to one history, or else little would ever commit.
-fn Cluster.lead(edit self, view: View) {
+// The liars mostly keep to one history, or else little would ever commit.
+fn Cluster.lead(edit self, leader: Member, view: View) {
   if @rng.below(3) == 0 { @history = List.filled_by(positions, _ => @any_request()) }
   planned = if @rng.below(4) == 0 { @rng.below(positions) } else { positions }
-  for receiver in 0..3 {
+  for receiver in 0..@replicas.size {
     var told = copy @history
     if @rng.below(4) == 0 { told[@rng.below(positions)] = @any_request() }
-    if view > 0 { @lie_about_past(receiver, view, told[..planned]) }
+    if view > 0 { @lie_about_past(leader, receiver, view, told[..planned]) }
 
     for index, request in told {
-      @lie(receiver, "PROPOSE {view} {index + 1} {request}")
-      if @rng.below(2) == 0 { @lie(receiver, "COMMIT {view} {index + 1} {request}") }
+      is_urged = @rng.below(2) == 0
+      for liar in 1..=@liars {
+        phase = if liar == leader { "PROPOSE" } else { "PREPARE" }
+        @lie(liar, receiver, "{phase} {view} {index + 1} {request}")
+        if is_urged { @lie(liar, receiver, "COMMIT {view} {index + 1} {request}") }
+      }
     }
   }
 }
 
-// Sends a plan, with a report that's made up to suit it.
-fn Cluster.lie_about_past(edit self, receiver: Int, view: View, requests: [Text]) {
+// Sends a plan, and from every liar a report that's made up to suit it.
+fn Cluster.lie_about_past(edit self, leader: Member, receiver: Int, view: View, requests: [Text]) {
   var report = "REPORT {view}"
   for index, request in requests {
     if request != "-" {
@@ -72,31 +85,46 @@ fn Cluster.lie_about_past(edit self, receiver: Int, view: View, requests: [Text]
     }
   }
 
-  @lie(receiver, report)
-  @lie(receiver, "PLAN {view} {requests.join(" ")}")
+  for liar in 1..=@liars { @lie(liar, receiver, report) }
+  @lie(leader, receiver, "PLAN {view} {requests.join(" ")}")
 }
 
-// A replica has no timer, so this stands in for one of the three losing patience.
+// A replica has no timer, so this stands in for one of them losing patience.
 fn Cluster.time_out(edit self, view: View) {
-  index = @rng.below(3)
+  index = @rng.below(@replicas.size)
   @replicas[index].move_to(view)
   @post_broadcasts(index)
 }
 
-fn Cluster.expect_safe(self) {
+fn Cluster.play_turn(edit self, turn: Int) {
+  leader = 1 + turn % @liars
+  view = turn * (@members - 1) + leader - 1
+  if view > 0 { @time_out(view) }
+  @lead(leader, view)
+  @run_network()
+}
+
+fn Cluster.logs_agree(self) -> Bool {
   var decided = Map<Position, Request>()
   for replica in @replicas {
     for (position, decision) in replica.log.all().to_list() {
-      expect decided.get_or_insert(position, decision.request) == decision.request
+      if decided.get_or_insert(position, decision.request) != decision.request { return false }
     }
+  }
 
+  true
+}
+
+fn Cluster.expect_safe(self) {
+  expect @logs_agree()
+  for replica in @replicas {
     var backed = Map<(View, Position), Request>()
     for message in replica.outbox.all().values() {
       :vote(vote) = message else continue
       expect backed.get_or_insert((vote.view, vote.position), vote.request) == vote.request
     }
 
-    expect replica.evidence.listed.all().values().all(listed => listed.member == liar)
+    expect replica.evidence.listed.all().values().all(listed => 1 <= listed.member <= @liars)
   }
 }
 
@@ -110,21 +138,51 @@ fn Cluster.has_carried_over(self) -> Bool {
   false
 }
 
-test "honest replicas never commit different requests, and never accuse each other" {
-  set_time_limit(120s)
+// Returns how many of the runs had to carry a request over to a new leader.
+fn run_clusters(members: GroupSize, liars: Size, runs: Size) -> Int {
   var carried_over = 0
-  for seed in 0..400 {
-    var cluster = Cluster { rng: random.new(u64(seed)) }
-    for view in 0..6 * views_per_turn by views_per_turn {
-      if view > 0 { cluster.time_out(view) }
-      cluster.lead(view)
-      cluster.run_network()
+  for seed in 0..runs {
+    var cluster = Cluster(members, liars, seed)
+    for turn in 0..turns {
+      cluster.play_turn(turn)
       cluster.expect_safe()
     }
 
     if cluster.has_carried_over() { carried_over += 1 }
   }
 
-  // The runs would show little if no request had to survive a change of leader.
-  expect carried_over >= 50
+  carried_over
+}
+
+// The runs would show little if no request had to survive a change of leader.
+test "honest replicas never commit different requests, and never accuse each other" {
+  set_time_limit(120s)
+  expect run_clusters(4, liars: 1, runs: 400) >= 50
+}
+
+test "nor do they in a group with members to spare" {
+  set_time_limit(120s)
+  expect run_clusters(each(5, 6), liars: 1, runs: 300) >= 25
+}
+
+test "nor do they against two liars" {
+  set_time_limit(120s)
+  expect run_clusters(7, liars: 2, runs: 200) >= 25
+}
+
+test "nor do they against three liars" {
+  set_time_limit(120s)
+  expect run_clusters(10, liars: 3, runs: 100) >= 12
+}
+
+// If this failed, the liars above would be too feeble to show anything.
+test "one liar too many does split the replicas" {
+  (members, liars) = each((4, 2), (7, 3))
+  for seed in 0..200 {
+    var cluster = Cluster(members, liars, seed)
+    for turn in 0..turns { cluster.play_turn(turn) }
+    if not cluster.logs_agree() { return }
+  }
+
+  panic("the replicas always agreed")
 }
