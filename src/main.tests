@@ -220,6 +220,55 @@ test "whatever fails, the replica never backs two requests for one position unde
   })
 }
 
+test "whatever fails, a commit that a member was told of stays, and no plan can drop it" {
+  with_server(() => {
+    for (name, member) in [("a", 1), ("b", 2)] { sign_in(name, member) }
+    expect send("a", "PROPOSE 0 1 x\nCOMMIT 0 1 x") == "OK proposed\nOK proposed"
+    expect send("b", "PREPARE 0 1 x") == "OK prepared"
+    reply = simulate(() => send("b", "COMMIT 0 1 x"))
+
+    power_loss()
+    start([])
+    for member in 1..=3 { sign_in("{member}", member) }
+    for member in 1..=3 { _ = send("{member}", "REPORT 1") }
+    outcome = (send("2", "LOG"), send("2", "PLAN 1"))
+    was_lost = outcome == ("OK 0", "OK accepted")
+    expect outcome == ("OK 1\n1 x", "ERR drops 1") or (was_lost and reply != "OK committed")
+  })
+}
+
+test "whatever fails, once a member has seen the replica's report, it casts no vote that it hides" {
+  with_server(() => {
+    for (name, member) in [("a", 1), ("b", 2), ("c", 3)] { sign_in(name, member) }
+    expect send("a", "PROPOSE 0 1 x") == "OK proposed"
+    expect send("a", "FOLLOW 1") == "OK following"
+    expect send("c", "REPORT 1") == "WAIT view"
+    (reply, pushed) = simulate(() => (send("b", "REPORT 1"), receive("a")))
+
+    power_loss()
+    start([])
+    sign_in("later", 2)
+    outcome = (send("later", "PREPARE 0 1 x"), send("later", "FOLLOW 1"))
+    has_left = outcome == ("ERR stale", "OK following\nSAY 2 REPORT 1 PREPARE 0 1 x")
+    has_stayed = outcome == ("OK prepared", "OK following\nSAY 2 COMMIT 0 1 x")
+    expect has_left or (has_stayed and reply != "OK reported" and pushed == "")
+  })
+}
+
+test "when a vote races the reports that end its view, the replica's report says whether it voted" {
+  with_server(() => {
+    for member in 1..=3 { sign_in("{member}", member) }
+    lines = [("1", "PROPOSE 0 1 x"), ("2", "REPORT 1"), ("3", "REPORT 1")]
+    replies = simulate(only: [], () => tasks.map(lines, ((name, line)) => send(name, line)))
+    expect replies[1..].sorted() == ["OK reported", "WAIT view"]
+
+    outcome = (replies[0], send("2", "FOLLOW"))
+    has_voted = "OK following\nSAY 1 PREPARE 0 1 x\nSAY 2 REPORT 1 PREPARE 0 1 x"
+    expect outcome == ("OK proposed", has_voted)
+      or outcome == ("ERR stale", "OK following\nSAY 1 REPORT 1")
+  })
+}
+
 test "a member with too many sessions shuts out only itself, until one of them ends" {
   with_server(() => {
     for number in 0..16 { sign_in("liar-{number}", 3) }

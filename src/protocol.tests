@@ -32,3 +32,7 @@ test "a command with a wrong argument is bad" {
 }
 
 expect parse(each("", "prepare 0 1 x", "GET / HTTP/1.1")) fails :unknown
+
+test "the replica's votes read back as they were cast" (cast: Vote) {
+  expect parse(vote_text(cast)) == :say(:vote(cast))
+}
