@@ -176,6 +176,25 @@ test "a plan that nobody supports is refused once all have reported, and the nex
     """)
 }
 
+test "in a group of seven, three callers change the leader, and a refusal waits for all six" {
+  _ = replica_after(
+    """
+      5 REPORT 4 COMMIT 0 1 x -> WAIT view
+      6 REPORT 4 COMMIT 0 1 x -> WAIT view
+      1 STATUS -> OK members 7 quorum 5 view 0 leader 1 active
+      1 REPORT 4 -> OK reported
+      1 STATUS -> OK members 7 quorum 5 view 4 leader 5 changing
+      5 PLAN 4 x -> WAIT reports
+      2 REPORT 4 -> OK reported
+      3 REPORT 4 -> OK reported
+      5 PLAN 4 x -> WAIT unsupported 1
+      4 REPORT 4 -> OK reported
+      5 PLAN 4 x -> ERR unsupported 1
+      """,
+    members: 7,
+  )
+}
+
 test "a proposal that's slipped in ahead of a plan doesn't take the place of the plan's request" {
   var replica = replica_after(commit_x)
   play(edit replica, """
@@ -266,6 +285,31 @@ test "a report needn't have the votes from its own view, or those that a later v
     3 PREPARE 2 2 y -> WAIT view
     3 CONTRADICTIONS -> OK 0
     """)
+}
+
+test "each kind of lie about each view gets one line" {
+  var replica = replica_after("2 COMMIT 0 1 x -> OK unproposed")
+  for view in [1, 4] {
+    for line in ["REPORT {view}", "PLAN {view}"] { _ = send(edit replica, 2, line) }
+    for request in ["y", "z"] {
+      play(edit replica, """
+        2 REPORT {view} PREPARE 0 2 {request} -> ERR contradiction
+        2 PLAN {view} {request} -> ERR contradiction
+        """)
+    }
+
+    _ = send(edit replica, 2, "COMMIT {view} 1 x")
+  }
+
+  expect send(edit replica, 1, "CONTRADICTIONS") == """
+    OK 6
+    1 2 denies 1 COMMIT 0 1 x
+    2 2 reports 1
+    3 2 plans 1
+    4 2 denies 4 COMMIT 1 1 x
+    5 2 reports 4
+    6 2 plans 4
+    """
 }
 
 test "contradictions are listed 1,000 at a time" {
