@@ -143,6 +143,7 @@ pub Replica is saved_state.Stored {
     // These rules would cost too much to check as it runs, so they're only proved. The `if` leaves
     // out the tests that break a rule on purpose.
     if not tx.skips_proof {
+      proved require after.logs_what_commits(before)
       proved require after.reports_truly(before)
       proved require after.moves_when_asked(before)
       proved require after.begins_with_support(before)

@@ -22,6 +22,7 @@ pub fn Replica.hear_report(edit self, member: Member, view: View, votes: [Vote])
   spec is_new = (old self).reports.row((member, view)) is none
   spec can_pay = (old self).quota_left(member) > votes.size
   claim (result is :over_quota) == (is_new and not can_pay)
+  claim if is_new and can_pay { @has_followed() }
   claim if can_pay { @binds(member, votes) }
   claim result is :over_quota
     or @evidence.lists(member)
@@ -66,6 +67,7 @@ pub fn Replica.hear_report(edit self, member: Member, view: View, votes: [Vote])
 // A new report may move the replica on, or be the one that a plan was waiting for.
 fn Replica.act_on_report(edit self, view: View) {
   claim @keeps_rules(old self) and @heard_only(old self, group.own_member)
+  claim @has_followed()
 
   @follow_callers()
   if view == @view and @plans.get(view) is some(waiting) {
@@ -76,6 +78,7 @@ fn Replica.act_on_report(edit self, view: View) {
 fn Replica.follow_callers(edit self) {
   claim @keeps_rules(old self) and @heard_only(old self, group.own_member)
   claim identical(self, old self) or @only_moves(old self)
+  claim @has_followed()
 
   wanted = @latest_wanted_view()
   if wanted > @view { @move_to(wanted) }
@@ -87,9 +90,18 @@ fn Replica.standing_in(self, view: View) -> Answer {
 
 fn Replica.latest_wanted_view(self) -> View {
   claim result == 0 or @is_wanted(result)
+  claim every later: View { later <= result or not @is_wanted(later) }
 
   callers_views = List.filled_by(@members() - 1, i => @latest_report_view(i + 1))
-  wanted_view(@members(), callers_views)
+  wanted = wanted_view(@members(), callers_views)
+  prove every later: View { later <= wanted or not @is_wanted(later) } by {
+    some_caller_is_at(callers_views, later)
+    prove later == 0
+      or callers_views.count(view => view >= later)
+        == range_list(1, @members()).count(member => @has_asked_for(member, later))
+  }
+
+  wanted
 }
 
 // No report is for view 0, so that stands for a member who has sent none.

@@ -15,6 +15,7 @@ spec fn Replica.keeps_rules(self, earlier: Replica) -> Bool {
 spec fn Replica.builds_on(self, earlier: Replica) -> Bool {
   @keeps_rounds(earlier)
     and @keeps_log(earlier)
+    and @logs_what_commits(earlier)
     and @keeps_reports(earlier)
     and @keeps_outbox(earlier)
     and @never_witnesses_itself(earlier)
@@ -54,6 +55,14 @@ spec fn Replica.keeps_log(self, earlier: Replica) -> Bool {
         and @rounds.row((decision.view, position)) is some(round)
         and round.is_committed
         and round.backed() == decision.request)
+  }
+}
+
+spec fn Replica.logs_what_commits(self, earlier: Replica) -> Bool {
+  every key: (View, Position) {
+    if @rounds.row(key)?.is_committed == true {
+      earlier.rounds.row(key)?.is_committed == true or @log.row(key.1) is not none
+    }
   }
 }
 

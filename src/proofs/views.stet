@@ -68,6 +68,24 @@ spec fn Replica.is_wanted(self, view: View) -> Bool {
     and 3 * range_list(1, members).count(member => @has_asked_for(member, view)) >= members
 }
 
+// No later view has that many callers asking for it.
+spec fn Replica.has_followed(self) -> Bool {
+  every later: View { later <= @view or not @is_wanted(later) }
+}
+
+// If any callers have reached a view, then all of those have reached the view that one is at.
+proof fn some_caller_is_at(views: [View], least: View) {
+  spec reached = views.count(view => view >= least)
+  claim reached == 0 or any nearest in views {
+    nearest >= least and views.count(view => view >= nearest) == reached
+  }
+
+  if views.filter(view => view >= least).min() is some(nearest) {
+    prove every view in views { (view >= nearest) == (view >= least) }
+    prove views.has(nearest) and views.count(view => view >= nearest) == reached
+  }
+}
+
 // ## Beginning a view
 
 // Each member's report for just this view, if it has sent one.
