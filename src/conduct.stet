@@ -66,7 +66,6 @@ pub proof fn honest_report_tells_all(conduct: Conduct, view: View, votes: [Vote]
   prove every vote: Vote {
     if vote.view < view and conduct.has_cast(vote) { report.shows(vote) }
   } by {
-    prove report.covers(vote)
     if report.pasts.get(vote.position)?.prepared is some(prepared) {
       prove report.names(Vote {
         phase: :commit,

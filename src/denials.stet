@@ -71,6 +71,17 @@ fn Replica.check_report(edit self, member: Member, view: View, report: Report) {
 
   if first_denied(report, earlier_votes) is some(vote) {
     @evidence.add(member, :denies(view, vote))
+  } else {
+    // The votes since the previous report were compared directly, and it stands for the rest.
+    prove every vote: Vote {
+      if previous <= vote.view < view and @has_said(member, vote) { report.shows(vote) }
+    }
+
+    // No report is for view 0.
+    prove previous == 0
+      or (previous < view
+        and @reports.row((member, previous)) is some(carried)
+        and report.carries(carried))
   }
 
   @check_next_report(member, view, report.votes())

@@ -16,18 +16,7 @@ pub fn Report.of(votes: [Vote]) -> Report {
   claim result.is_made_of(votes)
 
   var report = Report {}
-  for done, vote in votes {
-    invariant report.has_no_blanks()
-    invariant every earlier in votes[..done] { report.covers(earlier) }
-    invariant every named: Vote {
-      if report.names(named) {
-        any earlier in votes[..done] { earlier.implies(named) }
-      }
-    }
-
-    report.add(vote)
-  }
-
+  for vote in votes { report.add(vote) }
   report
 }
 
@@ -78,12 +67,7 @@ pub fn Report.votes(self) -> List<Vote> {
       votes.push(Vote { phase: :commit, view, position, request })
     }
 
-    spec so_far = votes
     for request, view in past.backed {
-      invariant every vote: Vote {
-        if so_far.has(vote) { votes.has(vote) }
-      }
-
       invariant every vote: Vote {
         if @needs(vote)
             and vote.position == position
@@ -202,7 +186,10 @@ pub proof fn mutual_reports_are_equal(first: Report, second: Report) {
   claim first == second
 
   prove every position: Position { first.pasts.get(position) == second.pasts.get(position) } by {
+    // Each has votes at least as late as the other's, so they have the same ones.
     carried_past(first, second, position)
+
+    // The prover can do without this half, but it gives the reason.
     carried_past(second, first, position)
   }
 }
@@ -226,10 +213,6 @@ proof fn carried_past(later: Report, earlier: Report, position: Position) {
       if was.backed.get(request) is some(view) {
         later.shows(Vote { phase: :prepare, view, position, request })
       }
-    }
-
-    if was.backed.entry_list().first() is some(entry) {
-      prove later.shows(Vote { phase: :prepare, view: entry.value, position, request: entry.key })
     }
 
     if was.prepared is some(Prepared { view, request }) {

@@ -138,10 +138,6 @@ fn Replica.move_to(edit self, view: View) {
   claim @view == view and @only_moves(old self)
 
   report = Report.of(@votes_between(group.own_member, 0, view))
-  prove every vote: Vote {
-    if vote.view < view and @has_said(group.own_member, vote) { report.covers(vote) }
-  }
-
   proof covering_report_is_true(self, group.own_member, view, report)
 
   @view = view
@@ -266,11 +262,6 @@ fn Replica.gather_reports(self, view: View) -> List<Report> {
 
   var reports = List<Report>()
   for member in 0..@members() {
-    invariant identical(
-      reports[..],
-      range_list(0, member).filter_map(done => @reports.row((done, view))),
-    )
-
     if @reports.get((member, view)) is some(report) { reports.push(report) }
   }
 
@@ -296,7 +287,6 @@ fn Replica.begin_view(edit self, view: View, requests: [Request]) {
 
   @is_active = true
   for index, request in requests {
-    invariant @backs_plan(old self, requests[..index])
     invariant every position: Position {
       position <= index or @backed_at(view, position) == (old self).backed_at(view, position)
     }

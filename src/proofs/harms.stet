@@ -91,12 +91,9 @@ proof fn rules_keep_it_valid(before: Replica, after: Replica) {
   claim if before.is_valid() and after.keeps_rules(before) { after.is_valid() }
 
   if before.is_valid() and after.keeps_rules(before) {
-    prove after.has_valid_rounds()
     prove every position: Position { after.stands_by_decision(position) } by {
       decision_stands(before, after, position)
     }
-
-    prove after.has_valid_reports()
   }
 }
 
@@ -105,21 +102,4 @@ proof fn decision_stands(before: Replica, after: Replica, position: Position) {
   require before.has_valid_rounds(), after.has_valid_rounds(), before.stands_by_decision(position)
   require after.builds_on(before), after.votes_in_view(before), after.begins_safely(before)
   claim after.stands_by_decision(position)
-
-  prove every view: View {
-    if before.backed_at(view, position) is some(request) {
-      after.backed_at(view, position) == request
-    }
-  }
-
-  prove every view: View {
-    after.backed_at(view, position) == before.backed_at(view, position)
-      or (after.is_active and view == after.view)
-  }
-
-  if before.log.row(position) is some(decision) {
-    prove after.log.row(position) == decision
-    if after.has_begun_since(before) { prove before.backed_at(after.view, position) is none }
-    prove not after.is_active or after.backed_at(after.view, position) == decision.request
-  }
 }

@@ -90,7 +90,6 @@ proof fn stays_shown(replica: Replica, member: Member, first: View, later: View,
   if replica.reports.row((member, first)) is some(shown)
       and replica.reports.row((member, later)) is some(report)
       and first < later {
-    prove report.carries(shown)
     carried_vote_is_shown(report, shown, vote)
   }
 }
@@ -139,15 +138,11 @@ proof fn new_report_hides_no_lie(
   claim if earlier.hides_no_lie(member) { now.hides_no_lie(member) }
 
   if now.evidence.lists(member) or not earlier.is_consistent(member) { return }
-  prove every vote: Vote {
-    if report.names(vote) { vote.view < view and now.has_said(member, vote) }
-  }
 
   // The new report shows the votes that were on record.
   prove every vote: Vote {
     if vote.view < view and earlier.has_said(member, vote) { report.shows(vote) }
   } by {
-    prove now.accounts_for(member, view, report, vote)
     prove every previous: View {
       if vote.view < previous < view
           and now.reports.row((member, previous)) is some(carried)
@@ -169,7 +164,6 @@ proof fn new_report_hides_no_lie(
       }
     }
   } by {
-    prove now.is_shown_after(member, view, vote)
     prove every first: View {
       if view < first <= later
           and earlier.reports.row((member, first)) is some(shown)
@@ -198,6 +192,8 @@ proof fn new_report_hides_no_lie(
     if now.reports.row((member, first)) is some(shown)
         and now.reports.row((member, later)) is some(next) {
       prove next.carries(shown)
+
+      // The prover can do without this lemma, but it gives the reason.
       carried_vote_is_shown(next, shown, vote)
     }
   }

@@ -82,7 +82,6 @@ proof fn some_caller_is_at(views: [View], least: View) {
 
   if views.filter(view => view >= least).min() is some(nearest) {
     prove every view in views { (view >= nearest) == (view >= least) }
-    prove views.has(nearest) and views.count(view => view >= nearest) == reached
   }
 }
 
