@@ -7,7 +7,8 @@ part proofs/steps
 part proofs/views
 part proofs/records
 part proofs/honesty
-part proofs/liars, proofs/harms
+part proofs/liars
+part proofs/harms
 
 import server/saved_state
 import server/store

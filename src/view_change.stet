@@ -29,24 +29,10 @@ pub fn Replica.hear_report(edit self, member: Member, view: View, votes: [Vote])
     or @reports.row((member, view)) == Report.of(votes)
 
   report = Report.of(votes)
-  prove every honest: Conduct {
-    if honest.may_report(view, votes) { honest.is_told_by(view, report) }
-  } by {
-    conduct.honest_report_tells_all(honest, view, votes, report)
-  }
+  proof honest_report_is_expected(self, member, view, votes, report)
 
   if @reports.read((member, view), earlier => earlier == report) is some(is_repeat) {
     if not is_repeat {
-      prove every honest: Conduct {
-        not (@trusts(member, honest) and honest.may_report(view, votes))
-      } by {
-        if @trusts(member, honest)
-            and honest.may_report(view, votes)
-            and @reports.row((member, view)) is some(earlier) {
-          conduct.honest_reports_agree(honest, view, earlier, report)
-        }
-      }
-
       @evidence.add(member, :reports(view))
       return :contradiction
     }

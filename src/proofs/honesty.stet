@@ -23,8 +23,14 @@ pub spec fn Replica.trusts(self, member: Member, honest: Conduct) -> Bool {
   not @evidence.lists(member) and true_votes and true_reports and true_plans
 }
 
-pub proof fn new_replica_trusts_all(member: Member, honest: Conduct) {
-  claim Replica {}.trusts(member, honest)
+// That's so whatever settings the first start has saved.
+pub proof fn new_replica_trusts_all(
+  members: GroupSize,
+  quota: Size,
+  member: Member,
+  honest: Conduct,
+) {
+  claim Replica { group_size: members, quota, has_rechecked_reports: true }.trusts(member, honest)
 }
 
 // Hearing these votes costs the member no trust, if it has really cast them.
@@ -34,7 +40,24 @@ spec fn Replica.is_fair_to(self, earlier: Replica, member: Member, votes: [Vote]
   }
 }
 
-pub proof fn same_record_keeps_trust(now: Replica, earlier: Replica, member: Member) {
-  require now.has_same_record(earlier, member)
-  claim now.is_fair_to(earlier, member, [])
+// An honest report tells all, and is the same as any that the member has sent for that view.
+proof fn honest_report_is_expected(
+  replica: Replica,
+  member: Member,
+  view: View,
+  votes: [Vote],
+  report: Report,
+) {
+  require report.is_made_of(votes)
+  claim every honest: Conduct {
+    if replica.trusts(member, honest) and honest.may_report(view, votes) {
+      honest.is_told_by(view, report)
+        and if replica.reports.row((member, view)) is some(earlier) { earlier == report }
+    }
+  } by {
+    conduct.honest_report_tells_all(honest, view, votes, report)
+    if replica.reports.row((member, view)) is some(earlier) {
+      conduct.honest_reports_agree(honest, view, earlier, report)
+    }
+  }
 }
