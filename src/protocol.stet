@@ -34,7 +34,15 @@ pub fn parse_hello(line: [u8]) -> Str? {
   (try line.utf8()).strip_prefix("HELLO ")
 }
 
+pub spec fn is_well_formed(message: Message) -> Bool {
+  if message is :report(view, votes) {
+    every vote in votes { vote.view < view }
+  }
+}
+
 pub fn parse(line: [u8]) -> Command {
+  claim if succeeds and result is :say(message) { is_well_formed(message) }
+
   text = line.utf8() else fail ParseError.unknown
 
   // A line of very many short words is refused before it takes the memory to list them.
@@ -97,7 +105,7 @@ fn parse_request(word: Str) -> Request { Request.of(word) else fail ParseError.b
 
 // Gives the replica a member's message, and returns the reply.
 pub fn deliver(edit replica: Replica, member: Member, message: Message) -> Text {
-  require member != group.own_member
+  proved require member != group.own_member, is_well_formed(message)
   claim replica.heard_only(old replica, member)
 
   // **An honest member is never listed,** whatever the others send, and in whatever order.

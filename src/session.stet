@@ -88,6 +88,7 @@ fn follow_until_line(edit connection: listener.Connection, edit last: Int) -> Li
 
 // The reply comes once the message's effects are on disk.
 fn deliver(member: Member, message: protocol.Message) -> Text {
+  proved require member != group.own_member, protocol.is_well_formed(message)
   claim before protocol.deliver(_, speaker, said) { speaker == member and identical(said, message) }
 
   database.change(

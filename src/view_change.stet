@@ -6,8 +6,7 @@ part of replica
 // `votes` are the member's votes from before `view`. They bind the member as if it had sent each
 // one alone, but they don't move any request on.
 pub fn Replica.hear_report(edit self, member: Member, view: View, votes: [Vote]) -> Answer {
-  require every vote in votes { vote.view < view }
-  proved require member != group.own_member
+  proved require member != group.own_member, every vote in votes { vote.view < view }
   claim @keeps_rules(old self) and @heard_only(old self, member)
   claim every honest: Conduct {
     if (old self).trusts(member, honest) and honest.may_report(view, votes) {
