@@ -9,14 +9,16 @@
 ## Rules that must always hold
 1. Nothing commits without matching votes from more than two thirds of the members, each counted
    once.
-2. The replica never backs two requests for one position under one leader, even after a crash.
+2. The replica never backs two requests for one position under one leader, even after a crash. It
+   casts no vote in a view that it has left, or in one whose plan it hasn't accepted.
 3. A committed request stays where it is. A plan that drops it is refused, however many members lie.
 4. A lying minority can't get a plan accepted that drops a request which another member may have
    committed, and can't change the leader by itself.
 5. A member who contradicts a message that the replica has kept is listed, and an honest member
    never is. So a member whose kept votes and reports can't all be true is listed, in whatever order
    they arrived.
-6. Nobody speaks for a member without that member's token.
+6. Nobody speaks for a member without that member's token. No reply depends on a token, apart from
+   the reply to `HELLO`.
 
 ## Other rules
 The owner has settled these six:
@@ -54,6 +56,7 @@ The rest are smaller:
 - A member's first vote in a round takes 1 of its quota, and a report or a plan takes 1 more than it
   has entries. A full default quota takes about 500 MB of memory. A restart can change the quota.
 - A member may have 16 sessions at once. One that has signed in may stay silent for good.
+- The replica won't start with an empty token, or with one that two members share.
 - The replica won't start with saved data from a group of another size.
 - The first start on an earlier build's data checks its reports again, and lists what they hide.
   That build can't open the data afterwards. It saved a `COMMIT` that was only reported, and that

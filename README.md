@@ -80,27 +80,58 @@ or `plans view` for two different ones, or `denies view vote` for a report that 
 vote may have come alone or in any of the member's reports, before or after the one that hides it.
 
 ## What's proved
-- A request enters the log only when more than two thirds of the members have voted to prepare it
-  and to commit it, each counted once. It never changes after that.
-- The replica never changes the request that it backs at a position in a view.
-- The plan check refuses every plan that drops one of the committed requests that it's given,
-  whatever the reports say.
-- It also refuses a plan that drops a request which committed at another member. That assumes that
-  the voters for it, apart from f liars, still report it, and that at most f report a later rival.
-- The choice of view, given each caller's latest report, needs f + 1 callers. The view never goes
-  back.
+The numbers are those of the rules in NOTES.md. Each holds for every message, in any order.
 
-These are checked on every change, and nothing is saved if one fails: a view begins only with a plan
-that keeps the whole log, each round counts against the group's real size, and the replica sends
-only the votes that it has cast.
+1. A request enters the log only when more than two thirds of the whole group have voted to prepare
+   it and to commit it, each counted once. It never changes after that.
+2. The replica never changes the request that it backs at a position in a view, and queues for its
+   followers only the votes that it has cast. It votes only in its current view, and only once that
+   has begun. The view never goes back.
+3. A view begins only with a plan that keeps the whole log, whatever the reports say. Once a request
+   has committed, the replica never votes for another in its place.
+4. The view changes only when f + 1 callers have each asked for it or a later one, and then it does.
+   The replica's own report shows all of its earlier votes, and makes none up. A view begins only
+   with a plan that passes the check on that view's reports, one from each member who has sent one.
+   So the plan keeps a request that committed at another member. That assumes that the voters for
+   it, apart from f liars, still report it, and that at most f report a later rival.
+5. An honest member is never listed. That's one with at most one request in a round and one plan
+   for a view, whose reports have its earlier votes and no others. A member is listed if it names
+   two requests in a round, sends two different reports or plans for a view, or has a report that
+   hides one of its votes, as long as the replica has kept what it said. Nothing kept is forgotten.
+6. A message is taken as the word of the member that its session signed in as, and changes no other
+   caller's votes, reports, plans or listing. A wrong `HELLO` gets one of a few fixed lines. The code
+   that runs after `HELLO` is given no token and can't read `TOKENS`, so no other reply depends on
+   one. The proof says nothing of timing.
 
-The rest is only tested. That includes signing in, reading each line as its sender's word, gathering
-the reports for a check, the replica's own reports, listing contradictions, quotas, and that votes
-survive a crash. So is agreement as a whole, by running three replicas against a lying leader on a
-network that loses and reorders messages. Who is listed is compared with a plain model, on drawn
-votes and reports in a shuffled order.
+Refusing everything wouldn't pass. A well-formed message is kept, or its member listed, unless it
+isn't the leader's to send or the quota can't cover it. In a view that has begun, a proposal is
+backed, and a vote takes its request as far as the quorums allow.
+
+**Where the proofs stop.** They're about calls that return, so they don't rule out a panic, which
+saves nothing. They take the library's word for the store, and for which member a token belongs to.
+Those about the replica's whole past, which include rule 5, start from an empty data folder. They
+don't cover what an earlier build saved. `rules` in src/replica.stet has the ones that are also
+checked on every change.
+
+**Checked at run time, and not proved:** a caller's number is within the group when its vote is
+counted, and the replica has already moved to a view when that view's plan passes.
+
+**Only tested:**
+- Reading a line, handing it to the right handler, and the text of each reply and `SAY` line. That
+  includes which lines a listed member gets, and what they quote.
+- Whose turn it is to lead, what each message takes from a quota, and the limit on sessions.
+- That the plan check accepts what an honest leader would send, and that a plan or a vote that had
+  to wait is taken up later.
+- That votes, commits and reports survive a crash, by failing the disk at each write and sync.
+- That no token reaches the disk or the log, and that an earlier build's data opens and is checked.
+- Agreement as a whole, and so rule 4's assumption. Real replicas run in groups of 4, 5, 6, 7 and 10
+  against f liars who lead every view, on a network that loses and reorders messages.
+
+Who is listed is also compared with a plain model, on drawn votes, proposals, reports and plans in a
+shuffled order, with quotas that run out.
 
 ## Where things are
 In src/, `round` counts votes and `plan` checks a plan. `replica` has the saved state and its rules,
 and its parts `voting`, `view_change` and `denials` handle messages. `protocol` reads and writes
-lines, and `session` runs a connection. NOTES.md has the decisions and the limits.
+lines, and `session` runs a connection. The terms and lemmas for the replica's claims are in
+src/proofs/, and `conduct` defines an honest member. NOTES.md has the decisions and the limits.
