@@ -98,14 +98,15 @@ The numbers are those of the rules in NOTES.md. Each holds for every message, in
    for a view, whose reports have its earlier votes and no others. A member is listed if it names
    two requests in a round, sends two different reports or plans for a view, or has a report that
    hides one of its votes, as long as the replica has kept what it said. Nothing kept is forgotten.
-6. A message is taken as the word of the member that its session signed in as, and changes no other
-   caller's votes, reports, plans or listing. A wrong `HELLO` gets one of a few fixed lines. The code
-   that runs after `HELLO` is given no token and can't read `TOKENS`, so no other reply depends on
-   one. The proof says nothing of timing.
+6. A message is taken as the word of the member that its session signed in as, and can't change
+   another caller's votes, reports or plans, or get it listed. A wrong `HELLO` gets one of a few
+   fixed lines. The code that runs after `HELLO` is given no token and can't read `TOKENS`, so no
+   other reply depends on one. The proof says nothing of timing.
 
 Refusing everything wouldn't pass. A well-formed message is kept, or its member listed, unless it
-isn't the leader's to send or the quota can't cover it. In a view that has begun, a proposal is
-backed, and a vote takes its request as far as the quorums allow.
+isn't the leader's to send or the quota can't cover it. In a view that has begun, the replica backs
+a proposal that contradicts nothing, if it hasn't backed one at that position, and a vote takes the
+backed request as far as the quorums allow.
 
 **Where the proofs stop.** They're about calls that return, so they don't rule out a panic, which
 saves nothing. They take the library's word for the store, and for which member a token belongs to.

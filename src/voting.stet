@@ -19,7 +19,9 @@ pub fn Replica.hear_vote(edit self, member: Member, vote: Vote) -> Answer {
     result is :not_leader | :over_quota
       or (@has_counted(member, vote)
         and @is_settled(vote.position)
-        and (vote.phase is not :propose or @backed_at(@view, vote.position) is not none))
+        and (vote.phase is not :propose
+          or @backed_at(@view, vote.position)
+            == ((old self).backed_at(@view, vote.position) else vote.request)))
   }
 
   if vote.phase is :propose and member != group.leader(@members(), vote.view) { return :not_leader }
@@ -57,6 +59,9 @@ fn Replica.count_vote(edit self, member: Member, vote: Vote) -> Bool {
   claim @is_fair_to(old self, member, [vote])
   claim @binds(member, [vote]) and @checks_new_votes(old self, member)
   claim if result { @has_counted(member, vote) }
+  claim if result and vote.phase is :propose {
+    @rounds.row((vote.view, vote.position))?.proposal == vote.request
+  }
 
   var round = @round(vote.view, vote.position)
   if round.count_vote(member, vote.phase, vote.request) is some(earlier) {
