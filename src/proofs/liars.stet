@@ -191,8 +191,6 @@ proof fn new_report_hides_no_lie(
   } by {
     if now.reports.row((member, first)) is some(shown)
         and now.reports.row((member, later)) is some(next) {
-      prove next.carries(shown)
-
       // The prover can do without this lemma, but it gives the reason.
       carried_vote_is_shown(next, shown, vote)
     }
