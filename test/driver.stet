@@ -1,0 +1,70 @@
+// Starts the built replica and talks to it, for the scripts in this folder.
+import exec
+import net
+import settings
+import server/listener
+
+pub const positions = 10_000
+const token_prefix: Literal = "the-token-of-member-"
+
+fn port() -> net.Port { settings.port("PORT") else panic("PORT isn't set") }
+
+// Returns once the replica is listening.
+pub fn start_replica(members: Int = 4) -> exec.Child {
+  program = Env.get("PROGRAM") else panic("PROGRAM isn't set")
+  command = exec.any_program(program, ["--listen", "127.0.0.1:{port()}", "--members", "{members}"])
+  tokens = List.filled_by(members - 1, i => "{i + 1}:{token_prefix}{i + 1}").join(",")
+  :started(server) = exec.start(command, exec.Start {
+    output: :pipe,
+    error: :inherit,
+    env: [exec.Variable { name: "TOKENS", value: tokens }],
+  }) else panic("the replica didn't start")
+
+  if Exec.stream(server, :output)?.next() is none { panic("the replica didn't listen") }
+  server
+}
+
+pub fn stop_replica(server: exec.Child) {
+  if exec.stop(server, :term, 10s) is not :exited(0) { panic("the replica didn't stop cleanly") }
+}
+
+pub type Session { socket: net.Conn, connection: listener.Connection }
+
+pub fn sign_in(member: Int) -> Session {
+  socket = net.connect("127.0.0.1", port())
+  connection = listener.wrap_outgoing(socket.id(), 60s)
+  var session = Session { socket, connection }
+  session.ask("HELLO {token_prefix}{member}", "OK member {member}")
+  session
+}
+
+pub fn Session.send(edit self, line: Str) { @connection.send("{line}\n") }
+
+pub fn Session.expect_line(edit self, expected: Str) {
+  line = @connection.read_line(10_000_000).utf8_lossy()
+  if line != expected {
+    panic("got {line.first_bytes(100)}, and not {expected.first_bytes(100)}")
+  }
+}
+
+pub fn Session.ask(edit self, line: Str, expected: Str) {
+  @send(line)
+  @expect_line(expected)
+}
+
+// Each position has its own request, of the largest size.
+pub fn request(position: Int) -> Text { position.zero_pad(64) }
+
+// A vote to commit at every position, each after a space.
+pub fn commits(view: Int) -> Text {
+  List.filled_by(positions, i => " COMMIT {view} {i + 1} {request(i + 1)}").join("")
+}
+
+// It has a vote to commit at every position in each of the first ten views.
+pub fn longest_report(view: Int) -> Text {
+  "REPORT {view}" + List.filled_by(10, earlier => commits(earlier)).join("")
+}
+
+pub fn longest_plan(view: Int) -> Text {
+  "PLAN {view} " + List.filled_by(positions, i => request(i + 1)).join(" ")
+}
