@@ -1,0 +1,32 @@
+// Makes the largest changes that the replica has to save, and reads them back after a kill. All of
+// the largest group send the longest report, and one of those also begins the longest plan's view.
+//
+// It takes about five minutes and 4 GB of memory. Run it in an empty folder, with the path of the
+// built replica in PROGRAM and a free port in PORT.
+import exec
+import /test/driver { longest_plan, longest_report, sign_in, start_replica, stop_replica }
+
+const members = 64
+
+fn change_leader() {
+  var leader = sign_in(11)
+  leader.ask(longest_plan(10), "WAIT reports")
+
+  report = longest_report(10)
+  for member in 1..members {
+    var session = sign_in(member)
+    session.ask(report, if member < 22 { "WAIT view" } else { "OK reported" })
+  }
+}
+
+fn main() {
+  first_run = start_replica(members)
+  change_leader()
+  _ = exec.stop(first_run, :kill, 10s)
+
+  second_run = start_replica(members)
+  var session = sign_in(1)
+  session.ask("STATUS", "OK members 64 quorum 43 view 10 leader 11 active")
+  session.ask("CONTRADICTIONS", "OK 0")
+  stop_replica(second_run)
+}
