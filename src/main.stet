@@ -53,6 +53,10 @@ data Options is cli.Cli {
   data: cli.File?,              // the folder that holds the replica's state (data by default)
 }
 
+// A message has to be saved whole, and the protocol already limits its size. In the largest group,
+// the longest report rewrites about 450 MB of rounds.
+const store_options = saved_state.Options { max_change_bytes: system.no_limit }
+
 fn read_tokens(members: GroupSize) -> config.Tokens {
   tokens = config.tokens_from_env("TOKENS")
   if tokens.names().any(name => group.caller_named(members, name) is none) {
@@ -74,8 +78,8 @@ fn save_settings(members: GroupSize, quota: Size) {
 }
 
 // Data from an earlier build may have reports whose votes were never held against their members.
-// Each report gets its own change, since a change's size is limited. The latest go first, so that a
-// vote to commit is known as one before it's quoted.
+// Each report gets its own change, to keep changes small. The latest go first, so that a vote to
+// commit is known as one before it's quoted.
 fn recheck_saved_reports() {
   if database.state().has_rechecked_reports { return }
   for (member, view) in database.state().reports.all().reversed().keys() {
@@ -105,7 +109,7 @@ fn main() {
   options = cli.read<Options>("replica")
   tokens = read_tokens(options.members)
   data: Path = options.data?.path() else "data"
-  with saved_state.Store = database.open_in(data, saved_state.Options {}) {
+  with saved_state.Store = database.open_in(data, store_options) {
     save_settings(options.members, options.quota)
     recheck_saved_reports()
     with Seats = SeatCounts() { database.upkeep().run(() => serve(options.listen, tokens)) }
