@@ -10,9 +10,16 @@ const token_prefix: Literal = "the-token-of-member-"
 fn port() -> net.Port { settings.port("PORT") else panic("PORT isn't set") }
 
 // Returns once the replica is listening.
-pub fn start_replica(members: Int = 4) -> exec.Child {
+pub fn start_replica(members: Int = 4, data: Str = "data") -> exec.Child {
   program = Env.get("PROGRAM") else panic("PROGRAM isn't set")
-  command = exec.any_program(program, ["--listen", "127.0.0.1:{port()}", "--members", "{members}"])
+  command = exec.any_program(program, [
+    "--listen",
+    "127.0.0.1:{port()}",
+    "--members",
+    "{members}",
+    "--data",
+    data,
+  ])
   tokens = List.filled_by(members - 1, i => "{i + 1}:{token_prefix}{i + 1}").join(",")
   :started(server) = exec.start(command, exec.Start {
     output: :pipe,
@@ -40,8 +47,10 @@ pub fn sign_in(member: Int) -> Session {
 
 pub fn Session.send(edit self, line: Str) { @connection.send("{line}\n") }
 
+pub fn Session.receive(edit self) -> Text { @connection.read_line(10_000_000).utf8_lossy() }
+
 pub fn Session.expect_line(edit self, expected: Str) {
-  line = @connection.read_line(10_000_000).utf8_lossy()
+  line = @receive()
   if line != expected {
     panic("got {line.first_bytes(100)}, and not {expected.first_bytes(100)}")
   }
@@ -63,6 +72,16 @@ pub fn commits(view: Int) -> Text {
 // It has a vote to commit at every position in each of the first ten views.
 pub fn longest_report(view: Int) -> Text {
   "REPORT {view}" + List.filled_by(10, earlier => commits(earlier)).join("")
+}
+
+// It's as long, but each view has other requests, so the replica keeps all of its votes. The last
+// view's are those in `longest_plan`.
+pub fn fullest_report(view: Int) -> Text {
+  votes = List.filled_by(
+    10 * positions,
+    i => " COMMIT {9 - i / positions} {i % positions + 1} {request(i + 1)}",
+  )
+  "REPORT {view}{votes.join("")}"
 }
 
 pub fn longest_plan(view: Int) -> Text {
