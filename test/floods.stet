@@ -1,7 +1,7 @@
 // A liar floods the replica with messages that are costly to handle, from many sessions. An honest
 // member's votes still have to go through at about their usual pace.
 import tasks
-import ./driver { fullest_report, Session, sign_in, start_replica, stop_replica }
+import ./driver { fullest_report, longest_plan, Session, sign_in, start_replica, stop_replica }
 
 const liar = 3
 const liar_sessions = 15
@@ -66,4 +66,10 @@ fn main() {
 
   // Each comes next after the long report, and is compared with all of it.
   withstand("falling-reports", number => "REPORT {1_000_000 - number}")
+
+  // The other ways to handle a report or a plan, each at its largest.
+  (report, plan) = (fullest_report(11), longest_plan(11))
+  withstand("same-report", _ => report)
+  withstand("new-reports", number => report.replace("REPORT 11", "REPORT {12 + number}"))
+  withstand("new-plans", number => plan.replace("PLAN 11", "PLAN {11 + 3 * number}"))
 }
