@@ -55,6 +55,8 @@ The rest are smaller:
 - A line may have 10,000,000 bytes, and a report 100,000 votes, all from before its view.
 - A member's first vote in a round takes 1 of its quota, and a report or a plan takes 1 more than it
   has entries. A full default quota takes about 500 MB of memory. A restart can change the quota.
+- Each of n members gets 1/n of the time for handling messages, and may run a second ahead of that.
+  Beyond it, its next messages wait, but have the same effect. A shutdown answers them `ERR down`.
 - A member may have 16 sessions at once. One that has signed in may stay silent for good.
 - The replica won't start with an empty token, or with one that two members share.
 - The replica won't start with saved data from a group of another size.

@@ -121,6 +121,8 @@ counted, and the replica has already moved to a view when that view's plan passe
 - Reading a line, handing it to the right handler, and the text of each reply and `SAY` line. That
   includes which lines a listed member gets, and what they quote.
 - Whose turn it is to lead, what each message takes from a quota, and the limit on sessions.
+- That a liar's flood of costly messages doesn't hold up the others, and that the largest messages
+  can be saved in the largest group.
 - That the plan check accepts what an honest leader would send, and that a plan or a vote that had
   to wait is taken up later.
 - That votes, commits and reports survive a crash, by failing the disk at each write and sync.
@@ -134,5 +136,6 @@ shuffled order, with quotas that run out.
 ## Where things are
 In src/, `round` counts votes and `plan` checks a plan. `replica` has the saved state and its rules,
 and its parts `voting`, `view_change` and `denials` handle messages. `protocol` reads and writes
-lines, and `session` runs a connection. The terms and lemmas for the replica's claims are in
-src/proofs/, and `conduct` defines an honest member. NOTES.md has the decisions and the limits.
+lines, and `session` runs a connection, within its member's `seats` and `shares`. The terms and
+lemmas for the replica's claims are in src/proofs/, and `conduct` defines an honest member. The
+scripts in test/ and slow/ run the built replica. NOTES.md has the decisions and the limits.

@@ -16,6 +16,7 @@ import ./protocol
 import ./replica { database, default_quota, Replica }
 import ./seats { SeatCounts, Seats }
 import ./session
+import ./shares { Shares, TimeShares }
 
 // **Nobody speaks for a member without its token.** Each message is taken as the word of the member
 // that its own connection signed in as, and there's no other way for one to reach the replica.
@@ -112,6 +113,8 @@ fn main() {
   with saved_state.Store = database.open_in(data, store_options) {
     save_settings(options.members, options.quota)
     recheck_saved_reports()
-    with Seats = SeatCounts() { database.upkeep().run(() => serve(options.listen, tokens)) }
+    with Seats = SeatCounts(), Shares = TimeShares(options.members) {
+      database.upkeep().run(() => serve(options.listen, tokens))
+    }
   }
 }

@@ -1,5 +1,6 @@
 // Handles one connection, which signs in as a member and then speaks for that member.
 import net
+import tasks
 import server/auth_throttle
 import server/config
 import server/listener
@@ -9,6 +10,7 @@ import ./group { Member }
 import ./protocol
 import ./replica { database }
 import ./seats { Seats }
+import ./shares { Shares }
 
 const max_hello_size = 1_024
 
@@ -55,7 +57,10 @@ fn serve_member(edit connection: listener.Connection, member: Member) {
 
     reply: Text = match command {
       :ask(query) => protocol.reply_to(database.state(), query)
-      :say(message) => deliver(member, message)
+      :say(message) => {
+        connection.flush()  // Earlier replies don't wait with this one.
+        deliver(member, message)
+      }
       :follow(after) => {
         followed = after
         "OK following"
@@ -91,13 +96,28 @@ fn deliver(member: Member, message: protocol.Message) -> Text {
   proved require member != group.own_member, protocol.is_well_formed(message)
   claim before protocol.deliver(_, speaker, said) { speaker == member and identical(said, message) }
 
-  database.change(
-    rules.no_caller(),
-    (replica, _) => protocol.deliver(edit replica, member, message),
-  ) catch e {
+  // Every message waits for its member's share of the store's time, and is counted against it.
+  claim before saved_state.Database.change { wait_for_share(member) returned true }
+  claim after saved_state.Database.change returned _ { Shares.charge(member, _, _) called }
+
+  if not wait_for_share(member) { return "ERR down" }
+
+  (reply, started, busy) = database.change(rules.no_caller(), (replica, _) => {
+    now = Clock.monotonic()
+    (protocol.deliver(edit replica, member, message), now, Clock.monotonic() - now)
+  }) catch e {
     Log.line("can't save a message from member {member}: {e}")
-    "ERR down"
+    return "ERR down"
   }
+
+  Shares.charge(member, started, busy)
+  reply
+}
+
+// Returns false if a shutdown ended the wait.
+fn wait_for_share(member: Member) -> Bool {
+  delay = Shares.delay(member, Clock.monotonic())
+  delay == 0s or tasks.sleep(delay) is :woke
 }
 
 // Returns none once it has told the caller why it can't sign in.
