@@ -57,6 +57,21 @@ test "a session can't become another member, and ends at a line that isn't a com
   })
 }
 
+test "a line that isn't a command ends the session, however many words it has" {
+  with_server(() => {
+    sign_in("a", 1)
+    expect_last_reply("a", "x{" x".repeat(400_002)}\nPROPOSE 0 1 x\n", "ERR unknown\n")
+  })
+}
+
+test "a request that isn't UTF-8 is a wrong argument, and the session goes on" {
+  with_server(() => {
+    sign_in("a", 1)
+    lines = concat(["PROPOSE 0 1 ", [u8(0xff)], "\nPROPOSE 0 1 x\n"])
+    expect write_bytes("a", lines, 1s).bytes() == "ERR bad\nOK proposed\n"
+  })
+}
+
 // The expected replies are fixed, so they're the same whatever member 1's token is. Each of those
 // tokens is near one of the guesses in its own way.
 test "no reply depends on another member's token, and no token is saved or logged" {
