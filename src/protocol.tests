@@ -33,6 +33,28 @@ test "a command with a wrong argument is bad" {
 
 expect parse(each("", "prepare 0 1 x", "GET / HTTP/1.1")) fails :unknown
 
+fn is_unknown(line: [u8]) -> Bool {
+  _ = parse(line) catch e { return e is :unknown }
+  false
+}
+
+const commands: List<Text> = [
+  "PROPOSE", "PREPARE", "COMMIT", "REPORT", "PLAN", "STATUS", "LOG", "CONTRADICTIONS", "FOLLOW",
+]
+
+test "only its first word decides whether a line is a command" (rest: List<u8>) {
+  for word in commands {
+    expect not is_unknown(concat([word, " ", rest]))
+    expect is_unknown(concat([word, "S ", rest]))
+  }
+}
+
+test "that's so for the longest line too" {
+  rest = each(" x", "xx").repeat(max_line_size / 2 - 10)
+  expect not is_unknown("REPORT {rest}")
+  expect is_unknown("REPORTS {rest}")
+}
+
 test "the replica's votes read back as they were cast" (cast: Vote) {
   expect parse(vote_text(cast)) == :say(:vote(cast))
 }
