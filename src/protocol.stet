@@ -43,7 +43,8 @@ pub spec fn is_well_formed(message: Message) -> Bool {
 pub fn parse(line: [u8]) -> Command {
   claim if succeeds and result is :say(message) { is_well_formed(message) }
 
-  text = line.utf8() else fail ParseError.unknown
+  if not begins_with_command(line) { fail ParseError.unknown }
+  text = line.utf8() else fail ParseError.bad
 
   // A line of very many short words is refused before it takes the memory to list them.
   if text.words().count() > 2 + 4 * max_report_votes { fail ParseError.bad }
@@ -59,9 +60,14 @@ pub fn parse(line: [u8]) -> Command {
     ["CONTRADICTIONS", after] => :ask(:contradictions(parse_number(after)))
     ["FOLLOW"] => :follow(0)
     ["FOLLOW", after] => :follow(parse_number(after))
-    ["REPORT" | "PLAN" | "STATUS" | "LOG" | "CONTRADICTIONS" | "FOLLOW", ..] => fail ParseError.bad
-    else => fail ParseError.unknown
+    else => fail ParseError.bad
   }
+}
+
+fn begins_with_command(line: [u8]) -> Bool {
+  word = line.words().first() else return false
+  word is "PROPOSE" | "PREPARE" | "COMMIT" | "REPORT" | "PLAN"
+    or word is "STATUS" | "LOG" | "CONTRADICTIONS" | "FOLLOW"
 }
 
 fn parse_vote(words: [Str]) -> Vote {
