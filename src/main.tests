@@ -134,6 +134,14 @@ test "members who sign in and vote at the same time each speak only for themselv
   })
 }
 
+test "a member can sign in with a long token" {
+  with_server(() => {
+    long_token = "9f".repeat(512)
+    start(["TOKENS=1:{long_token}"])
+    expect send("a", "HELLO {long_token}") == "OK member 1"
+  })
+}
+
 test "it won't start with an empty token, or with one that two members share" {
   with_server(() => {
     send_sigterm()
