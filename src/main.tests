@@ -142,6 +142,21 @@ test "a member can sign in with a long token" {
   })
 }
 
+test "whatever its size, a token either signs its member in or keeps the replica from starting" {
+  size = each(1, 1_019, 16_384, 16_385, 100_000)
+  secret = "x".repeat(size)
+  with_server(() => {
+    send_sigterm()
+    since = checkpoint()
+    start(["TOKENS=1:{secret}"])
+    if size <= 16_384 {
+      expect send("a", "HELLO {secret}") == "OK member 1"
+    } else {
+      expect since.exit_codes() == [2]
+    }
+  })
+}
+
 test "it won't start with an empty token, or with one that two members share" {
   with_server(() => {
     send_sigterm()
