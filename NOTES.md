@@ -58,7 +58,7 @@ The rest are smaller:
 - Each of n members gets 1/n of the time for handling messages, and may run a second ahead of that.
   Beyond it, its next messages wait, but have the same effect. A shutdown answers them `ERR down`.
 - A member may have 16 sessions at once. One that has signed in may stay silent for good.
-- The replica won't start with an empty token, or with one that two members share.
+- The replica won't start with an empty token, one over 16,384 bytes, or one that two members share.
 - The replica won't start with saved data from a group of another size.
 - The first start on an earlier build's data checks its reports again, and lists what they hide.
   That build can't open the data afterwards. It saved a `COMMIT` that was only reported, and that

@@ -46,7 +46,7 @@ test "nothing runs without a member's token" {
   with_server(() => {
     expect_last_reply("a", "STATUS\nSTATUS\n", "ERR hello\n")
     expect_last_reply("b", "HELLO {token(0)}\nSTATUS\n", "ERR token\n")
-    expect_last_reply("c", "HELLO {"x".repeat(2_000)}\nSTATUS\n", "ERR long\n")
+    expect_last_reply("c", "HELLO {"x".repeat(16_385)}\nSTATUS\n", "ERR long\n")
   })
 }
 

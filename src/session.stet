@@ -12,7 +12,8 @@ import ./replica { database }
 import ./seats { Seats }
 import ./shares { Shares }
 
-const max_hello_size = 1_024
+const max_token_size = 16_384  // The library allows no more in TOKENS.
+const max_hello_size = "HELLO ".size + max_token_size
 
 pub const options: listener.Options = listener.Options {
   idle_timeout: 60s,
