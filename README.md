@@ -86,7 +86,8 @@ The numbers are those of the rules in NOTES.md. Each holds for every message, in
    it and to commit it, each counted once. It never changes after that.
 2. The replica never changes the request that it backs at a position in a view, and queues for its
    followers only the votes that it has cast. It votes only in its current view, and only once that
-   has begun. The view never goes back.
+   has begun. The view never goes back. A `PREPARE` or a `COMMIT` can't make it back anything but
+   that round's proposal.
 3. A view begins only with a plan that keeps the whole log, whatever the reports say. Once a request
    has committed, the replica never votes for another in its place.
 4. The view changes only when f + 1 callers have each asked for it or a later one, and then it does.
@@ -106,7 +107,8 @@ The numbers are those of the rules in NOTES.md. Each holds for every message, in
 Refusing everything wouldn't pass. A well-formed message is kept, or its member listed, unless it
 isn't the leader's to send or the quota can't cover it. In a view that has begun, the replica backs
 a proposal that contradicts nothing, if it hasn't backed one at that position, and a vote takes the
-backed request as far as the quorums allow.
+backed request as far as the quorums allow. Each vote that the replica casts on the way is queued for
+its followers.
 
 **Where the proofs stop.** They're about calls that return, so they don't rule out a panic, which
 saves nothing. They take the library's word for the store, and for which member a token belongs to.
@@ -123,8 +125,9 @@ counted, and the replica has already moved to a view when that view's plan passe
 - Whose turn it is to lead, what each message takes from a quota, and the limit on sessions.
 - That a liar's flood of costly messages doesn't hold up the others, and that the largest messages
   can be saved in the largest group.
-- That the plan check accepts what an honest leader would send, and that a plan or a vote that had
-  to wait is taken up later.
+- That the plan check accepts what an honest leader would send, that a plan or a vote that had to
+  wait is taken up later, and that a view begins by backing only what its leader has proposed.
+- That the replica's own reports are queued, and that followers get all that's queued.
 - That votes, commits and reports survive a crash, by failing the disk at each write and sync.
 - That no token reaches the disk or the log, and that an earlier build's data opens and is checked.
 - Agreement as a whole, and so rule 4's assumption. Real replicas run in groups of 4, 5, 6, 7 and 10

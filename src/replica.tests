@@ -85,6 +85,14 @@ test "a vote that's only reported doesn't move a request on" {
     """)
 }
 
+test "a proposal that's only reported isn't backed, whoever reports it" {
+  _ = replica_after("""
+    {each(1, 2)} REPORT 1 PROPOSE 0 1 x -> WAIT view
+    3 PREPARE 0 1 x -> OK unproposed
+    3 FOLLOW -> OK following
+    """)
+}
+
 // ## Plans
 
 test "a new leader carries the log over, fills a gap, and goes on to commit more" {

@@ -81,6 +81,8 @@ pub fn Round.witness(edit self, member: Member, phase: Phase, request: Request) 
   spec earlier = (old self).stories.get(member)?.request
   claim result == if earlier == request { none } else { earlier }
 
+  claim @proposal == old @proposal
+
   // It casts no vote, for this member or any other, but a vote to commit is remembered as one.
   spec before = (old self).stories.get(member) else Story { request }
   claim @stories.get(member) == Story {
@@ -107,6 +109,8 @@ pub fn Round.count_vote(edit self, member: Member, phase: Phase, request: Reques
   spec earlier = (old self).stories.get(member)?.request
   claim result == if earlier == request { none } else { earlier }
   claim if result is not none { identical(self, old self) }
+  claim @proposal
+    == if result is none and phase is :propose { some(request) } else { old @proposal }
 
   // Nobody votes for another member, and a vote counts only in its own phase.
   claim every other: Member {

@@ -24,6 +24,9 @@ pub fn Replica.hear_vote(edit self, member: Member, vote: Vote) -> Answer {
             == ((old self).backed_at(@view, vote.position) else vote.request)))
   }
 
+  // A vote to prepare or to commit never gives the replica a request to back.
+  claim vote.phase is :propose or @backs_only_proposals_in(old self)
+
   if vote.phase is :propose and member != group.leader(@members(), vote.view) { return :not_leader }
 
   if not @spend_on_vote(member, vote) { return :over_quota }
@@ -59,9 +62,12 @@ fn Replica.count_vote(edit self, member: Member, vote: Vote) -> Bool {
   claim @is_fair_to(old self, member, [vote])
   claim @binds(member, [vote]) and @checks_new_votes(old self, member)
   claim if result { @has_counted(member, vote) }
-  claim if result and vote.phase is :propose {
-    @rounds.row((vote.view, vote.position))?.proposal == vote.request
-  }
+  claim @proposal_at(vote.view, vote.position)
+    == if result and vote.phase is :propose {
+      some(vote.request)
+    } else {
+      (old self).proposal_at(vote.view, vote.position)
+    }
 
   var round = @round(vote.view, vote.position)
   if round.count_vote(member, vote.phase, vote.request) is some(earlier) {
@@ -112,6 +118,15 @@ fn Replica.advance(edit self, position: Position, proposal: Request?) -> Stage {
   }
 
   claim @is_settled(position)
+
+  // The followers get each vote that it casts.
+  claim every cast: Vote {
+    if cast.phase is not :propose
+        and @has_made(:vote(cast))
+        and not (old self).has_made(:vote(cast)) {
+      @has_sent(cast)
+    }
+  }
 
   var round = @round(@view, position)
   if proposal is some(request) and round.back(request) {

@@ -129,6 +129,18 @@ spec fn Replica.backed_at(self, view: View, position: Position) -> Request? {
   @story_at(group.own_member, (view, position))?.request
 }
 
+spec fn Replica.proposal_at(self, view: View, position: Position) -> Request? {
+  @rounds.row((view, position))?.proposal
+}
+
+// Whatever the replica has come to back since then had already been proposed in that round.
+spec fn Replica.backs_only_proposals_in(self, earlier: Replica) -> Bool {
+  every key: (View, Position) {
+    @backed_at(key.0, key.1) == earlier.backed_at(key.0, key.1)
+      or @backed_at(key.0, key.1) == earlier.proposal_at(key.0, key.1)
+  }
+}
+
 // All that the replica has cast, sent or committed since then is in its current view, which has
 // begun.
 spec fn Replica.votes_in_view(self, earlier: Replica) -> Bool {
