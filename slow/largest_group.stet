@@ -1,10 +1,10 @@
 // Makes the largest changes that the replica has to save, and reads them back after a kill. All of
-// the largest group send the longest report, and one of those also begins the longest plan's view.
+// the largest group send the fullest report, and one of those also begins the longest plan's view.
 //
 // It takes about five minutes and 4 GB of memory. Run it in an empty folder, with the path of the
 // built replica in PROGRAM and a free port in PORT.
 import exec
-import /test/driver { longest_plan, longest_report, sign_in, start_replica, stop_replica }
+import /test/driver { longest_plan, fullest_report, sign_in, start_replica, stop_replica }
 
 const members = 64
 
@@ -12,7 +12,7 @@ fn change_leader() {
   var leader = sign_in(11)
   leader.ask(longest_plan(10), "WAIT reports")
 
-  report = longest_report(10)
+  report = fullest_report(10)
   for member in 1..members {
     var session = sign_in(member)
     session.ask(report, if member < 22 { "WAIT view" } else { "OK reported" })
