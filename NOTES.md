@@ -5,6 +5,18 @@
   otherwise the order of the two would decide who's listed. So its votes bind the member, and each
   takes from the quota what it would alone. One that the quota can't cover is left out, and the
   reply is still that of a repeat.
+- **Should a refused message be evidence?** Today it isn't. A member whose quota has run out can
+  send a report that contradicts its kept votes, get `ERR quota`, and not be listed. Nor is one who
+  gets `ERR not_leader` for a `PROPOSE` that contradicts its `PREPARE`. Neither has any effect. The
+  alternative is to compare such a message with what's kept, and list its member.
+- **What should happen when an honest report outgrows its limit?** A report needs the latest vote
+  for every request at every position. So a liar who leads eleven times, and proposes 10,000 new
+  requests each time, takes it over 100,000 votes. Today such a report gets `ERR bad`, a shortened
+  one gets its member listed, and the replica sends its own whatever its size. The alternatives are
+  a higher limit, reports in parts, or dropping old votes as the 2002 paper does.
+- **Should the replica's own reports have a quota?** Today they don't. With a full log, each change
+  of view keeps 2.5 MB, so f + 1 callers who keep asking can fill the memory with short lines. Then
+  any message that adds data gets `ERR down`. The alternative is to stop following after some limit.
 
 ## Rules that must always hold
 1. Nothing commits without matching votes from more than two thirds of the members, each counted
@@ -14,9 +26,9 @@
 3. A committed request stays where it is. A plan that drops it is refused, however many members lie.
 4. A lying minority can't get a plan accepted that drops a request which another member may have
    committed, and can't change the leader by itself.
-5. A member who contradicts a message that the replica has kept is listed, and an honest member
-   never is. So a member whose kept votes and reports can't all be true is listed, in whatever order
-   they arrived.
+5. A member who contradicts a message that the replica has kept is listed, unless the new message is
+   one of those below that aren't evidence. An honest member never is. So a member whose kept votes
+   and reports can't all be true is listed, in whatever order they arrived.
 6. Nobody speaks for a member without that member's token. No reply depends on a token, apart from
    the reply to `HELLO`.
 
@@ -54,7 +66,7 @@ The rest are smaller:
 - A message that gets `ERR not_leader`, `ERR bad` or `ERR quota` isn't kept, and isn't evidence.
 - A line may have 10,000,000 bytes, and a report 100,000 votes, all from before its view.
 - A member's first vote in a round takes 1 of its quota, and a report or a plan takes 1 more than it
-  has entries. A full default quota takes about 500 MB of memory. A restart can change the quota.
+  has entries. A full default quota takes up to 600 MB of memory. A restart can change the quota.
 - Each of n members gets 1/n of the time for handling messages, and may run a second ahead of that.
   Beyond it, its next messages wait, but have the same effect. A shutdown answers them `ERR down`.
 - A member may have 16 sessions at once. One that has signed in may stay silent for good.
