@@ -107,8 +107,8 @@ The numbers are those of the rules in NOTES.md. Each holds for every message, in
 Refusing everything wouldn't pass. A well-formed message is kept, or its member listed, unless it
 isn't the leader's to send or the quota can't cover it. In a view that has begun, the replica backs
 a proposal that contradicts nothing, if it hasn't backed one at that position, and a vote takes the
-backed request as far as the quorums allow. Each vote that the replica casts on the way is queued for
-its followers.
+backed request as far as the quorums allow. Each vote that the replica casts on the way is queued
+for its followers.
 
 **Where the proofs stop.** They're about calls that return, so they don't rule out a panic, which
 saves nothing. They take the library's word for the store, and for which member a token belongs to.

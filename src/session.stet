@@ -97,7 +97,7 @@ fn deliver(member: Member, message: protocol.Message) -> Text {
   proved require member != group.own_member, protocol.is_well_formed(message)
   claim before protocol.deliver(_, speaker, said) { speaker == member and identical(said, message) }
 
-  // Every message waits for its member's share of the store's time, and is counted against it.
+  // Every message waits for its member's share of the store's time. Each that's saved is charged.
   claim before saved_state.Database.change { wait_for_share(member) returned true }
   claim after saved_state.Database.change returned _ { Shares.charge(member, _, _) called }
 
