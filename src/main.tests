@@ -344,6 +344,46 @@ test "a member is still held to the votes in its report after a restart" {
   })
 }
 
+test "the line for a refused lie survives a restart, and nothing else of that message does" {
+  with_server(() => {
+    sign_in("a", 2)
+    expect send("a", "PREPARE 0 1 x") == "OK unproposed"
+    expect send("a", "PROPOSE 0 1 y") == "ERR not_leader"
+    expect send("a", "CONTRADICTIONS") == "OK 1\n1 2 votes 0 1 x y"
+
+    start(["--listen", "127.0.0.1:8090", "--quota", "1"])
+    sign_in("b", 3)
+    expect send("b", "PREPARE 0 1 x") == "OK unproposed"
+    expect send("b", "REPORT 1 PREPARE 0 2 y") == "ERR quota"
+
+    power_loss()
+    start(["--listen", "127.0.0.1:8090"])
+    for member in 1..=3 { sign_in("{member}", member) }
+    expect send("2", "PREPARE 0 1 y") == "ERR contradiction"
+    expect send("1", "PROPOSE 0 1 x") == "OK prepared"
+    expect send("3", "PREPARE 0 2 z") == "OK unproposed"
+    expect send("3", "REPORT 1 PREPARE 0 1 x PREPARE 0 2 z") == "WAIT view"
+    expect send("1", "CONTRADICTIONS") == "OK 2\n1 2 votes 0 1 x y\n2 3 denies 1 PREPARE 0 1 x"
+  })
+}
+
+test "a member whose sessions send refused lies at the same time gets one line" {
+  with_server(() => {
+    for position in 1..=3 {
+      sign_in("{position}", 2)
+      expect send("{position}", "PREPARE 0 {position} x") == "OK unproposed"
+    }
+
+    replies = simulate(only: [], () => tasks.map([1, 2, 3], position => {
+      send("{position}", "PROPOSE 0 {position} y")
+    }))
+
+    expect replies.all(reply => reply == "ERR not_leader")
+    listed = send("1", "CONTRADICTIONS")
+    expect [1, 2, 3].any(position => listed == "OK 1\n1 2 votes 0 {position} x y")
+  })
+}
+
 // The first build saved these files. It committed x, and then kept these and listed nobody:
 //   1 REPORT 1 COMMIT 0 1 x
 //   1 REPORT 2 COMMIT 0 1 x COMMIT 0 2 y
