@@ -143,6 +143,13 @@ fn has_two_plans_for_a_view(story: [Said]) -> Bool {
   })
 }
 
+fn can_be_true(story: [Said]) -> Bool {
+  votes = story.flat_map(said => said.votes)
+  not votes.any(vote => story.any(said => said.hides(vote)))
+    and not has_two_requests_in_a_round(votes)
+    and not has_two_plans_for_a_view(story)
+}
+
 fn leads(member: Member, view: View) -> Bool { [1, 2, 3, 1][view] == member }
 
 fn draw_vote(edit rng: random.Rng, view: View, position: Position) -> Vote {
@@ -151,7 +158,8 @@ fn draw_vote(edit rng: random.Rng, view: View, position: Position) -> Vote {
 }
 
 // Some of the messages that a member with one past might send. A report or a plan may be sent
-// twice, and a report may have any of the votes that it doesn't need.
+// twice, and a report may have any of the votes that it doesn't need. It may also send its votes
+// to prepare as proposals or a plan, in a view that it doesn't lead.
 fn draw_honest(edit rng: random.Rng, member: Member) -> List<Said> {
   var past = List<Vote>(), messages = List<Said>()
   for view in 0..views {
@@ -165,7 +173,7 @@ fn draw_honest(edit rng: random.Rng, member: Member) -> List<Said> {
       if plan.votes.size == position - 1 { plan.votes.push(first) }
     }
 
-    if view > 0 and leads(member, view) {
+    if view > 0 and (leads(member, view) or rng.below(4) == 0) {
       for _ in 0..rng.below(3) { messages.push(plan) }
     }
 
@@ -184,6 +192,9 @@ fn draw_honest(edit rng: random.Rng, member: Member) -> List<Said> {
 
   for vote in past {
     if rng.below(4) == 0 { messages.push(Said { member, votes: [vote] }) }
+    if vote.phase is :prepare and rng.below(8) == 0 {
+      messages.push(Said { member, votes: [Vote { ..vote, phase: :propose }] })
+    }
   }
 
   messages
@@ -214,39 +225,41 @@ fn conflicts_of(replica: Replica, member: Member) -> List<Conflict> {
   listed.filter(entry => entry.member == member).map(entry => entry.conflict)
 }
 
-// `story` is all that the replica has kept from one member, and `conflicts` is what it's listed
-// for.
-fn expect_fair_listing(story: [Said], conflicts: [Conflict]) {
-  votes = story.flat_map(said => said.votes)
-  hidden = votes.filter(vote => story.any(said => said.hides(vote)))
-  can_be_true = hidden.is_empty()
-    and not has_two_requests_in_a_round(votes)
-    and not has_two_plans_for_a_view(story)
-  if conflicts.is_empty() != can_be_true {
-    panic("{conflicts.size} lines are listed after {story.map(said => said.line())}")
+// `conflicts` is what the ledger's member is listed for.
+fn Ledger.expect_fair_listing(self, conflicts: [Conflict]) {
+  heard = if @refused_lie is some(lie) { @story + [lie] } else { @story }
+  if conflicts.is_empty() != (can_be_true(@story) and @refused_lie is none) {
+    panic("{conflicts.size} lines are listed after {heard.map(said => said.line())}")
   }
 
   // The rest is about a member whose every word was kept.
   if conflicts.any(conflict => conflict is not :denies(_, _)) { return }
 
   // Each line quotes a vote of the member's, and names a report that hides it.
+  votes = heard.flat_map(said => said.votes)
   for conflict in conflicts {
     :denies(view, quoted) = conflict else continue
     expect votes.any(vote => quoted == vote or quoted == Vote { ..vote, phase: :prepare })
-    expect story.any(said => said.report_view == view and said.hides(quoted))
+    expect heard.any(said => said.report_view == view and said.hides(quoted))
   }
 
-  // Each hidden vote has a line for one of the reports that hide it.
-  for vote in hidden {
+  // Each kept vote that's hidden has a line for one of the reports that hide it.
+  for vote in @story.flat_map(said => said.votes) {
+    if not @story.any(said => said.hides(vote)) { continue }
     expect conflicts.any(conflict => {
       conflict is :denies(view, _)
-        and story.any(said => said.report_view == view and said.hides(vote))
+        and @story.any(said => said.report_view == view and said.hides(vote))
     })
   }
 }
 
 // What the replica should keep of one member's messages, by the rules on leaders and quotas.
-type Ledger { quota_left: Int, rounds: Set<(View, Position)> = Set(), story: List<Said> = [] }
+type Ledger {
+  quota_left: Int,
+  rounds: Set<(View, Position)> = Set(),
+  story: List<Said> = [],
+  refused_lie: Said? = none,  // The first refused message that didn't fit a story that was true.
+}
 
 fn Ledger.pay(edit self, cost: Int, votes: [Vote]) -> Bool {
   if cost > @quota_left { return false }
@@ -259,6 +272,12 @@ fn Ledger.pay_for_vote(edit self, vote: Vote) -> Bool {
   @pay(if @rounds.has((vote.view, vote.position)) { 0 } else { 1 }, [vote])
 }
 
+fn Ledger.refuse(edit self, said: Said) {
+  if @refused_lie is none and can_be_true(@story) and not can_be_true(@story + [said]) {
+    @refused_lie = said
+  }
+}
+
 // Returns the reply if the message should be turned away.
 fn Ledger.hear(edit self, said: Said) -> Text? {
   var kept = copy said
@@ -266,11 +285,17 @@ fn Ledger.hear(edit self, said: Said) -> Text? {
     vote = said.votes[0]
     if vote.phase is :propose and not leads(said.member, vote.view) { return "ERR not_leader" }
     if not @pay_for_vote(vote) { return "ERR quota" }
+  } else if said.plan_view is some(view) and not leads(said.member, view) {
+    return "ERR not_leader"
   } else if @story.first_where(earlier => is_same_subject(earlier, said)) is some(first) {
     if is_rewording(first, said) {
       kept.votes.clear()
       for vote in said.votes {
-        if @pay_for_vote(vote) { kept.votes.push(vote) }
+        if @pay_for_vote(vote) {
+          kept.votes.push(vote)
+        } else {
+          @refuse(Said { member: said.member, votes: [vote] })
+        }
       }
     }
   } else if not @pay(1 + said.votes.size, said.votes) {
@@ -291,8 +316,28 @@ fn is_rewording(a: Said, b: Said) -> Bool {
     and not b.votes.any(vote => a.hides(vote))
 }
 
-// How a run ended: what member 3 is listed for, and whether its quota turned anything away.
-data Outcome { conflicts: List<Conflict>, ran_out: Bool }
+// A refused message gives a member at most its first line, which is one that it would have got if
+// there had been room to keep the message.
+fn expect_refusal(before: Replica, after: Replica, said: Said, reply: Str) {
+  (earlier, now) = (conflicts_of(before, said.member), conflicts_of(after, said.member))
+  if now == earlier { return }
+  expect earlier.is_empty() and now.size == 1
+
+  var roomy = copy before
+  roomy.quota = default_quota
+  lines: List<Text> = if reply == "ERR quota" {
+    [said.line()]
+  } else {
+    said.votes.map(vote => words_of(Vote { ..vote, phase: :prepare }))
+  }
+
+  for line in lines { _ = send(edit roomy, said.member, line) }
+  expect conflicts_of(roomy, said.member).has(now[0])
+}
+
+// How a run ended: what member 3 is listed for, whether its quota turned anything away, and what
+// it was caught by if that was refused.
+data Outcome { conflicts: List<Conflict>, ran_out: Bool, refused_lie: Said? }
 
 // Member 3 tells at most one lie, member 2 is honest, and their messages come in any order.
 fn run_stories(seed: Int, quota: Size) -> Outcome {
@@ -312,17 +357,23 @@ fn run_stories(seed: Int, quota: Size) -> Outcome {
     // another repeats it, or what that costs. Its member has been listed by then.
     is_clear = not has_two_requests_in_a_round(ledger.story.flat_map(said => said.votes))
     refusal = ledger.hear(latest)
+    if refusal is not none { ledger.refuse(latest) }
+
+    before = copy replica
     reply = send(edit replica, latest.member, latest.line())
+    is_refused = reply is "ERR quota" | "ERR not_leader"
     if is_clear {
-      expect refusal == if reply is "ERR quota" | "ERR not_leader" { some(reply) } else { none }
+      expect refusal == if is_refused { some(reply) } else { none }
     }
 
-    expect_fair_listing(ledger.story, conflicts_of(replica, latest.member))
+    if is_refused { expect_refusal(before, replica, latest, reply) }
+
+    ledger.expect_fair_listing(conflicts_of(replica, latest.member))
     if latest.member == 3 and reply == "ERR quota" { ran_out = true }
   }
 
   expect conflicts_of(replica, 2).is_empty()
-  Outcome { conflicts: conflicts_of(replica, 3), ran_out }
+  Outcome { conflicts: conflicts_of(replica, 3), ran_out, refused_lie: ledgers[3].refused_lie }
 }
 
 test "a member is listed as soon as its votes, reports and plans can't all be true, and not before" {
@@ -333,12 +384,19 @@ test "a member is listed as soon as its votes, reports and plans can't all be tr
   expect outcomes.count(outcome => outcome.conflicts is [:denies(_, _)]) >= 150
   expect outcomes.count(outcome => outcome.conflicts is [:plans(_)]) >= 20
   expect outcomes.count(outcome => outcome.conflicts is [:votes(_, _, _, _)]) >= 20
+  expect outcomes.count(outcome => outcome.refused_lie is not none) >= 30
 }
 
-test "as quotas run out, a member is listed for just what the replica has kept" {
+test "as quotas run out, a member is listed for just what contradicts itself or what's kept" {
   set_time_limit(120s)
   outcomes = List.filled_by(1_500, seed => run_stories(seed, seed % 20))
 
   // The runs would show little if few members had both lied and run out.
   expect outcomes.count(outcome => outcome.ran_out and not outcome.conflicts.is_empty()) >= 100
+
+  // Or if few had been caught by each kind of refused message.
+  lies = outcomes.filter_map(outcome => outcome.refused_lie)
+  expect lies.count(lie => lie.report_view is not none) >= 70
+  expect lies.count(lie => lie.plan_view is not none) >= 12
+  expect lies.count(lie => lie.report_view is none and lie.plan_view is none) >= 18
 }

@@ -14,7 +14,8 @@ pub fn Replica.hear_report(edit self, member: Member, view: View, votes: [Vote])
     }
   }
 
-  claim @catches_liars(old self)
+  claim @catches_liars(old self) and @catches_lies_in(old self, member, votes)
+  claim @catches_denials_in(old self, member, view, Report.of(votes))
 
   // Unless the quota can't cover it, a report is kept with all of its votes, or its member is
   // listed.
@@ -26,6 +27,7 @@ pub fn Replica.hear_report(edit self, member: Member, view: View, votes: [Vote])
   claim result is :over_quota
     or @evidence.lists(member)
     or @reports.row((member, view)) == Report.of(votes)
+  claim if result is :over_quota { @only_refuses(old self, member) }
 
   report = Report.of(votes)
   proof honest_report_is_expected(self, member, view, votes, report)
@@ -186,6 +188,13 @@ pub fn Replica.hear_plan(edit self, member: Member, view: View, requests: [Reque
     @plans.row(view) is some(saved)
       and saved.requests == requests
       and (not is_new or @has_proposed(member, view, requests))
+  }
+
+  claim if result is :not_leader | :over_quota { @only_refuses(old self, member) }
+
+  // A leader's later plan for the view is listed if it differs at all, as claimed above.
+  claim if is_new or result is :not_leader {
+    @catches_lies_in_plan(old self, member, view, requests)
   }
 
   if member != group.leader(@members(), view) { return :not_leader }

@@ -6,13 +6,14 @@ pub fn Replica.hear_vote(edit self, member: Member, vote: Vote) -> Answer {
   proved require member != group.own_member
   claim @keeps_rules(old self) and @heard_only(old self, member)
   claim @is_fair_to(old self, member, [vote])
-  claim @catches_liars(old self)
+  claim @catches_liars(old self) and @catches_lies_in(old self, member, [vote])
 
   // A vote is turned away only for these reasons. Otherwise it's kept, or its member is listed.
   spec story = (old self).story_at(member, (vote.view, vote.position))
   claim (result is :not_leader) == (vote.phase is :propose and not @leads(member, vote.view))
   claim if result is :over_quota { story is none and (old self).quota_left(member) < 1 }
   claim result is :not_leader | :over_quota or @binds(member, [vote])
+  claim if result is :not_leader | :over_quota { @only_refuses(old self, member) }
 
   // One that's kept in the current view is counted, and takes its request as far as it can go.
   claim if @votes_in(vote.view) and (story is none or story?.request == vote.request) {

@@ -36,6 +36,54 @@ spec fn Replica.has_proposed(self, leader: Member, view: View, requests: [Reques
   }
 }
 
+// ## Lies, whether or not they're kept
+
+// The member has named another request in the vote's round, or has a report that hides the vote.
+spec fn Replica.is_belied_by(self, member: Member, vote: Vote) -> Bool {
+  story = @story_at(member, (vote.view, vote.position))
+  (story is some(told) and told.request != vote.request) or any later: View {
+    later > vote.view and @reports.row((member, later)) is some(report) and not report.shows(vote)
+  }
+}
+
+// **A member who contradicts what's kept is listed,** whatever becomes of the new votes.
+spec fn Replica.catches_lies_in(self, earlier: Replica, member: Member, votes: [Vote]) -> Bool {
+  if earlier.hides_no_lie(member) and not @evidence.lists(member) {
+    every vote in votes { not earlier.is_belied_by(member, vote) }
+  }
+}
+
+// The same, for the votes to prepare that a plan stands for.
+spec fn Replica.catches_lies_in_plan(
+  self,
+  earlier: Replica,
+  member: Member,
+  view: View,
+  requests: [Request],
+) -> Bool {
+  if earlier.hides_no_lie(member) and not @evidence.lists(member) {
+    every index, request in requests {
+      Position.of(index + 1) is some(position)
+        and not earlier.is_belied_by(member, Vote { phase: :prepare, view, position, request })
+    }
+  }
+}
+
+// The same, for the kept votes that a report hides.
+spec fn Replica.catches_denials_in(
+  self,
+  earlier: Replica,
+  member: Member,
+  view: View,
+  report: Report,
+) -> Bool {
+  if earlier.hides_no_lie(member) and not @evidence.lists(member) {
+    every vote: Vote {
+      if vote.view < view and earlier.has_said(member, vote) { report.shows(vote) }
+    }
+  }
+}
+
 // ## What the code checks
 
 // Each of the member's reports for a view after `view` shows the vote, or follows one that does.

@@ -175,6 +175,14 @@ spec fn Replica.only_lists(self, earlier: Replica, member: Member) -> Bool {
     and @evidence.adds_only_for(earlier.evidence, member)
 }
 
+// **A refused message changes nothing but the list,** and can only give its member a first line.
+spec fn Replica.only_refuses(self, earlier: Replica, member: Member) -> Bool {
+  @only_lists(earlier, member)
+    and @evidence.listed.size() <= earlier.evidence.listed.size() + 1
+    and (identical(self, earlier)
+      or (@evidence.lists(member) and not earlier.evidence.lists(member)))
+}
+
 spec fn Replica.keeps_other_stories(self, earlier: Replica, member: Member) -> Bool {
   every other: Member {
     every key: (View, Position) {
