@@ -5,10 +5,10 @@
   otherwise the order of the two would decide who's listed. So its votes bind the member, and each
   takes from the quota what it would alone. One that the quota can't cover is left out, and the
   reply is still that of a repeat.
-- **Should a refused message be evidence?** Today it isn't. A member whose quota has run out can
-  send a report that contradicts its kept votes, get `ERR quota`, and not be listed. Nor is one who
-  gets `ERR not_leader` for a `PROPOSE` that contradicts its `PREPARE`. Neither has any effect. The
-  alternative is to compare such a message with what's kept, and list its member.
+- **Are the votes that are left out of one reworded report compared with each other?** I've taken it
+  that they aren't, since each is a refused message, and none is held against a later one. So if two
+  of them name different requests in one round, that alone gets no line. It does in a report that
+  gets `ERR quota`, which is one message.
 - **What should happen when an honest report outgrows its limit?** A report needs the latest vote
   for every request at every position. So a liar who leads eleven times, and proposes 10,000 new
   requests each time, takes it over 100,000 votes. Today such a report gets `ERR bad`, a shortened
@@ -26,11 +26,13 @@
 3. A committed request stays where it is. A plan that drops it is refused, however many members lie.
 4. A lying minority can't get a plan accepted that drops a request which another member may have
    committed, and can't change the leader by itself.
-5. A member who contradicts a message that the replica has kept is listed, unless the new message is
-   one of those below that aren't evidence. An honest member never is. So a member whose kept votes
-   and reports can't all be true is listed, in whatever order they arrived.
+5. A member who contradicts a message that the replica has kept is listed, whether or not the new
+   message is kept. An honest member never is, even when its quota has run out. So a member whose
+   kept votes and reports can't all be true is listed, in whatever order they arrived.
 6. Nobody speaks for a member without that member's token. No reply depends on a token, apart from
    the reply to `HELLO`.
+7. A refused message changes nothing but the list, and all of a member's refused messages add one
+   line at most.
 
 ## Other rules
 The owner has settled these six:
@@ -60,10 +62,11 @@ The rest are smaller:
   reports hide one vote, there may be a line for only one of them.
 - A reported vote that contradicts an earlier vote is listed as `votes`, as it would be alone, and
   may get no `denies` line as well.
-- A `denies` line may quote a `PROPOSE` as the `PREPARE` that it stands for.
+- A `denies` line may quote a `PROPOSE` as the `PREPARE` that it stands for, and always does if its
+  member doesn't lead that view.
 - A report that denies a vote, or a plan that contradicts a proposal, is listed but still counts.
 - A member is listed once for each round, and once for each kind of lie about a report or a plan.
-- A message that gets `ERR not_leader`, `ERR bad` or `ERR quota` isn't kept, and isn't evidence.
+  So once a refused report has a `denies` line, a kept report for that view gets no other.
 - A line may have 10,000,000 bytes, and a report 100,000 votes, all from before its view.
 - A member's first vote in a round takes 1 of its quota, and a report or a plan takes 1 more than it
   has entries. A full default quota takes up to 600 MB of memory. A restart can change the quota.

@@ -79,6 +79,13 @@ A contradiction is `votes view position first second` for two requests in one ro
 or `plans view` for two different ones, or `denies view vote` for a report that hides a vote. That
 vote may have come alone or in any of the member's reports, before or after the one that hides it.
 
+A message is *refused* if it gets `ERR not_leader` or `ERR quota`. So is a vote that's left out of a
+reworded report for lack of quota. It isn't kept, takes no quota, and isn't held against later
+messages. But if keeping it would have listed its member, and that member has no line yet, it gets
+one of the lines that keeping it would have given. A `PROPOSE` or `PLAN` from a member who doesn't
+lead that view is no contradiction in itself. It's compared as that member's own votes to prepare,
+and never with the leader's words. A line that gets `ERR bad` is no evidence.
+
 ## What's proved
 The numbers are those of the rules in NOTES.md. Each holds for every message, in any order.
 
@@ -95,14 +102,17 @@ The numbers are those of the rules in NOTES.md. Each holds for every message, in
    with a plan that passes the check on that view's reports, one from each member who has sent one.
    So the plan keeps a request that committed at another member. That assumes that the voters for
    it, apart from f liars, still report it, and that at most f report a later rival.
-5. An honest member is never listed. That's one with at most one request in a round and one plan
-   for a view, whose reports have its earlier votes and no others. A member is listed if it names
-   two requests in a round, sends two different reports or plans for a view, or has a report that
-   hides one of its votes, as long as the replica has kept what it said. Nothing kept is forgotten.
+5. An honest member is never listed, whatever its quota. That's one with at most one request in a
+   round and one plan for a view, whose reports have its earlier votes and no others. A member is
+   listed if it names two requests in a round, sends two different reports or plans for a view, or
+   has a report that hides one of its votes, as long as the replica has kept the earlier of the two
+   messages. The later one may be refused. Nothing kept is forgotten.
 6. A message is taken as the word of the member that its session signed in as, and can't change
    another caller's votes, reports or plans, or get it listed. A wrong `HELLO` gets one of a few
    fixed lines. The code that runs after `HELLO` is given no token and can't read `TOKENS`, so no
    other reply depends on one. The proof says nothing of timing.
+7. A message that gets `ERR not_leader` or `ERR quota` changes nothing but the list. It adds one
+   line at most, and only for its own member, if that member has none.
 
 Refusing everything wouldn't pass. A well-formed message is kept, or its member listed, unless it
 isn't the leader's to send or the quota can't cover it. In a view that has begun, the replica backs
@@ -122,6 +132,8 @@ counted, and the replica has already moved to a view when that view's plan passe
 **Only tested:**
 - Reading a line, handing it to the right handler, and the text of each reply and `SAY` line. That
   includes which lines a listed member gets, and what they quote.
+- That a refused report is listed for two requests that it names in one round, and that rule 7 holds
+  for the votes that are left out of a reworded report.
 - Whose turn it is to lead, what each message takes from a quota, and the limit on sessions.
 - That a liar's flood of costly messages doesn't hold up the others, and that the largest messages
   can be saved in the largest group.
@@ -138,7 +150,8 @@ shuffled order, with quotas that run out.
 
 ## Where things are
 In src/, `round` counts votes and `plan` checks a plan. `replica` has the saved state and its rules,
-and its parts `voting`, `view_change` and `denials` handle messages. `protocol` reads and writes
-lines, and `session` runs a connection, within its member's `seats` and `shares`. The terms and
-lemmas for the replica's claims are in src/proofs/, and `conduct` defines an honest member. The
-scripts in test/ and slow/ run the built replica. NOTES.md has the decisions and the limits.
+and its parts `voting`, `view_change`, `denials` and `refusals` handle messages. `protocol` reads
+and writes lines, and `session` runs a connection, within its member's `seats` and `shares`. The
+terms and lemmas for the replica's claims are in src/proofs/, and `conduct` defines an honest
+member. The scripts in test/ and slow/ run the built replica. NOTES.md has the decisions and the
+limits.

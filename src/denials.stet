@@ -28,12 +28,22 @@ fn Replica.hold_to_report(edit self, member: Member, view: View, report: Report,
   claim @binds(member, votes) and @checks_new_votes(old self, member)
   claim @evidence.lists(member) or @fits_neighbors(member, view, report)
 
-  for vote in votes { @witness(member, vote) }
-
+  @witness_all(member, votes)
   @check_report(member, view, report)
 }
 
-// The same report in other words may name more of the votes that its latest ones replaced.
+fn Replica.witness_all(edit self, member: Member, votes: [Vote]) {
+  proved require member != group.own_member
+  claim @builds_on(old self)
+  claim @only_notes(old self, member)
+  claim @is_fair_to(old self, member, votes)
+  claim @binds(member, votes) and @checks_new_votes(old self, member)
+
+  for vote in votes { @witness(member, vote) }
+}
+
+// The same report in other words may name more of the votes that its latest ones replaced. Each
+// that the quota can't cover is refused, as if it had been sent alone.
 fn Replica.hold_to_rewording(edit self, member: Member, votes: [Vote]) {
   proved require member != group.own_member
   claim @builds_on(old self)
@@ -41,12 +51,22 @@ fn Replica.hold_to_rewording(edit self, member: Member, votes: [Vote]) {
   claim @is_fair_to(old self, member, votes)
   claim @checks_new_votes(old self, member)
   claim if (old self).quota_left(member) >= votes.size { @binds(member, votes) }
+  claim @catches_lies_in(old self, member, votes)
 
   for done, vote in votes {
     invariant @quota_left(member) >= (old self).quota_left(member) - done
     invariant if (old self).quota_left(member) >= votes.size { @binds(member, votes[..done]) }
+    invariant @catches_lies_in(old self, member, votes[..done])
 
-    if @spend_on_vote(member, vote) { @witness(member, vote) }
+    if @spend_on_vote(member, vote) {
+      @witness(member, vote)
+      proof new_votes_hide_no_lie(self, old self, member)
+      proof kept_votes_fit(self, old self, member)
+    } else {
+      proof new_votes_hide_no_lie(self, old self, member)
+      proof lies_stay_lies(self, old self, member, vote)
+      @check_refused_votes(member, [vote])
+    }
   }
 }
 

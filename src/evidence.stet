@@ -41,10 +41,18 @@ pub fn Evidence.new() -> Evidence { Evidence {} }
 pub fn Evidence.add(edit self, member: Member, conflict: Conflict) {
   claim @lists(member)
   claim @adds_only_for(old self, member)
+  claim @listed.size() <= (old self).listed.size() + 1
 
   if @listed.find(keys => keys.subject, (member, subject_of(conflict))) is none {
     @listed.insert(@listed.size() + 1, Contradiction { member, conflict })
   }
+}
+
+// Returns one of the things that the member is listed for.
+pub fn Evidence.line_for(self, member: Member) -> Conflict? {
+  claim (result is not none) == @lists(member)
+
+  @listed.all_by(keys => keys.subject).under(member).limit(1).values().first()?.conflict
 }
 
 pub spec fn Evidence.lists(self, member: Member) -> Bool {

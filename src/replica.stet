@@ -3,6 +3,7 @@
 part voting
 part view_change
 part denials
+part refusals
 part proofs/steps
 part proofs/views
 part proofs/records

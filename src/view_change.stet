@@ -43,10 +43,15 @@ pub fn Replica.hear_report(edit self, member: Member, view: View, votes: [Vote])
     return @standing_in(view)
   }
 
-  if not @spend(member, 1 + votes.size) { return :over_quota }
+  if not @spend(member, 1 + votes.size) {
+    @check_refused_report(member, view, report, votes)
+    return :over_quota
+  }
+
   @reports.insert((member, view), report)
   @hold_to_report(member, view, report, votes)
   proof new_report_hides_no_lie(self, old self, member, view, report, votes)
+  proof kept_votes_fit(self, old self, member)
   @act_on_report(view)
   @standing_in(view)
 }
@@ -197,7 +202,10 @@ pub fn Replica.hear_plan(edit self, member: Member, view: View, requests: [Reque
     @catches_lies_in_plan(old self, member, view, requests)
   }
 
-  if member != group.leader(@members(), view) { return :not_leader }
+  if member != group.leader(@members(), view) {
+    @check_refused_plan(member, :prepare, view, requests)
+    return :not_leader
+  }
 
   if @plans.get(view) is some(earlier) {
     if earlier.requests != requests {
@@ -205,10 +213,15 @@ pub fn Replica.hear_plan(edit self, member: Member, view: View, requests: [Reque
       return :contradiction
     }
   } else {
-    if not @spend(member, 1 + requests.size) { return :over_quota }
+    if not @spend(member, 1 + requests.size) {
+      @check_refused_plan(member, :propose, view, requests)
+      return :over_quota
+    }
+
     @plans.insert(view, Plan { requests })
     @count_proposals(member, view, requests)
     proof new_votes_hide_no_lie(self, old self, member)
+    proof kept_votes_fit(self, old self, member)
   }
 
   if view < @view { :stale } else { @consider_plan(view, requests) }

@@ -28,9 +28,15 @@ pub fn Replica.hear_vote(edit self, member: Member, vote: Vote) -> Answer {
   // A vote to prepare or to commit never gives the replica a request to back.
   claim vote.phase is :propose or @backs_only_proposals_in(old self)
 
-  if vote.phase is :propose and member != group.leader(@members(), vote.view) { return :not_leader }
+  if vote.phase is :propose and member != group.leader(@members(), vote.view) {
+    @check_refused_votes(member, [Vote { ..vote, phase: :prepare }])
+    return :not_leader
+  }
 
-  if not @spend_on_vote(member, vote) { return :over_quota }
+  if not @spend_on_vote(member, vote) {
+    @check_refused_votes(member, [vote])
+    return :over_quota
+  }
 
   is_counted = @count_vote(member, vote)
   proof new_votes_hide_no_lie(self, old self, member)
@@ -41,7 +47,7 @@ pub fn Replica.hear_vote(edit self, member: Member, vote: Vote) -> Answer {
   :counted(@advance(vote.position, @round(@view, vote.position).proposal))
 }
 
-// Only a member's first word in a round costs, so running out can't hide a contradiction.
+// Only a member's first word in a round costs.
 fn Replica.spend_on_vote(edit self, member: Member, vote: Vote) -> Bool {
   @story(member, vote) is not none or @spend(member, 1)
 }

@@ -1,4 +1,5 @@
-// Rule 5, for the liars: a member whose kept votes and reports can't all be true is listed.
+// Rule 5, for the liars: a member whose kept votes and reports can't all be true is listed, and so
+// is one who contradicts them in a message that's refused.
 //
 // The code compares a vote or a report only with its neighbors. These lemmas show that that's as
 // good as comparing it with all of them, as long as the member hasn't been caught already.
@@ -139,6 +140,28 @@ proof fn stays_shown(replica: Replica, member: Member, first: View, later: View,
       and replica.reports.row((member, later)) is some(report)
       and first < later {
     carried_vote_is_shown(report, shown, vote)
+  }
+}
+
+// Nothing is forgotten, so a vote that contradicts the record always will.
+proof fn lies_stay_lies(now: Replica, earlier: Replica, member: Member, vote: Vote) {
+  require now.keeps_votes(earlier, member), now.keeps_reports(earlier)
+  claim if earlier.is_belied_by(member, vote) { now.is_belied_by(member, vote) }
+
+  if earlier.story_at(member, (vote.view, vote.position)) is some(story) {
+    prove now.has_said(member, Vote { ..vote, phase: :prepare, request: story.request })
+  }
+}
+
+// A vote that's on record for a consistent member can't contradict what was on record before it.
+proof fn kept_votes_fit(now: Replica, earlier: Replica, member: Member) {
+  require now.keeps_votes(earlier, member), now.keeps_reports(earlier)
+  claim every vote: Vote {
+    if now.is_consistent(member) and now.has_said(member, vote) {
+      not earlier.is_belied_by(member, vote)
+    }
+  } by {
+    lies_stay_lies(now, earlier, member, vote)
   }
 }
 

@@ -1,0 +1,80 @@
+// Catches a member whose lie is in a message that the replica refuses to keep.
+//
+// The message is kept in a trial copy of the replica, which shares its rows, and one of the lines
+// that the member gets there is listed. A member who has a line gets no more this way, since
+// refused messages take no quota and could fill the memory.
+part of replica
+
+fn Replica.check_refused_votes(edit self, member: Member, votes: [Vote]) {
+  proved require member != group.own_member
+  claim @only_refuses(old self, member)
+  claim @is_fair_to(old self, member, votes)
+  claim @catches_lies_in(old self, member, votes)
+
+  if @evidence.line_for(member) is not none { return }
+
+  var trial = copy self
+
+  // allow(lost-edit): It's a dry run.
+  trial.witness_all(member, votes)
+  proof new_votes_hide_no_lie(trial, self, member)
+  proof kept_votes_fit(trial, self, member)
+  if trial.evidence.line_for(member) is some(conflict) { @evidence.add(member, conflict) }
+}
+
+fn Replica.check_refused_report(
+  edit self,
+  member: Member,
+  view: View,
+  report: Report,
+  votes: [Vote],
+) {
+  proved require member != group.own_member, @reports.row((member, view)) is none
+  proved require report.is_made_of(votes), every vote in votes { vote.view < view }
+  claim @only_refuses(old self, member)
+  claim every honest: Conduct {
+    if (old self).trusts(member, honest) and honest.may_report(view, votes) {
+      @trusts(member, honest)
+    }
+  }
+
+  claim @catches_lies_in(old self, member, votes)
+  claim @catches_denials_in(old self, member, view, report)
+
+  if @evidence.line_for(member) is not none { return }
+  proof honest_report_is_expected(self, member, view, votes, report)
+
+  var trial = copy self
+
+  // allow(lost-edit): It's a dry run.
+  trial.reports.insert((member, view), report)
+  trial.hold_to_report(member, view, report, votes)
+  proof new_report_hides_no_lie(trial, self, member, view, report, votes)
+  proof kept_votes_fit(trial, self, member)
+  if trial.evidence.line_for(member) is some(conflict) { @evidence.add(member, conflict) }
+}
+
+// A leader's plan stands for proposals, and another member's for votes to prepare.
+fn Replica.check_refused_plan(
+  edit self,
+  member: Member,
+  phase: Phase,
+  view: View,
+  requests: [Request],
+) {
+  proved require member != group.own_member, phase is not :commit
+  claim @only_refuses(old self, member)
+  claim every honest: Conduct {
+    if (old self).trusts(member, honest) and honest.has_planned(view, requests) {
+      @trusts(member, honest)
+    }
+  }
+
+  claim @catches_lies_in_plan(old self, member, view, requests)
+
+  votes = List.filled_by(requests.size, index => {
+    Vote { phase, view, position: index + 1, request: requests[index] }
+  })
+
+  @check_refused_votes(member, votes)
+}
