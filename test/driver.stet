@@ -10,7 +10,7 @@ const token_prefix: Literal = "the-token-of-member-"
 fn port() -> net.Port { settings.port("PORT") else panic("PORT isn't set") }
 
 // Returns once the replica is listening.
-pub fn start_replica(members: Int = 4, data: Str = "data") -> exec.Child {
+pub fn start_replica(members: Int = 4, data: Str = "data", quota: Int = 1_000_000) -> exec.Child {
   program = Env.get("PROGRAM") else panic("PROGRAM isn't set")
   command = exec.any_program(program, [
     "--listen",
@@ -19,6 +19,8 @@ pub fn start_replica(members: Int = 4, data: Str = "data") -> exec.Child {
     "{members}",
     "--data",
     data,
+    "--quota",
+    "{quota}",
   ])
   tokens = List.filled_by(members - 1, i => "{i + 1}:{token_prefix}{i + 1}").join(",")
   :started(server) = exec.start(command, exec.Start {
