@@ -1,22 +1,10 @@
 # Notes
 
 ## Open questions
-- **Is a report that repeats an earlier one in other words kept?** I've taken it that it is, since
-  otherwise the order of the two would decide who's listed. So its votes bind the member, and each
-  takes from the quota what it would alone. One that the quota can't cover is left out, and the
-  reply is still that of a repeat.
 - **Are the votes that are left out of one reworded report compared with each other?** I've taken it
   that they aren't, since each is a refused message, and none is held against a later one. So if two
   of them name different requests in one round, that alone gets no line. It does in a report that
   gets `ERR quota`, which is one message.
-- **What should happen when an honest report outgrows its limit?** A report needs the latest vote
-  for every request at every position. So a liar who leads eleven times, and proposes 10,000 new
-  requests each time, takes it over 100,000 votes. Today such a report gets `ERR bad`, a shortened
-  one gets its member listed, and the replica sends its own whatever its size. The alternatives are
-  a higher limit, reports in parts, or dropping old votes as the 2002 paper does.
-- **Should the replica's own reports have a quota?** Today they don't. With a full log, each change
-  of view keeps 2.5 MB, so f + 1 callers who keep asking can fill the memory with short lines. Then
-  any message that adds data gets `ERR down`. The alternative is to stop following after some limit.
 
 ## Rules that must always hold
 1. Nothing commits without matching votes from more than two thirds of the members, each counted
@@ -35,7 +23,7 @@
    line at most.
 
 ## Other rules
-The owner has settled these six:
+The owner has settled these nine:
 - The replica never leads. Leadership rotates among the callers, and passes over the replica.
 - A token, which the operator gives to each member, ties a session to that member. A member may have
   several sessions, and is still one member.
@@ -48,6 +36,12 @@ The owner has settled these six:
   leader's plan may never pass here, and the group needs another view.
 - There are no checkpoints. So the log ends at 10,000 positions, nothing is ever discarded, and a
   replica that misses a position catches up only through a later plan.
+- A report that repeats an earlier one in other words is kept. Its votes bind the member, and each
+  takes from the quota what it would alone. One that the quota can't cover is left out, and the
+  reply is still that of a repeat.
+- A report may have 100,000 votes, and a longer one gets `ERR bad`. The replica's own report is
+  always whole, whatever its size.
+- The replica's own reports have no quota, since it takes more than f callers to cause one.
 
 The rest are smaller:
 - There are no clients. The leader may propose any request at any position, even the same one twice.
@@ -67,7 +61,7 @@ The rest are smaller:
 - A report that denies a vote, or a plan that contradicts a proposal, is listed but still counts.
 - A member is listed once for each round, and once for each kind of lie about a report or a plan.
   So once a refused report has a `denies` line, a kept report for that view gets no other.
-- A line may have 10,000,000 bytes, and a report 100,000 votes, all from before its view.
+- A line may have 10,000,000 bytes. A report's votes all have to be from before its view.
 - A member's first vote in a round takes 1 of its quota, and a report or a plan takes 1 more than it
   has entries. A full default quota takes up to 600 MB of memory. A restart can change the quota.
 - Each of n members gets 1/n of the time for handling messages, and may run a second ahead of that.

@@ -86,6 +86,20 @@ one of the lines that keeping it would have given. A `PROPOSE` or `PLAN` from a 
 lead that view is no contradiction in itself. It's compared as that member's own votes to prepare,
 and never with the leader's words. A line that gets `ERR bad` is no evidence.
 
+## Limits
+**A report may have 100,000 votes,** and a longer one gets `ERR bad`. A lying leader can push an
+honest report past that. Each time it leads, it can propose 10,000 new requests, and every later
+report needs the member's vote for each. After eleven such views, an honest member's whole report
+gets `ERR bad`, and a shortened one gets it listed. The group can't change its leader any more, and
+has to start over with new data folders. The replica's own report is always whole, whatever its
+size.
+
+**A change of view costs memory that's never freed.** With a full log of the longest requests, the
+replica's own report takes about 3 MB. No quota covers that, so f + 1 callers who keep asking for
+new views can fill the memory, and then any message that adds data gets `ERR down`. With the
+callers' reports and the plan, which do count against their quotas, a change of view takes about
+20 MB in a group of four.
+
 ## What's proved
 The numbers are those of the rules in NOTES.md. Each holds for every message, in any order.
 
