@@ -20,7 +20,8 @@
 6. Nobody speaks for a member without that member's token. No reply depends on a token, apart from
    the reply to `HELLO`.
 7. A refused message changes nothing but the list, and all of a member's refused messages add one
-   line at most.
+   line at most. That's one that gets `ERR not_leader` or `ERR quota`, or a vote that's left out of
+   a reworded report. A plan that fails its check is kept, so it isn't one.
 
 ## Other rules
 The owner has settled these nine:
@@ -31,9 +32,9 @@ The owner has settled these nine:
   only the reports that members send to the replica themselves.
 - The replica doesn't suspect a leader by itself. It has no timer, so the same messages in the same
   order always have the same effect. It follows once enough members have given up on a leader.
-- A leader may not mend its plan. A second plan for a view is a contradiction, even if the first was
-  refused. So if a liar reports one thing to an honest leader and another to the replica, that
-  leader's plan may never pass here, and the group needs another view.
+- A leader may not mend its plan. A second plan for a view is a contradiction, even if the first
+  failed its check. So if a liar reports one thing to an honest leader and another to the replica,
+  that leader's plan may never pass here, and the group needs another view.
 - There are no checkpoints. So the log ends at 10,000 positions, nothing is ever discarded, and a
   replica that misses a position catches up only through a later plan.
 - A report that repeats an earlier one in other words is kept. Its votes bind the member, and each
