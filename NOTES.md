@@ -1,30 +1,36 @@
 # Notes
 
 ## Open questions
-- **Are the votes that are left out of one reworded report compared with each other?** I've taken it
-  that they aren't, since each is a refused message, and none is held against a later one. So if two
-  of them name different requests in one round, that alone gets no line. It does in a report that
-  gets `ERR quota`, which is one message.
+- **What does a repeated `PROPOSE` get, if the replica backed it and has since settled on another
+  request?** I've taken it to get today's reply, such as `OK proposed`. The replica did back it, so
+  it isn't one that it "would otherwise have backed". `ERR decided` is only for a round in which the
+  replica has backed nothing.
 
 ## Rules that must always hold
 1. Nothing commits without matching votes from more than two thirds of the members, each counted
-   once.
+   once. They're all votes to commit in one round, or else all `DECIDED` votes.
 2. The replica never backs two requests for one position under one leader, even after a crash. It
-   casts no vote in a view that it has left, or in one whose plan it hasn't accepted.
-3. A committed request stays where it is. A plan that drops it is refused, however many members lie.
+   casts no vote to prepare or commit in a view that it has left, or in one whose plan it hasn't
+   accepted.
+3. A committed request stays where it is. A plan that drops a settled request (rule 8) is refused,
+   however many members lie.
 4. A lying minority can't get a plan accepted that drops a request which another member may have
    committed, and can't change the leader by itself.
 5. A member who contradicts a message that the replica has kept is listed, whether or not the new
    message is kept. An honest member never is, even when its quota has run out. So a member whose
-   kept votes and reports can't all be true is listed, in whatever order they arrived.
+   kept votes and reports can't all be true is listed, in whatever order they arrived. A `DECIDED`
+   can contradict only the member's own `DECIDED` for that position.
 6. Nobody speaks for a member without that member's token. No reply depends on a token, apart from
    the reply to `HELLO`.
 7. A refused message changes nothing but the list, and all of a member's refused messages add one
    line at most. That's one that gets `ERR not_leader` or `ERR quota`, or a vote that's left out of
    a reworded report. A plan that fails its check is kept, so it isn't one.
+8. The replica settles on one request at most at a position, even after a crash, and f liars alone
+   can't make it settle. It has *settled* on a request if it has it in its log there, or has said
+   `DECIDED` for it. From then on it never backs, votes to commit, or commits another there.
 
 ## Other rules
-The owner has settled these nine:
+The owner has settled these ten:
 - The replica never leads. Leadership rotates among the callers, and passes over the replica.
 - A token, which the operator gives to each member, ties a session to that member. A member may have
   several sessions, and is still one member.
@@ -36,10 +42,12 @@ The owner has settled these nine:
   failed its check. So if a liar reports one thing to an honest leader and another to the replica,
   that leader's plan may never pass here, and the group needs another view.
 - There are no checkpoints. So the log ends at 10,000 positions, nothing is ever discarded, and a
-  replica that misses a position catches up only through a later plan.
+  replica that misses a position catches up only through `DECIDED` votes or a later plan.
 - A report that repeats an earlier one in other words is kept. Its votes bind the member, and each
   takes from the quota what it would alone. One that the quota can't cover is left out, and the
   reply is still that of a repeat.
+- The votes that are left out of one reworded report aren't compared with each other, since each is
+  a refused message. Those in a report that gets `ERR quota` are, since it's one message.
 - A report may have 100,000 votes, and a longer one gets `ERR bad`. The replica's own report is
   always whole, whatever its size.
 - The replica's own reports have no quota, since it takes more than f callers to cause one.
@@ -47,8 +55,14 @@ The owner has settled these nine:
 The rest are smaller:
 - There are no clients. The leader may propose any request at any position, even the same one twice.
 - Positions commit in any order, so the log may have gaps.
-- The replica commits only what it has backed and prepared itself in the current view, however many
-  others vote to commit.
+- Votes to commit put a request in the log only if the replica has backed and prepared it in the
+  current view, however many there are. `DECIDED` votes need neither, and are never added to them.
+- The replica says `DECIDED` once for a position: when f + 1 callers have sent it for a request and
+  it hasn't settled on another, or when one caller has and the request is in its log.
+- A `PROPOSE` for a view that's over or hasn't begun gets `ERR stale` or `WAIT view`, even if the
+  replica has settled on another request.
+- A plan that has begun its view still gets `OK accepted`, whatever the replica settles on later.
+- Dissent is judged by the log alone, and not by a `DECIDED` of the replica's that has no quorum yet.
 - A vote to commit isn't counted as a vote to prepare, though in a report it stands for both.
 - A member that's caught lying still has its first vote, report or plan counted.
 - Each vote in a report binds its member, in its phase, as it would if sent alone, even if a later
@@ -60,11 +74,13 @@ The rest are smaller:
 - A `denies` line may quote a `PROPOSE` as the `PREPARE` that it stands for, and always does if its
   member doesn't lead that view.
 - A report that denies a vote, or a plan that contradicts a proposal, is listed but still counts.
-- A member is listed once for each round, and once for each kind of lie about a report or a plan.
-  So once a refused report has a `denies` line, a kept report for that view gets no other.
+- A member is listed once for each round, once for each position that it decides twice, and once
+  for each kind of lie about a report or a plan. So once a refused report has a `denies` line, a
+  kept report for that view gets no other.
 - A line may have 10,000,000 bytes. A report's votes all have to be from before its view.
-- A member's first vote in a round takes 1 of its quota, and a report or a plan takes 1 more than it
-  has entries. A full default quota takes up to 600 MB of memory. A restart can change the quota.
+- A member's first vote in a round takes 1 of its quota, and so does its first `DECIDED` for a
+  position. A report or a plan takes 1 more than it has entries. A full default quota takes up to
+  600 MB of memory. A restart can change the quota.
 - Each of n members gets 1/n of the time for handling messages, and may run a second ahead of that.
   Beyond it, its next messages wait, but have the same effect. A shutdown answers them `ERR down`.
 - A member may have 16 sessions at once. One that has signed in may stay silent for good.
