@@ -57,7 +57,7 @@ pub spec fn Round.has_voted_to_commit(self) -> Bool {
 }
 
 // The replica's request has gone as far as the votes for it allow.
-pub spec fn Round.is_settled(self) -> Bool {
+pub spec fn Round.is_fully_advanced(self) -> Bool {
   own = @stories.get(own_member) else return true
   stories = @stories.values()
   prepares = stories.count(story => story.request == own.request and story.has_prepared)

@@ -19,7 +19,7 @@ pub fn Replica.hear_vote(edit self, member: Member, vote: Vote) -> Answer {
   claim if @votes_in(vote.view) and (story is none or story?.request == vote.request) {
     result is :not_leader | :over_quota
       or (@has_counted(member, vote)
-        and @is_settled(vote.position)
+        and @is_fully_advanced(vote.position)
         and (vote.phase is not :propose
           or @backed_at(@view, vote.position)
             == ((old self).backed_at(@view, vote.position) else vote.request)))
@@ -124,7 +124,7 @@ fn Replica.advance(edit self, position: Position, proposal: Request?) -> Stage {
     other == position or @backed_at(@view, other) == (old self).backed_at(@view, other)
   }
 
-  claim @is_settled(position)
+  claim @is_fully_advanced(position)
 
   // The followers get each vote that it casts.
   claim every cast: Vote {

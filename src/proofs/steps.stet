@@ -225,6 +225,6 @@ spec fn Replica.has_counted(self, member: Member, vote: Vote) -> Bool {
     and if vote.phase is :commit { story.has_committed } else { story.has_prepared }
 }
 
-spec fn Replica.is_settled(self, position: Position) -> Bool {
-  if @rounds.row((@view, position)) is some(round) { round.is_settled() }
+spec fn Replica.is_fully_advanced(self, position: Position) -> Bool {
+  if @rounds.row((@view, position)) is some(round) { round.is_fully_advanced() }
 }
