@@ -5,9 +5,14 @@ import ./vote { Position, Request, Vote }
 
 pub data Cast { request: Request, has_committed: Bool }
 
-// All that an honest member ever does: it votes for at most one request in each round, and has at
-// most one plan for each view. Those may be anything at all.
-pub data Conduct { rounds: Map<(View, Position), Cast>, plans: Map<View, List<Request>> }
+// All that an honest member ever does: it votes for at most one request in each round, has at most
+// one plan for each view, and decides at most one request for each position. Those may be anything
+// at all.
+pub data Conduct {
+  rounds: Map<(View, Position), Cast>,
+  plans: Map<View, List<Request>>,
+  decided: Map<Position, Request>,
+}
 
 pub spec fn Conduct.has_cast(self, vote: Vote) -> Bool {
   @rounds.get((vote.view, vote.position)) is some(cast)

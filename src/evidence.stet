@@ -8,6 +8,7 @@ pub type Conflict =
   | reports(view: View)             // Two different reports for one view.
   | plans(view: View)               // Two different plans for one view.
   | denies(view: View, vote: Vote)  // The report for that view leaves out an earlier vote.
+  | decides(position: Position, first: Request, second: Request)
 
 pub data Contradiction { member: Member, conflict: Conflict }
 
@@ -27,6 +28,7 @@ fn subject_of(conflict: Conflict) -> Text {
     :reports(view) => "reports {view}"
     :plans(view) => "plans {view}"
     :denies(view, _) => "denies {view}"
+    :decides(position, _, _) => "decides {position}"
   }
 }
 

@@ -33,6 +33,7 @@ claim never uses saved_state.Database.change except [
 claim never uses Replica.hear_vote except [protocol.deliver]
 claim never uses Replica.hear_report except [protocol.deliver]
 claim never uses Replica.hear_plan except [protocol.deliver]
+claim never uses Replica.hear_decided except [protocol.deliver]
 claim never uses protocol.deliver except [session.deliver]
 
 // **No reply depends on a token, apart from the reply to HELLO.** Only the library reads TOKENS,

@@ -18,6 +18,7 @@ pub type Message =
   | vote(Vote)
   | report(view: View, votes: List<Vote>)
   | plan(view: View, requests: List<Request>)
+  | decided(position: Position, request: Request)
 
 pub type Query = status | log | contradictions(after: Int)
 
@@ -54,6 +55,8 @@ pub fn parse(line: [u8]) -> Command {
     ["PROPOSE" | "PREPARE" | "COMMIT", ..] => :say(:vote(parse_vote(words)))
     ["REPORT", view, ..] => :say(parse_report(parse_new_view(view), words[2..]))
     ["PLAN", view, ..] => :say(parse_plan(parse_new_view(view), words[2..]))
+    ["DECIDED", position, request] =>
+      :say(:decided(parse_position(position), parse_request(request)))
     ["STATUS"] => :ask(:status)
     ["LOG"] => :ask(:log)
     ["CONTRADICTIONS"] => :ask(:contradictions(0))
@@ -66,7 +69,7 @@ pub fn parse(line: [u8]) -> Command {
 
 fn begins_with_command(line: [u8]) -> Bool {
   word = line.words().first() else return false
-  word is "PROPOSE" | "PREPARE" | "COMMIT" | "REPORT" | "PLAN"
+  word is "PROPOSE" | "PREPARE" | "COMMIT" | "REPORT" | "PLAN" | "DECIDED"
     or word is "STATUS" | "LOG" | "CONTRADICTIONS" | "FOLLOW"
 }
 
@@ -75,7 +78,7 @@ fn parse_vote(words: [Str]) -> Vote {
   Vote {
     phase: Phase.all.first_where(known => known.word == phase) else fail ParseError.bad,
     view: parse_view(view),
-    position: Position.of(parse_number(position)) else fail ParseError.bad,
+    position: parse_position(position),
     request: parse_request(request),
   }
 }
@@ -105,6 +108,11 @@ fn parse_new_view(word: Str) -> View {
 
 fn parse_number(word: Str) -> Int { word.parse_digits(10) else fail ParseError.bad }
 fn parse_view(word: Str) -> View { View.of(parse_number(word)) else fail ParseError.bad }
+
+fn parse_position(word: Str) -> Position {
+  Position.of(parse_number(word)) else fail ParseError.bad
+}
+
 fn parse_request(word: Str) -> Request { Request.of(word) else fail ParseError.bad }
 
 // ## Replying
@@ -129,6 +137,7 @@ pub fn deliver(edit replica: Replica, member: Member, message: Message) -> Text 
     :vote(vote) => replica.hear_vote(member, vote)
     :report(view, votes) => replica.hear_report(member, view, votes)
     :plan(view, requests) => replica.hear_plan(member, view, requests)
+    :decided(position, request) => replica.hear_decided(member, position, request)
   })
 }
 
@@ -137,6 +146,7 @@ spec fn is_true(message: Message, honest: Conduct) -> Bool {
     :vote(vote) => honest.has_cast(vote)
     :report(view, votes) => honest.may_report(view, votes)
     :plan(view, requests) => honest.has_planned(view, requests)
+    :decided(position, request) => honest.decided.get(position) == request
   }
 }
 
@@ -145,7 +155,9 @@ fn answer_text(answer: Answer) -> Text {
     :counted(stage) => "OK {stage.name}"
     :reported => "OK reported"
     :accepted => "OK accepted"
+    :logged => "OK committed"
     :early => "WAIT view"
+    :no_quorum => "WAIT quorum"
     :too_few_reports => "WAIT reports"
     :unsupported(position, false) => "WAIT unsupported {position}"
     :unsupported(position, true) => "ERR unsupported {position}"
@@ -181,6 +193,7 @@ fn describe(conflict: Conflict) -> Text {
     :reports(view) => "reports {view}"
     :plans(view) => "plans {view}"
     :denies(view, vote) => "denies {view} {vote_text(vote)}"
+    :decides(position, first, second) => "decides {position} {first} {second}"
   }
 }
 

@@ -2,6 +2,7 @@ test "a vote can reach the end of each range" {
   request = "~".repeat(64)
   expect parse("COMMIT 1000000000 10000 {request}")
     == :say(:vote(Vote { phase: :commit, view: 1_000_000_000, position: 10_000, request }))
+  expect parse("DECIDED 10000 {request}") == :say(:decided(10_000, request))
 }
 
 test "a command with a wrong argument is bad" {
@@ -23,6 +24,10 @@ test "a command with a wrong argument is bad" {
     "REPORT 1 PREPARE 0 1",
     "REPORT 1 STATUS 0 1 x",
     "REPORT 1 PREPARE 1 1 x",
+    "REPORT 1 DECIDED 1 x",
+    "DECIDED",
+    "DECIDED 0 1 x",
+    "DECIDED 1 é",
   ] {
     expect parse(line) fails :bad
   }
@@ -40,6 +45,7 @@ fn is_unknown(line: [u8]) -> Bool {
 
 const commands: List<Text> = [
   "PROPOSE", "PREPARE", "COMMIT", "REPORT", "PLAN", "STATUS", "LOG", "CONTRADICTIONS", "FOLLOW",
+  "DECIDED",
 ]
 
 test "only its first word decides whether a line is a command" (rest: List<u8>) {

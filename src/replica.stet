@@ -2,6 +2,7 @@
 // what each message does, and nothing in them waits.
 part voting
 part view_change
+part catching_up
 part denials
 part refusals
 part proofs/steps
@@ -19,6 +20,7 @@ import ./group { GroupSize, Member, View }
 import ./plan
 import ./report { carried_vote_is_shown, Prepared, Report }
 import ./round { Round, Stage, Story }
+import ./tally { Tally }
 import ./vote { Phase, Position, Request, Vote }
 
 // How many votes, reports and plans are kept for each member, so that a liar can't fill the store.
@@ -40,6 +42,7 @@ pub type Replica {
   pub readonly view: View = 0,
   pub readonly is_active: Bool = true,  // False while the view waits for its leader's plan.
   rounds: store.Table<(View, Position), Round> = store.Table(),
+  tallies: store.Table<Position, Tally> = store.Table(),
   pub readonly log: store.Table<Position, Decision> = store.Table(),
   pub readonly reports: store.Table<(Member, View), Report> = store.Table(),
   plans: store.Table<View, Plan> = store.Table(),
@@ -56,7 +59,9 @@ pub type Answer =
   | counted(Stage)
   | reported
   | accepted
+  | logged
   | early
+  | no_quorum
   | too_few_reports
   | unsupported(position: Position, is_final: Bool)
   | drops(Position)
