@@ -20,11 +20,39 @@ pub fn Replica.hear_decided(
     if not @spend(member, 1) { return :over_quota }
     tally.count_vote(member, request)
     @tallies.put(position, tally)
+    @catch_up(position, request)
   }
 
+  if @has_settled_on_another(position, request) { return :decided }
   if @log.get(position)?.request == request { :logged } else { :no_quorum }
 }
 
 fn Replica.tally(self, position: Position) -> Tally {
   @tallies.get(position) else Tally(@members())
+}
+
+// Acts on a request that has just gained a DECIDED, or entered the log.
+fn Replica.catch_up(edit self, position: Position, request: Request) {
+  var tally = @tallies.get(position) else return
+  if @has_settled_on_another(position, request) { return }
+
+  // Unless the replica has committed the request itself, it needs the word of an honest member.
+  needed = if @log.has(position) { 1 } else { group.max_liars(@members()) + 1 }
+  if tally.own is none and tally.callers_for(request) >= needed {
+    tally.decide(request)
+    @tallies.put(position, tally)
+    @broadcast(:decided(position, request))
+  }
+}
+
+// ## What's settled
+
+// The request that the replica has in its log at a position, or has said DECIDED for.
+fn Replica.settled_on(self, position: Position) -> Request? {
+  if @log.get(position) is some(decision) { return decision.request }
+  try @tallies.read(position, tally => copy tally.own)
+}
+
+fn Replica.has_settled_on_another(self, position: Position, request: Request) -> Bool {
+  @settled_on(position) is some(settled) and settled != request
 }

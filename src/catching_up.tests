@@ -1,4 +1,4 @@
-import ./script { commit_x, play, replica_after }
+import ./script { commit_x, play, replica_after, send }
 
 // ## Keeping a member's word
 
@@ -66,4 +66,109 @@ test "a refused DECIDED isn't held against a later one" {
 
 test "a repeat is answered as things then stand" {
   _ = replica_after("3 DECIDED 1 x -> WAIT quorum\n{commit_x}\n3 DECIDED 1 x -> OK committed")
+}
+
+// ## Settling
+
+// In a group of seven, this settles the replica on a request that isn't in its log.
+fn settle(edit replica: Replica, position: Position, request: Request) {
+  for member in 2..=4 {
+    play(edit replica, "{member} DECIDED {position} {request} -> WAIT quorum")
+  }
+}
+
+test "f callers can't make the replica say DECIDED, however often they send it, but one more does" {
+  _ = replica_after(
+    """
+      2 DECIDED 1 x -> WAIT quorum
+      3 DECIDED 1 x -> WAIT quorum
+      3 DECIDED 1 x -> WAIT quorum
+      5 DECIDED 1 y -> WAIT quorum
+      6 DECIDED 2 x -> WAIT quorum
+      1 FOLLOW -> OK following
+      4 DECIDED 1 x -> WAIT quorum
+      4 DECIDED 1 x -> WAIT quorum
+      5 DECIDED 1 y -> ERR decided
+      5 DECIDED 1 x -> ERR contradiction
+      1 FOLLOW -> OK following | SAY 1 DECIDED 1 x
+      1 LOG -> OK 0
+      """,
+    members: 7,
+  )
+}
+
+test "one caller is enough for a request in the log, whichever comes first" {
+  decided = "3 DECIDED 1 x"
+  var replica = replica_after(
+    each("{decided} -> WAIT quorum\n{commit_x}", "{commit_x}\n{decided} -> OK committed")
+  )
+  play(edit replica, """
+    3 FOLLOW 2 -> OK following | SAY 3 DECIDED 1 x
+    2 DECIDED 1 x -> OK committed
+    3 FOLLOW 3 -> OK following
+    """)
+}
+
+test "that's so for a request that commits just as a view begins" {
+  _ = replica_after("""
+    1 DECIDED 1 y -> WAIT quorum
+    2 PROPOSE 1 1 y -> WAIT view
+    3 PREPARE 1 1 y -> WAIT view
+    2 COMMIT 1 1 y -> WAIT view
+    3 COMMIT 1 1 y -> WAIT view
+    2 REPORT 1 -> WAIT view
+    3 REPORT 1 -> OK reported
+    2 PLAN 1 -> OK accepted
+    1 FOLLOW 1 -> OK following | SAY 2 PREPARE 1 1 y | SAY 3 COMMIT 1 1 y | SAY 4 DECIDED 1 y
+    """)
+}
+
+test "a proposal of another request is kept, but isn't backed by it or by a later vote" {
+  var replica = script.new_replica(7)
+  settle(edit replica, 1, "x")
+  play(edit replica, """
+    1 PROPOSE 0 1 y -> ERR decided
+    1 PROPOSE 0 1 y -> ERR decided
+    2 PREPARE 0 1 y -> OK unproposed
+    1 COMMIT 0 1 y -> OK unproposed
+    1 PROPOSE 0 1 x -> ERR contradiction
+    2 PROPOSE 1 1 y -> WAIT view
+    1 PROPOSE 0 2 y -> OK proposed
+    1 FOLLOW -> OK following | SAY 1 DECIDED 1 x | SAY 2 PREPARE 0 2 y
+    """)
+}
+
+test "a request that the replica had backed or prepared gets no further once another is settled" {
+  (preparers, stage) = each((1, "proposed"), (4, "prepared"))
+  var replica = replica_after("1 PROPOSE 0 1 y -> OK proposed", members: 7)
+  for member in 1..=preparers { _ = send(edit replica, member, "PREPARE 0 1 y") }
+  settle(edit replica, 1, "x")
+
+  said = replica.outbox.size()
+  for phase in ["PREPARE", "COMMIT"] {
+    for member in 1..=6 { play(edit replica, "{member} {phase} 0 1 y -> OK {stage}") }
+  }
+
+  play(edit replica, """
+    1 PROPOSE 0 1 y -> OK {stage}
+    1 FOLLOW {said} -> OK following
+    1 LOG -> OK 0
+    """)
+}
+
+test "the replica still votes for the settled request, and its votes aren't added to the DECIDEDs" {
+  var replica = script.new_replica(7)
+  settle(edit replica, 1, "x")
+  play(edit replica, """
+    1 PROPOSE 0 1 x -> OK proposed
+    5 PREPARE 0 1 x -> OK proposed
+    6 PREPARE 0 1 x -> OK proposed
+    2 PREPARE 0 1 x -> OK prepared
+    1 COMMIT 0 1 x -> OK prepared
+    5 COMMIT 0 1 x -> OK prepared
+    6 COMMIT 0 1 x -> OK prepared
+    2 DECIDED 1 x -> WAIT quorum
+    2 COMMIT 0 1 x -> OK committed
+    1 FOLLOW -> OK following | SAY 1 DECIDED 1 x | SAY 2 PREPARE 0 1 x | SAY 3 COMMIT 0 1 x
+    """)
 }

@@ -162,6 +162,7 @@ fn answer_text(answer: Answer) -> Text {
     :unsupported(position, false) => "WAIT unsupported {position}"
     :unsupported(position, true) => "ERR unsupported {position}"
     :drops(position) => "ERR drops {position}"
+    :decided => "ERR decided"
     :stale => "ERR stale"
     :not_leader => "ERR not_leader"
     :contradiction => "ERR contradiction"
@@ -220,6 +221,7 @@ fn broadcast_text(replica: Replica, message: Broadcast) -> Text {
       report = replica.reports.get((group.own_member, view)) else panic("reports are kept")
       "REPORT {view}" + report.votes().map(vote => " {vote_text(vote)}").join("")
     }
+    :decided(position, request) => "DECIDED {position} {request}"
   }
 }
 

@@ -33,7 +33,7 @@ pub data Decision { view: View, request: Request }
 data Plan { requests: List<Request> }
 
 // A message from the replica to all the other members.
-pub type Broadcast = vote(Vote) | report(View)
+pub type Broadcast = vote(Vote) | report(View) | decided(position: Position, request: Request)
 
 pub type Replica {
   group_size: GroupSize? = none,  // This is none only until the first start has saved it.
@@ -65,6 +65,7 @@ pub type Answer =
   | too_few_reports
   | unsupported(position: Position, is_final: Bool)
   | drops(Position)
+  | decided
   | stale
   | not_leader
   | contradiction
@@ -181,6 +182,7 @@ fn Replica.stands_by(self, message: Broadcast) -> Bool {
       and own.request == vote.request
       and (own.has_committed or vote.phase is :prepare)
     :report(view) => @reports.has((group.own_member, view))
+    :decided(position, request) => @tallies.get(position)?.own == request
   }
 }
 

@@ -6,14 +6,17 @@ import ./vote { Request }
 pub type Tally {
   pub readonly members: GroupSize,
   pub readonly callers: Map<Member, Request> = Map(),  // Each caller's first word.
+  pub readonly own: Request? = none,                   // What the replica has said.
 }
   // Only callers are here, and each has one entry, so each is counted once.
   claim every member, _ in @callers { own_member < member < @members }
 
-  // No vote is ever replaced.
+  // No vote is ever replaced, and that includes the replica's own.
   claim every method {
     every member, request in (old self).callers { @callers.get(member) == request }
   }
+
+  claim every method { (old self).own is none or @own == (old self).own }
 
 pub Tally is store.Row
 
@@ -28,4 +31,15 @@ pub fn Tally.count_vote(edit self, member: Member, request: Request) {
   }
 
   @callers[member] = request
+}
+
+// Casts the replica's own vote.
+pub fn Tally.decide(edit self, request: Request) {
+  require @own is none
+
+  @own = request
+}
+
+pub fn Tally.callers_for(self, request: Request) -> Size {
+  @callers.values().count(said => said == request)
 }

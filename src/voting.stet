@@ -44,7 +44,9 @@ pub fn Replica.hear_vote(edit self, member: Member, vote: Vote) -> Answer {
   if vote.view < @view { return :stale }
   if vote.view > @view or not @is_active { return :early }
 
-  :counted(@advance(vote.position, @round(@view, vote.position).proposal))
+  // A proposal is left unbacked only if the replica has settled on another request.
+  stage = @advance(vote.position, @round(@view, vote.position).proposal)
+  if vote.phase is :propose and stage is :unproposed { :decided } else { :counted(stage) }
 }
 
 // Only a member's first word in a round costs.
@@ -114,7 +116,8 @@ fn Replica.witness(edit self, member: Member, vote: Vote) {
   @check_next_report(member, vote.view, [vote])
 }
 
-// Takes a position as far as its votes in the current view allow.
+// Takes a position as far as its votes in the current view allow, unless the replica has settled on
+// another request there.
 fn Replica.advance(edit self, position: Position, proposal: Request?) -> Stage {
   proved require @is_active
   claim @builds_on(old self)
@@ -136,17 +139,20 @@ fn Replica.advance(edit self, position: Position, proposal: Request?) -> Stage {
   }
 
   var round = @round(@view, position)
-  if proposal is some(request) and round.back(request) {
+  request = round.backed() else proposal else return :unproposed
+  if @has_settled_on_another(position, request) { return round.stage() }
+
+  if round.back(request) {
     @broadcast(:vote(Vote { phase: :prepare, view: @view, position, request }))
   }
 
-  backed = round.backed() else return :unproposed
   if round.try_prepare() {
-    @broadcast(:vote(Vote { phase: :commit, view: @view, position, request: backed }))
+    @broadcast(:vote(Vote { phase: :commit, view: @view, position, request }))
   }
 
   if round.try_commit() and not @log.has(position) {
-    @log.insert(position, Decision { view: @view, request: backed })
+    @log.insert(position, Decision { view: @view, request })
+    @catch_up(position, request)
   }
 
   stage = round.stage()

@@ -87,6 +87,7 @@ spec fn Replica.has_made(self, message: Broadcast) -> Bool {
       and round.backed() == vote.request
       and (round.has_voted_to_commit() or vote.phase is :prepare)
     :report(view) => @reports.row((group.own_member, view)) is not none
+    :decided(position, request) => @tallies.row(position)?.own == request
   }
 }
 
