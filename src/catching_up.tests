@@ -172,3 +172,58 @@ test "the replica still votes for the settled request, and its votes aren't adde
     1 FOLLOW -> OK following | SAY 1 DECIDED 1 x | SAY 2 PREPARE 0 1 x | SAY 3 COMMIT 0 1 x
     """)
 }
+
+// ## Plans
+
+// Has a group of seven move to view 1, with a quorum of empty reports.
+fn ask_for_view_1(edit replica: Replica) {
+  for member in 3..=6 { _ = send(edit replica, member, "REPORT 1") }
+}
+
+test "a plan is refused at the lowest settled position that it lacks, whether that's logged or not" {
+  (logged, said) = each((2, 3), (3, 2))
+  var replica = replica_after("1 PROPOSE 0 {logged} x -> OK proposed", members: 7)
+  for phase in ["PREPARE", "COMMIT"] {
+    for member in 1..=4 { _ = send(edit replica, member, "{phase} 0 {logged} x") }
+  }
+
+  settle(edit replica, said, "x")
+  ask_for_view_1(edit replica)
+  (requests, position) = each(("", 2), (" - y y", 2), (" - - x", 2), (" - x", 3), (" - x -", 3))
+  play(edit replica, """
+    1 LOG -> OK 1 | {logged} x
+    2 PLAN 1{requests} -> ERR drops {position}
+    """)
+}
+
+test "a waiting plan is refused for what's settled while it waits" {
+  var replica = replica_after("2 PLAN 1 -> WAIT reports", members: 7)
+  settle(edit replica, 1, each("x", "-"))
+  ask_for_view_1(edit replica)
+  play(edit replica, """
+    1 STATUS -> OK members 7 quorum 5 view 1 leader 2 changing
+    2 PLAN 1 -> ERR drops 1
+    """)
+}
+
+test "a plan that has begun its view stays accepted, but its request stops if another is settled" {
+  var replica = script.new_replica(7)
+  ask_for_view_1(edit replica)
+  play(edit replica, "2 PLAN 1 - -> OK accepted")
+  settle(edit replica, 1, "x")
+  for member in 1..=6 { play(edit replica, "{member} PREPARE 1 1 - -> OK proposed") }
+  play(edit replica, """
+    2 PLAN 1 - -> OK accepted
+    1 FOLLOW -> OK following | SAY 1 REPORT 1 | SAY 2 PREPARE 1 1 - | SAY 3 DECIDED 1 x
+    """)
+}
+
+test "a plan that keeps a settled request begins its view, if the reports support it" {
+  var replica = script.new_replica(7)
+  settle(edit replica, 1, "x")
+  for member in 3..=6 { _ = send(edit replica, member, "REPORT 1 COMMIT 0 1 x") }
+  play(edit replica, """
+    2 PLAN 1 x -> OK accepted
+    1 FOLLOW -> OK following | SAY 1 DECIDED 1 x | SAY 2 REPORT 1 | SAY 3 PREPARE 1 1 x
+    """)
+}

@@ -10,7 +10,7 @@ pub const no_op: Request = "-"
 
 pub type Verdict =
   | accepted
-  | drops(Position)  // The replica has committed something else there. This is final.
+  | drops(Position)  // The replica has settled on something else there. This is final.
   | too_few_reports
   | unsupported(Position)  // More reports may change this.
 
@@ -18,22 +18,25 @@ pub type Verdict =
 pub fn check(
   members: GroupSize,
   plan: [Request],
-  committed: [(Position, Request)],
+  settled: [(Position, Request)],
   reports: [Report],
 ) -> Verdict {
-  // **Committed requests stay,** whatever the reports say.
-  spec keeps_committed = every (position, request) in committed {
+  // **Settled requests stay,** whatever the reports say.
+  spec keeps_settled = every (position, request) in settled {
     position <= plan.size and plan[position - 1] == request
   }
 
-  claim (result is :drops(_)) == not keeps_committed
+  claim (result is :drops(_)) == not keeps_settled
 
   // A plan is accepted exactly when it also has the reports' support, even beyond its end.
-  claim (result is :accepted) == (keeps_committed and has_support(members, plan, reports))
+  claim (result is :accepted) == (keeps_settled and has_support(members, plan, reports))
 
-  for (position, request) in committed {
-    if plan.get(position - 1) != request { return :drops(position) }
+  var dropped = List<Position>()
+  for (position, request) in settled {
+    if plan.get(position - 1) != request { dropped.push(position) }
   }
+
+  if dropped.min() is some(lowest) { return :drops(lowest) }
 
   if reports.size < group.quorum(members) { return :too_few_reports }
 
@@ -126,13 +129,13 @@ pub spec fn follow_decision(
 pub proof fn accepted_plan_keeps_decision(
   members: GroupSize,
   plan: [Request],
-  committed: [(Position, Request)],
+  settled: [(Position, Request)],
   reports: [Report],
   position: Position,
   decided: Prepared,
 ) {
   require follow_decision(members, reports, position, decided)
-  claim if check(members, plan, committed, reports) is :accepted {
+  claim if check(members, plan, settled, reports) is :accepted {
     plan.get(position - 1) == decided.request
   }
 

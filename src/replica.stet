@@ -117,14 +117,14 @@ pub Replica is saved_state.Stored {
       tx.keeps_rule("a request enters the log only when the group has committed it", log_was_voted)
     proved require kept_log_was_voted
 
-    // It's the earlier log, since votes that were waiting may commit more as the view begins.
+    // It's what was settled before, since votes that waited may commit more as the view begins.
     has_begun = after.is_active and (not before.is_active or after.view != before.view)
-    kept_log_in_plan = tx.keeps_rule(
-      "a view begins only with a plan that keeps every committed request",
+    kept_settled_in_plan = tx.keeps_rule(
+      "a view begins only with a plan that keeps every settled request",
       not has_begun
-        or (after.plans.get(after.view) is some(begun) and before.log_is_kept_by(begun)),
+        or (after.plans.get(after.view) is some(begun) and before.settled_is_kept_by(begun)),
     )
-    proved require kept_log_in_plan
+    proved require kept_settled_in_plan
 
     says_its_votes = after.outbox.all_changes(before.outbox, (_, old_message, new_message) => {
       old_message is none and new_message is some(message) and after.stands_by(message)
@@ -168,11 +168,10 @@ fn Replica.votes_in(self, view: View) -> Bool { @is_active and @view == view }
 
 fn own_story(round: Round?) -> Story? { (try round).stories.get(group.own_member) }
 
-fn Replica.log_is_kept_by(self, new_plan: Plan) -> Bool {
-  claim result == @log_is_in(new_plan.requests)
+fn Replica.settled_is_kept_by(self, new_plan: Plan) -> Bool {
+  claim result == @settled_is_in(new_plan.requests)
 
-  entries = @log.all().to_list()
-  entries.all(((position, decision)) => new_plan.requests.get(position - 1) == decision.request)
+  @settled().all(((position, request)) => new_plan.requests.get(position - 1) == request)
 }
 
 fn Replica.stands_by(self, message: Broadcast) -> Bool {

@@ -253,7 +253,7 @@ fn Replica.consider_plan(edit self, view: View, requests: [Request]) -> Answer {
   if view == @view and @is_active { return :accepted }
 
   reports = @gather_reports(view)
-  match plan.check(@members(), requests, @committed(), reports) {
+  match plan.check(@members(), requests, @settled(), reports) {
     :accepted => {
       @begin_view(view, requests)
       :accepted
@@ -275,14 +275,22 @@ fn Replica.gather_reports(self, view: View) -> List<Report> {
   reports
 }
 
-fn Replica.committed(self) -> List<(Position, Request)> {
+// All that the replica has settled on, in no particular order.
+fn Replica.settled(self) -> List<(Position, Request)> {
   claim every position: Position {
-    if @log.row(position) is some(decision) { result.has((position, decision.request)) }
+    if @settled_on(position) is some(request) { result.has((position, request)) }
   }
 
-  claim every (position, request) in result { @log.row(position)?.request == request }
+  claim every (position, request) in result { @settled_on(position) == request }
 
-  @log.all().to_list().map(((position, decision)) => (position, decision.request))
+  var settled = @log.all().to_list().map(((position, decision)) => (position, decision.request))
+  for row in @tallies.all() {
+    if row.value().own is some(request) and not @log.has(row.key()) {
+      settled.push((row.key(), request))
+    }
+  }
+
+  settled
 }
 
 // Backs the plan's requests, and any later proposals that came while the replica was waiting.

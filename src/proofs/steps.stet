@@ -93,9 +93,9 @@ spec fn Replica.has_made(self, message: Broadcast) -> Bool {
 
 // ## Beginning a view
 
-spec fn Replica.log_is_in(self, requests: [Request]) -> Bool {
+spec fn Replica.settled_is_in(self, requests: [Request]) -> Bool {
   every position: Position {
-    if @log.row(position) is some(decision) { requests.get(position - 1) == decision.request }
+    if @settled_on(position) is some(request) { requests.get(position - 1) == request }
   }
 }
 
@@ -106,7 +106,7 @@ spec fn Replica.has_begun_since(self, earlier: Replica) -> Bool {
 spec fn Replica.begins_safely(self, earlier: Replica) -> Bool {
   if @has_begun_since(earlier) {
     @plans.row(@view) is some(begun)
-      and earlier.log_is_in(begun.requests)
+      and earlier.settled_is_in(begun.requests)
       and @backs_plan(earlier, begun.requests)
   }
 }
