@@ -43,6 +43,10 @@ fn Replica.catch_up(edit self, position: Position, request: Request) {
     @tallies.put(position, tally)
     @broadcast(:decided(position, request))
   }
+
+  if tally.has_quorum_for(request) and not @log.has(position) {
+    @log.insert(position, Decision { view: none, request })
+  }
 }
 
 // ## What's settled

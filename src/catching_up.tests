@@ -227,3 +227,83 @@ test "a plan that keeps a settled request begins its view, if the reports suppor
     1 FOLLOW -> OK following | SAY 1 DECIDED 1 x | SAY 2 REPORT 1 | SAY 3 PREPARE 1 1 x
     """)
 }
+
+// ## Committing
+
+test "a replica that was lied to catches up, and nobody is listed" {
+  _ = replica_after("""
+    1 PROPOSE 0 1 y -> OK proposed
+    2 PREPARE 0 1 x -> OK proposed
+    2 DECIDED 1 x -> WAIT quorum
+    2 DECIDED 1 x -> WAIT quorum
+    3 DECIDED 1 x -> OK committed
+    1 DECIDED 1 y -> ERR decided
+    1 LOG -> OK 1 | 1 x
+    1 CONTRADICTIONS -> OK 0
+    1 FOLLOW -> OK following | SAY 1 PREPARE 0 1 y | SAY 2 DECIDED 1 x
+    """)
+}
+
+test "the replica speaks after f + 1 callers, and commits with the vote that makes a quorum" {
+  (members, to_speak, to_commit) = each((4, 2, 2), (5, 2, 3), (6, 2, 4), (7, 3, 4), (64, 22, 42))
+  var replica = script.new_replica(members)
+  for callers in 1..members {
+    reply = send(edit replica, callers, "DECIDED 1 x")
+    expect reply == if callers < to_commit { "WAIT quorum" } else { "OK committed" }
+    expect replica.outbox.size() == if callers < to_speak { 0 } else { 1 }
+  }
+}
+
+test "a decided request stops the one that was backed, isn't reported, and binds the next plan" {
+  _ = replica_after("""
+    1 PROPOSE 0 1 y -> OK proposed
+    2 DECIDED 1 x -> WAIT quorum
+    3 DECIDED 1 x -> OK committed
+    2 PREPARE 0 1 y -> OK proposed
+    2 REPORT 1 PREPARE 0 1 y -> WAIT view
+    3 REPORT 1 -> OK reported
+    2 PLAN 1 -> ERR drops 1
+    1 CONTRADICTIONS -> OK 0
+    1 FOLLOW -> OK following | SAY 1 PREPARE 0 1 y | SAY 2 DECIDED 1 x | SAY 3 REPORT 1 PREPARE 0 1 y
+    """)
+}
+
+test "DECIDED votes count while the view is changing, but are no support for a plan" {
+  _ = replica_after("""
+    2 REPORT 1 -> WAIT view
+    3 REPORT 1 -> OK reported
+    2 DECIDED 2 x -> WAIT quorum
+    3 DECIDED 2 x -> OK committed
+    1 STATUS -> OK members 4 quorum 3 view 1 leader 2 changing
+    1 LOG -> OK 1 | 2 x
+    2 PLAN 1 - x -> WAIT unsupported 2
+    1 FOLLOW -> OK following | SAY 1 REPORT 1 | SAY 2 DECIDED 2 x
+    """)
+}
+
+test "a replica that sits a view out still catches up with it" {
+  _ = replica_after("""
+    2 PLAN 1 -> WAIT reports
+    2 DECIDED 1 x -> WAIT quorum
+    3 DECIDED 1 x -> OK committed
+    2 REPORT 1 -> WAIT view
+    3 REPORT 1 -> OK reported
+    2 PLAN 1 -> ERR drops 1
+    2 PROPOSE 1 2 y -> WAIT view
+    2 DECIDED 2 y -> WAIT quorum
+    3 DECIDED 2 y -> OK committed
+    1 LOG -> OK 2 | 1 x | 2 y
+    """)
+}
+
+test "a vote's reply says how far its round has got, even if its request is in the log" {
+  _ = replica_after("""
+    2 DECIDED 1 x -> WAIT quorum
+    3 DECIDED 1 x -> OK committed
+    3 COMMIT 0 1 x -> OK unproposed
+    1 PROPOSE 0 1 x -> OK proposed
+    2 PREPARE 0 1 x -> OK prepared
+    2 COMMIT 0 1 x -> OK committed
+    1 FOLLOW -> OK following | SAY 1 DECIDED 1 x | SAY 2 PREPARE 0 1 x | SAY 3 COMMIT 0 1 x
+    """)
+}

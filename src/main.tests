@@ -403,3 +403,24 @@ test "an earlier build's data opens, and its reports bind their members" {
     expect send("a", "CONTRADICTIONS 2") == "OK 1\n3 3 denies 1 COMMIT 0 1 x"
   })
 }
+
+// The last build without DECIDED saved these files. It committed x at position 1, listed member 1
+// for proposing y there too, and backed y at position 2.
+const undecided_state_0: [u8] = embed "data_before_decided/state.0"
+const undecided_state_1: [u8] = embed "data_before_decided/state.1"
+
+test "data from before DECIDED opens, and the replica catches up from there" {
+  with_server_on([("data/state.0", undecided_state_0), ("data/state.1", undecided_state_1)], () => {
+    for member in 2..=3 { sign_in("{member}", member) }
+    expect send("2", "DECIDED 1 x\nDECIDED 2 z") == "OK committed\nWAIT quorum"
+    expect send("3", "DECIDED 2 z\nDECIDED 2 y") == "OK committed\nERR contradiction"
+
+    power_loss()
+    start([])
+    sign_in("a", 1)
+    expect send("a", "LOG") == "OK 2\n1 x\n2 z"
+    expect send("a", "CONTRADICTIONS") == "OK 2\n1 1 votes 0 1 x y\n2 3 decides 2 z y"
+    expect send("a", "FOLLOW 2")
+      == "OK following\nSAY 3 PREPARE 0 2 y\nSAY 4 DECIDED 1 x\nSAY 5 DECIDED 2 z"
+  })
+}

@@ -26,8 +26,9 @@ import ./vote { Phase, Position, Request, Vote }
 // How many votes, reports and plans are kept for each member, so that a liar can't fill the store.
 pub const default_quota = 1_000_000
 
-// A committed request, and the view in which it first committed.
-pub data Decision { view: View, request: Request }
+// A committed request, and the view in which it first committed. That's none if DECIDED votes did
+// it.
+pub data Decision { view: View?, request: Request }
 
 // A new leader's history, with a request for each position from 1 on.
 data Plan { requests: List<Request> }
@@ -87,8 +88,13 @@ pub Replica is saved_state.Stored {
       round => round.members,
       size => after.group_size == size,
     )
+    same_tallies = after.tallies.all_new_values(
+      before.tallies,
+      tally => tally.members,
+      size => after.group_size == size,
+    )
     kept_same_quorums =
-      tx.keeps_rule("each round counts its votes against the whole group", same_quorums)
+      tx.keeps_rule("votes are counted against the whole group", same_quorums and same_tallies)
     proved require kept_same_quorums
 
     kept_view_order = tx.keeps_rule("the view never goes back", after.view >= before.view)
@@ -107,10 +113,7 @@ pub Replica is saved_state.Stored {
     proved require kept_log_stays
 
     log_was_voted = after.log.all_changes(before.log, (position, _, added) => {
-      added is some(decision)
-        and after.rounds.get((decision.view, position)) is some(round)
-        and round.is_committed
-        and round.backed() == decision.request
+      added is some(decision) and after.has_votes_for(position, decision)
     })
 
     kept_log_was_voted =
@@ -167,6 +170,16 @@ pub Replica is saved_state.Stored {
 fn Replica.votes_in(self, view: View) -> Bool { @is_active and @view == view }
 
 fn own_story(round: Round?) -> Story? { (try round).stories.get(group.own_member) }
+
+fn Replica.has_votes_for(self, position: Position, decision: Decision) -> Bool {
+  if decision.view is some(view) {
+    @rounds.get((view, position)) is some(round)
+      and round.is_committed
+      and round.backed() == decision.request
+  } else {
+    @tallies.get(position) is some(tally) and tally.has_quorum_for(decision.request)
+  }
+}
 
 fn Replica.settled_is_kept_by(self, new_plan: Plan) -> Bool {
   claim result == @settled_is_in(new_plan.requests)

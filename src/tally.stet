@@ -43,3 +43,10 @@ pub fn Tally.decide(edit self, request: Request) {
 pub fn Tally.callers_for(self, request: Request) -> Size {
   @callers.values().count(said => said == request)
 }
+
+// Whether the replica and the rest of a quorum have said DECIDED for the request.
+pub fn Tally.has_quorum_for(self, request: Request) -> Bool {
+  claim result == (@own == request and 3 * (1 + @callers_for(request)) > 2 * @members)
+
+  @own == request and 1 + @callers_for(request) >= group.quorum(@members)
+}

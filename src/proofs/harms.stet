@@ -2,15 +2,22 @@
 // `is_valid`, which is true of a new replica and which every change keeps true.
 part of replica
 
-// **Rule 1.** More than two thirds of the real group have voted to commit each request in the log.
+// **Rule 1.** More than two thirds of the real group have voted to commit each request in the log,
+// or else have said DECIDED for it.
 pub proof fn log_has_quorums(replica: Replica, position: Position) {
   require replica.is_valid()
   claim if replica.log.row(position) is some(decision) {
     replica.group_size is some(members)
-      and replica.rounds.row((decision.view, position)) is some(round)
-      and 3 * round.stories.values()
-          .count(story => story.request == decision.request and story.has_committed)
-        > 2 * members
+      and if decision.view is some(view) {
+        replica.rounds.row((view, position)) is some(round)
+          and 3 * round.stories.values()
+              .count(story => story.request == decision.request and story.has_committed)
+            > 2 * members
+      } else {
+        replica.tallies.row(position) is some(tally)
+          and tally.own == decision.request
+          and 3 * (1 + tally.callers.values().count(said => said == decision.request)) > 2 * members
+      }
   }
 }
 
@@ -25,7 +32,9 @@ pub proof fn sends_one_request(replica: Replica, first: Vote, second: Vote) {
 // **Rule 3.** Once a request has committed, the replica never votes for another in its place.
 pub proof fn never_turns_on_log(replica: Replica, vote: Vote) {
   require replica.is_valid(), replica.has_sent(vote)
-  claim if replica.log.row(vote.position) is some(decision) and vote.view >= decision.view {
+  claim if replica.log.row(vote.position) is some(decision)
+      and decision.view is some(view)
+      and vote.view >= view {
     vote.request == decision.request
   }
 }
@@ -69,11 +78,12 @@ spec fn Replica.has_valid_log(self) -> Bool {
 
 spec fn Replica.stands_by_decision(self, position: Position) -> Bool {
   decision = @log.row(position) else return true
-  @rounds.row((decision.view, position))?.is_committed == true
-    and @backed_at(decision.view, position) == decision.request
+  first = decision.view else return @has_votes_for(position, decision)
+  @rounds.row((first, position))?.is_committed == true
+    and @backed_at(first, position) == decision.request
     and (not @is_active or @backed_at(@view, position) == decision.request)
     and every view: View {
-      if view >= decision.view and @backed_at(view, position) is some(request) {
+      if view >= first and @backed_at(view, position) is some(request) {
         request == decision.request
       }
     }

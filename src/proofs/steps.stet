@@ -52,9 +52,7 @@ spec fn Replica.keeps_log(self, earlier: Replica) -> Bool {
     @log.row(position) == earlier.log.row(position)
       or (earlier.log.row(position) is none
         and @log.row(position) is some(decision)
-        and @rounds.row((decision.view, position)) is some(round)
-        and round.is_committed
-        and round.backed() == decision.request)
+        and @has_votes_for(position, decision))
   }
 }
 
@@ -143,7 +141,7 @@ spec fn Replica.backs_only_proposals_in(self, earlier: Replica) -> Bool {
 }
 
 // All that the replica has cast, sent or committed since then is in its current view, which has
-// begun.
+// begun, or else has no view.
 spec fn Replica.votes_in_view(self, earlier: Replica) -> Bool {
   casts_in_view = every key: (View, Position) {
     @story_at(group.own_member, key) == earlier.story_at(group.own_member, key)
@@ -152,6 +150,7 @@ spec fn Replica.votes_in_view(self, earlier: Replica) -> Bool {
 
   commits_in_view = every position: Position {
     @log.row(position) == earlier.log.row(position)
+      or @log.row(position)?.view is none
       or (@is_active and @log.row(position)?.view == @view)
   }
 
