@@ -34,11 +34,11 @@ fn Replica.tally(self, position: Position) -> Tally {
 // Acts on a request that has just gained a DECIDED, or entered the log.
 fn Replica.catch_up(edit self, position: Position, request: Request) {
   var tally = @tallies.get(position) else return
-  if @has_settled_on_another(position, request) { return }
 
   // Unless the replica has committed the request itself, it needs the word of an honest member.
   needed = if @log.has(position) { 1 } else { group.max_liars(@members()) + 1 }
-  if tally.own is none and tally.callers_for(request) >= needed {
+  is_free_to_speak = tally.own is none and not @has_settled_on_another(position, request)
+  if is_free_to_speak and tally.callers_for(request) >= needed {
     tally.decide(request)
     @tallies.put(position, tally)
     @broadcast(:decided(position, request))
@@ -46,6 +46,17 @@ fn Replica.catch_up(edit self, position: Position, request: Request) {
 
   if tally.has_quorum_for(request) and not @log.has(position) {
     @log.insert(position, Decision { view: none, request })
+  }
+
+  @note_dissent(position, tally)
+}
+
+fn Replica.note_dissent(edit self, position: Position, tally: Tally) {
+  decision = @log.get(position) else return
+  for member, request in tally.callers {
+    if request == decision.request { continue }
+    if @dissent.get(member) is some(earlier) and earlier.position <= position { continue }
+    @dissent.put(member, Dissent { position, request })
   }
 }
 

@@ -52,6 +52,7 @@ test "only a member's first DECIDED for a position takes from its quota" {
     1 DECIDED 10001 x -> ERR bad
     1 DECIDED 1 -> ERR bad
     1 REPORT 1 DECIDED 0 1 x -> ERR bad
+    1 DISSENT 1 -> ERR bad
     1 LOG -> OK 0
     """)
 }
@@ -239,6 +240,7 @@ test "a replica that was lied to catches up, and nobody is listed" {
     3 DECIDED 1 x -> OK committed
     1 DECIDED 1 y -> ERR decided
     1 LOG -> OK 1 | 1 x
+    1 DISSENT -> OK 1 | 1 1 y
     1 CONTRADICTIONS -> OK 0
     1 FOLLOW -> OK following | SAY 1 PREPARE 0 1 y | SAY 2 DECIDED 1 x
     """)
@@ -305,5 +307,54 @@ test "a vote's reply says how far its round has got, even if its request is in t
     2 PREPARE 0 1 x -> OK prepared
     2 COMMIT 0 1 x -> OK committed
     1 FOLLOW -> OK following | SAY 1 DECIDED 1 x | SAY 2 PREPARE 0 1 x | SAY 3 COMMIT 0 1 x
+    """)
+}
+
+// ## Dissent
+
+test "a DECIDED becomes dissent once the log has another request" {
+  _ = replica_after("""
+    3 DECIDED 1 z -> WAIT quorum
+    2 DECIDED 1 x -> WAIT quorum
+    1 DISSENT -> OK 0
+    {commit_x}
+    1 DISSENT -> OK 1 | 3 1 z
+    1 FOLLOW -> OK following | SAY 1 PREPARE 0 1 x | SAY 2 COMMIT 0 1 x | SAY 3 DECIDED 1 x
+    """)
+}
+
+test "all the callers together can't change the log, and their dissent is in order of member" {
+  _ = replica_after("""
+    {commit_x}
+    3 DECIDED 1 y -> ERR decided
+    2 DECIDED 1 y -> ERR decided
+    1 DECIDED 1 y -> ERR decided
+    1 LOG -> OK 1 | 1 x
+    1 DISSENT -> OK 3 | 1 1 y | 2 1 y | 3 1 y
+    1 CONTRADICTIONS -> OK 0
+    1 FOLLOW -> OK following | SAY 1 PREPARE 0 1 x | SAY 2 COMMIT 0 1 x
+    """)
+}
+
+test "a member's one line is for its lowest position, whichever the log gained first" {
+  var replica = script.new_replica()
+  for position in 1..=10 { _ = send(edit replica, 1, "DECIDED {position} y{position}") }
+  for position in each([2, 10], [10, 2]) {
+    for member in 2..=3 { _ = send(edit replica, member, "DECIDED {position} x") }
+  }
+
+  play(edit replica, "1 DISSENT -> OK 1 | 1 2 y2")
+}
+
+test "only a member's first word is dissent, and only from the log" {
+  var replica = script.new_replica(7)
+  settle(edit replica, 1, "x")
+  play(edit replica, """
+    1 DECIDED 1 y -> ERR decided
+    2 DECIDED 1 y -> ERR contradiction
+    1 DISSENT -> OK 0
+    5 DECIDED 1 x -> OK committed
+    1 DECIDED 1 x -> ERR contradiction
+    1 DISSENT -> OK 1 | 1 1 y
     """)
 }

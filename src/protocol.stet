@@ -20,7 +20,7 @@ pub type Message =
   | plan(view: View, requests: List<Request>)
   | decided(position: Position, request: Request)
 
-pub type Query = status | log | contradictions(after: Int)
+pub type Query = status | log | dissent | contradictions(after: Int)
 
 pub type ParseError =
   | unknown  // The first word isn't a command.
@@ -59,6 +59,7 @@ pub fn parse(line: [u8]) -> Command {
       :say(:decided(parse_position(position), parse_request(request)))
     ["STATUS"] => :ask(:status)
     ["LOG"] => :ask(:log)
+    ["DISSENT"] => :ask(:dissent)
     ["CONTRADICTIONS"] => :ask(:contradictions(0))
     ["CONTRADICTIONS", after] => :ask(:contradictions(parse_number(after)))
     ["FOLLOW"] => :follow(0)
@@ -70,7 +71,7 @@ pub fn parse(line: [u8]) -> Command {
 fn begins_with_command(line: [u8]) -> Bool {
   word = line.words().first() else return false
   word is "PROPOSE" | "PREPARE" | "COMMIT" | "REPORT" | "PLAN" | "DECIDED"
-    or word is "STATUS" | "LOG" | "CONTRADICTIONS" | "FOLLOW"
+    or word is "STATUS" | "LOG" | "DISSENT" | "CONTRADICTIONS" | "FOLLOW"
 }
 
 fn parse_vote(words: [Str]) -> Vote {
@@ -174,6 +175,10 @@ pub fn reply_to(replica: Replica, query: Query) -> Text {
   match query {
     :status => status(replica)
     :log => listing(replica.log.all().map(row => "{row.key()} {row.value().request}"))
+    :dissent => {
+      rows = replica.dissent.all()
+      listing(rows.map(row => "{row.key()} {row.value().position} {row.value().request}"))
+    }
     :contradictions(after) => {
       page = replica.evidence.listed.all().after(after).limit(page_size)
       listing(page.map(row => "{row.key()} {row.value().member} {describe(row.value().conflict)}"))

@@ -45,7 +45,7 @@ fn is_unknown(line: [u8]) -> Bool {
 
 const commands: List<Text> = [
   "PROPOSE", "PREPARE", "COMMIT", "REPORT", "PLAN", "STATUS", "LOG", "CONTRADICTIONS", "FOLLOW",
-  "DECIDED",
+  "DECIDED", "DISSENT",
 ]
 
 test "only its first word decides whether a line is a command" (rest: List<u8>) {

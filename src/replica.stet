@@ -30,6 +30,9 @@ pub const default_quota = 1_000_000
 // it.
 pub data Decision { view: View?, request: Request }
 
+// The lowest position at which a member's DECIDED differs from the log, and the member's request.
+pub data Dissent { position: Position, request: Request }
+
 // A new leader's history, with a request for each position from 1 on.
 data Plan { requests: List<Request> }
 
@@ -49,6 +52,10 @@ pub type Replica {
   plans: store.Table<View, Plan> = store.Table(),
   pub readonly evidence: Evidence = Evidence(),
   pub has_rechecked_reports: Bool = false,  // See `recheck_saved_reports` in main.
+
+  // This follows from the tallies and the log. It's kept up to date so that a query, which isn't
+  // held to its member's share of the time, needn't read them all.
+  pub readonly dissent: store.Table<Member, Dissent> = store.Table(),
 
   // All that the replica has said, numbered from 1. Sessions send only what's been saved here, so
   // a crash can't make the replica forget a vote that a member has seen.
