@@ -158,6 +158,38 @@ pub Replica is saved_state.Stored {
     )
     proved require kept_in_view
 
+    own_word_stays = after.tallies.all_changes(before.tallies, (position, old_tally, new_tally) => {
+      (old_tally?.own is none or new_tally?.own == old_tally?.own)
+        and after.is_of_one_mind(position)
+    })
+
+    log_agrees =
+      after.log.all_changes(before.log, (position, _, _) => after.is_of_one_mind(position))
+    kept_one_request = tx.keeps_rule(
+      "the replica settles on one request at most at a position",
+      own_word_stays and log_agrees,
+    )
+    proved require kept_one_request
+
+    has_grounds = after.tallies.all_changes(before.tallies, (position, _, _) => {
+      after.has_grounds_at(position)
+    })
+
+    kept_has_grounds = tx.keeps_rule("the liars alone can't make the replica settle", has_grounds)
+    proved require kept_has_grounds
+
+    sends_no_rival = after.outbox.all_changes(before.outbox, (_, _, message) => {
+      if message is some(:vote(vote)) {
+        not before.has_settled_on_another(vote.position, vote.request)
+      } else {
+        true
+      }
+    })
+
+    kept_sends_no_rival =
+      tx.keeps_rule("once the replica has settled, it votes for no other request", sends_no_rival)
+    proved require kept_sends_no_rival
+
     // These rules would cost too much to check as it runs, so they're only proved. The `if` leaves
     // out the tests that break a rule on purpose.
     if not tx.skips_proof {
@@ -186,6 +218,21 @@ fn Replica.has_votes_for(self, position: Position, decision: Decision) -> Bool {
   } else {
     @tallies.get(position) is some(tally) and tally.has_quorum_for(decision.request)
   }
+}
+
+// Its own DECIDED and its log don't name different requests.
+fn Replica.is_of_one_mind(self, position: Position) -> Bool {
+  own = @tallies.get(position)?.own else return true
+  decision = @log.get(position) else return true
+  own == decision.request
+}
+
+// If it has said DECIDED, then so have a third of the group, or one caller if it's in the log.
+fn Replica.has_grounds_at(self, position: Position) -> Bool {
+  tally = @tallies.get(position) else return true
+  own = tally.own else return true
+  callers = tally.callers_for(own)
+  3 * callers >= tally.members or (callers > 0 and @log.get(position)?.request == own)
 }
 
 fn Replica.settled_is_kept_by(self, new_plan: Plan) -> Bool {

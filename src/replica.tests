@@ -540,3 +540,63 @@ test "the replica can't send a vote from a view that it has left" {
     replica.broadcast(:vote(Vote { phase: :prepare, view: 0, position: 2, request: "y" }))
   })
 }
+
+// Rewrites a position's DECIDED votes, as if callers from 1 on, and maybe the replica, had sent
+// one.
+fn put_tally(
+  edit replica: Replica,
+  position: Position,
+  request: Request,
+  callers: Int,
+  is_own: Bool,
+) {
+  var tally = Tally(4)
+  for member in 1..=callers { tally.count_vote(member, request) }
+  if is_own { tally.decide(request) }
+  replica.tallies.put(position, tally)
+}
+
+test "DECIDED votes can't be counted against a group of another size" {
+  expect not is_allowed(replica => replica.tallies.put(3, Tally(5)))
+}
+
+test "the replica can say DECIDED only after f + 1 callers, or after one for what's in its log" {
+  for callers in 0..=3 {
+    expect (callers >= 2) == is_allowed(replica => put_tally(edit replica, 3, "z", callers, true))
+    expect (callers >= 1) == is_allowed(replica => put_tally(edit replica, 1, "x", callers, true))
+    expect not is_allowed(replica => put_tally(edit replica, 1, "z", callers, true))
+  }
+
+  expect not is_allowed(replica => replica.broadcast(:decided(1, "x")))
+}
+
+test "DECIDED votes put a request in the log only as a quorum that includes the replica" {
+  (request, is_own) = (each<Request>("z", "w"), each(true, false))
+  expect (request == "z" and is_own) == is_allowed(replica => {
+    put_tally(edit replica, 3, "z", 3, is_own)
+    replica.log.put(3, Decision { view: none, request })
+  })
+}
+
+test "once the replica has said DECIDED, it can't take that back, or vote for or log another" {
+  var before = replica_after("1 PROPOSE 0 1 y -> OK proposed\n2 PREPARE 0 1 y -> OK prepared")
+  put_tally(edit before, 1, "x", 2, true)
+
+  var after = copy before
+  expect follows_rules(before, after)
+  match each(0..5) {
+    0 => after.tallies.remove(1)
+    1 => put_tally(edit after, 1, "x", 2, false)
+    2 => put_tally(edit after, 1, "y", 2, true)
+    3 => after.broadcast(:vote(Vote { phase: :commit, view: 0, position: 1, request: "y" }))
+    else => {
+      var round = after.round(0, 1)
+      for member in 1..=2 { expect round.count_vote(member, :commit, "y") is none }
+      expect round.try_commit()
+      after.rounds.put((0, 1), round)
+      after.log.put(1, Decision { view: 0, request: "y" })
+    }
+  }
+
+  expect not follows_rules(before, after)
+}
