@@ -17,6 +17,12 @@ fn with_server_on(files: [(Str, [u8])], scenario: fn()) {
   scenarios.run(main, settings: [tokens, "--listen", "127.0.0.1:8090"], files: files, scenario)
 }
 
+fn with_group(members: Int, scenario: fn()) {
+  tokens = List.filled_by(members - 1, i => "{i + 1}:{token(i + 1)}").join(",")
+  settings: List<Text> = ["TOKENS={tokens}", "--listen", "127.0.0.1:8090", "--members", "{members}"]
+  scenarios.run(main, settings: settings, scenario)
+}
+
 // Sends a line on the named session, which stays open, and returns the lines that come back.
 fn send(name: Str, line: Str) -> Text {
   write_bytes(name, "{line}\n", 10s).bytes().utf8_lossy().trim_end()
@@ -381,6 +387,86 @@ test "a member whose sessions send refused lies at the same time gets one line" 
     expect replies.all(reply => reply == "ERR not_leader")
     listed = send("1", "CONTRADICTIONS")
     expect [1, 2, 3].any(position => listed == "OK 1\n1 2 votes 0 {position} x y")
+  })
+}
+
+test "what the replica has caught up with survives a restart, and so does dissent" {
+  with_server(() => {
+    for member in 1..=3 { sign_in("{member}", member) }
+    expect send("1", "PROPOSE 0 1 y") == "OK proposed"
+    expect send("2", "PREPARE 0 1 x") == "OK proposed"
+    for _ in 0..2 { expect send("2", "DECIDED 1 x") == "WAIT quorum" }
+    expect send("3", "DECIDED 1 x") == "OK committed"
+    expect send("1", "DECIDED 1 y") == "ERR decided"
+
+    power_loss()
+    start([])
+    sign_in("later", 1)
+    expect send("later", "LOG") == "OK 1\n1 x"
+    expect send("later", "DISSENT") == "OK 1\n1 1 y"
+    expect send("later", "CONTRADICTIONS") == "OK 0"
+    expect send("later", "FOLLOW") == "OK following\nSAY 1 PREPARE 0 1 y\nSAY 2 DECIDED 1 x"
+  })
+}
+
+test "in a group of seven, the replica's own DECIDED binds it after a restart, with no log entry" {
+  with_group(7, () => {
+    for member in 1..=4 { sign_in("{member}", member) }
+    expect send("1", "FOLLOW") == "OK following"
+    for name in ["2", "3"] { expect send(name, "DECIDED 1 x") == "WAIT quorum" }
+    expect receive("1") == ""
+    expect send("4", "DECIDED 1 x") == "WAIT quorum"
+    expect receive("1") == "SAY 1 DECIDED 1 x"
+    expect send("4", "LOG") == "OK 0"
+
+    power_loss()
+    start([])
+    for (name, member) in [("leader", 1), ("fifth", 5)] { sign_in(name, member) }
+    expect send("leader", "PROPOSE 0 1 y") == "ERR decided"
+    expect send("fifth", "DECIDED 1 x") == "OK committed"
+    expect send("fifth", "FOLLOW") == "OK following\nSAY 1 DECIDED 1 x"
+  })
+}
+
+test "whatever fails, once a member has seen the replica settle, it settles on nothing else" {
+  with_group(7, () => {
+    for member in 1..=3 { sign_in("{member}", member) }
+    for name in ["1", "2"] { expect send(name, "DECIDED 1 x") == "WAIT quorum" }
+    expect send("1", "FOLLOW") == "OK following"
+    (reply, pushed) = simulate(() => (send("3", "DECIDED 1 x"), receive("1")))
+
+    power_loss()
+    start([])
+    for member in 4..=6 { sign_in("{member}", member) }
+    for name in ["4", "5"] { _ = send(name, "DECIDED 1 y") }
+    outcome = (send("6", "DECIDED 1 y"), send("6", "FOLLOW"))
+    kept_x = outcome == ("ERR decided", "OK following\nSAY 1 DECIDED 1 x")
+    took_y = outcome == ("WAIT quorum", "OK following\nSAY 1 DECIDED 1 y")
+    expect kept_x or (took_y and reply != "WAIT quorum" and pushed == "")
+  })
+}
+
+test "when a DECIDED races the vote that would commit another request, just one of them wins" {
+  with_server(() => {
+    for member in 1..=3 { sign_in("{member}", member) }
+    expect send("1", "PROPOSE 0 1 y\nCOMMIT 0 1 y") == "OK proposed\nOK proposed"
+    expect send("2", "PREPARE 0 1 y") == "OK prepared"
+    expect send("1", "DECIDED 1 x") == "WAIT quorum"
+    lines = [("2", "COMMIT 0 1 y"), ("3", "DECIDED 1 x")]
+    replies = simulate(only: [], () => tasks.map(lines, ((name, line)) => send(name, line)))
+
+    outcome = replies + ["LOG", "DISSENT", "FOLLOW 2"].map(query => send("1", query))
+    y_won: List<Text> = [
+      "OK committed", "ERR decided", "OK 1\n1 y", "OK 2\n1 1 x\n3 1 x", "OK following",
+    ]
+    x_won: List<Text> = [
+      "OK prepared",
+      "OK committed",
+      "OK 1\n1 x",
+      "OK 0",
+      "OK following\nSAY 3 DECIDED 1 x",
+    ]
+    expect outcome == y_won or outcome == x_won
   })
 }
 
