@@ -1,3 +1,4 @@
+import random
 import ./script { commit_x, play, replica_after, send }
 
 // ## Keeping a member's word
@@ -357,4 +358,190 @@ test "only a member's first word is dissent, and only from the log" {
     1 DECIDED 1 x -> ERR contradiction
     1 DISSENT -> OK 1 | 1 1 y
     """)
+}
+
+// ## Any votes, in any order
+// The model is of view 0. It keeps a list of what everyone has said, and works the rest out from
+// that each time.
+
+const positions = 3
+
+// `verb` is "DECIDED", or else a phase. The replica is member 0.
+data Word { member: Int, verb: Text, position: Int, request: Text }
+
+fn Word.line(self) -> Text {
+  "{@verb}{if @verb == "DECIDED" { "" } else { " 0" }} {@position} {@request}"
+}
+
+// A member has one request at a position for its DECIDED, and one for all of its other votes.
+fn Word.has_subject_of(self, other: Word) -> Bool {
+  (@member, @position, @verb == "DECIDED")
+    == (other.member, other.position, other.verb == "DECIDED")
+}
+
+type Model {
+  members: Int,
+  quota_left: List<Int>,
+  words: List<Word> = [],
+  log: Map<Int, Text> = Map(),
+  lies: List<(Word, Text)> = [],  // A member's first word, and the first rival to it.
+}
+
+// How many members have said one of these.
+fn Model.count(self, verbs: [Str], position: Int, request: Str) -> Int {
+  words = @words.filter(word => word.position == position and word.request == request)
+  Set.of(words.filter(word => verbs.has(word.verb)).map(word => word.member)).size
+}
+
+fn Model.has_quorum(self, verbs: [Str], position: Int, request: Str) -> Bool {
+  3 * @count(verbs, position, request) > 2 * @members
+}
+
+fn Model.own(self, verb: Str, position: Int) -> Text? {
+  @words.first_where(
+    word => word.member == 0 and word.verb == verb and word.position == position
+  )?.request
+}
+
+fn Model.settled(self, position: Int) -> Text? { @log.get(position) else @own("DECIDED", position) }
+
+fn Model.allows(self, position: Int, request: Str) -> Bool {
+  @settled(position) is none or @settled(position) == request
+}
+
+fn Model.say(edit self, verb: Str, position: Int, request: Str) {
+  if @own(verb, position) is none { @words.push(Word { member: 0, verb, position, request }) }
+}
+
+fn Model.act(edit self, position: Int, request: Str) {
+  if not @allows(position, request) { return }
+
+  if @count(["PROPOSE"], position, request) > 0 { @say("PREPARE", position, request) }
+  if @own("PREPARE", position) == request
+      and @has_quorum(["PROPOSE", "PREPARE"], position, request) {
+    @say("COMMIT", position, request)
+    if @has_quorum(["COMMIT"], position, request) { @log[position] = request }
+  }
+
+  callers = @count(["DECIDED"], position, request)
+  if callers >= (@members - 1) / 3 + 1 or (callers >= 1 and @log.get(position) == request) {
+    @say("DECIDED", position, request)
+    if @has_quorum(["DECIDED"], position, request) { @log[position] = request }
+  }
+}
+
+fn Model.hear(edit self, word: Word) -> Text {
+  if @words.first_where(earlier => earlier.has_subject_of(word)) is some(first) {
+    if first.request != word.request {
+      if not @lies.any(lie => lie.0 == first) { @lies.push((first, word.request)) }
+      return "ERR contradiction"
+    }
+  } else {
+    if @quota_left[word.member] == 0 { return "ERR quota" }
+    @quota_left[word.member] -= 1
+  }
+
+  position = word.position
+  @words.push(word)
+  for request in ["x", "y"] { @act(position, request) }
+
+  if word.verb == "DECIDED" {
+    if not @allows(position, word.request) { return "ERR decided" }
+    return if @log.has(position) { "OK committed" } else { "WAIT quorum" }
+  }
+
+  backed = @own("PREPARE", position) else {
+    return if word.verb == "PROPOSE" { "ERR decided" } else { "OK unproposed" }
+  }
+
+  if @own("COMMIT", position) is none { return "OK proposed" }
+  is_committed = @log.get(position) == backed and @has_quorum(["COMMIT"], position, backed)
+  if is_committed { "OK committed" } else { "OK prepared" }
+}
+
+fn listing(lines: [Text]) -> Text { (["OK {lines.size}"] + lines).join("\n") }
+
+fn Model.dissent(self) -> List<Text> {
+  var words = @words.filter(word => {
+    word.verb == "DECIDED" and @log.get(word.position) is some(logged) and logged != word.request
+  })
+
+  words.sort_by(word => (word.member, word.position))
+  words.dedup_by(word => word.member)
+  words.map(word => "{word.member} {word.position} {word.request}")
+}
+
+fn Model.expect_same_answers(self, edit replica: Replica) {
+  entries = @log.map((position, request) => "{position} {request}")
+  expect send(edit replica, 1, "LOG") == listing(entries.sorted())
+  expect send(edit replica, 1, "DISSENT") == listing(@dissent())
+
+  own = @words.filter(word => word.member == 0)
+  said = List.filled_by(own.size, i => "\nSAY {i + 1} {own[i].line()}")
+  expect send(edit replica, 1, "FOLLOW") == "OK following{said.join("")}"
+
+  listed = List.filled_by(@lies.size, i => {
+    (first, second) = @lies[i]
+    kind = if first.verb == "DECIDED" { "decides" } else { "votes 0" }
+    "{i + 1} {first.member} {kind} {first.position} {first.request} {second}"
+  })
+
+  expect send(edit replica, 1, "CONTRADICTIONS") == listing(listed)
+}
+
+// At each position the callers mostly vote for one request and mostly decide one, or else little
+// would commit. Half the time, those are different.
+fn draw_words(edit rng: random.Rng, members: Int) -> List<Word> {
+  var words = List<Word>()
+  for position in 1..=positions {
+    (voted, decided) = (rng.below(2), rng.below(2))
+    for member in 1..members {
+      for verb in [if member == 1 { "PROPOSE" } else { "PREPARE" }, "COMMIT", "DECIDED"] {
+        for _ in 0..[0, 1, 1, 1, 1, 2, 2][rng.below(7)] {
+          usual = if verb == "DECIDED" { decided } else { voted }
+          request = ["x", "y"][if rng.below(10) == 0 { 1 - usual } else { usual }]
+          words.push(Word { member, verb, position, request })
+        }
+      }
+    }
+  }
+
+  rng.shuffle(edit words)
+  words
+}
+
+// Returns the model as it ends up.
+fn run_words(seed: Int, members: GroupSize, quota: Size) -> Model {
+  var rng = random.new(u64(seed)), replica = script.new_replica(members)
+  var model = Model { members, quota_left: List.filled(members, quota) }
+  replica.quota = quota
+  for word in draw_words(edit rng, members) {
+    expect send(edit replica, word.member, word.line()) == model.hear(word)
+    model.expect_same_answers(edit replica)
+  }
+
+  // Nobody has reported, so a plan that keeps all that's settled has to wait.
+  replica.quota = default_quota
+  requests = List.filled_by(rng.below(positions + 1), _ => ["x", "y"][rng.below(2)])
+  dropped = [1, 2, 3].first_where(at => not model.allows(at, requests.get(at - 1) else "nothing"))
+  expect send(edit replica, 2, "PLAN 1 {requests.join(" ")}")
+    == if dropped is some(position) { "ERR drops {position}" } else { "WAIT reports" }
+
+  model
+}
+
+test "the replica answers, says, logs and lists just what the model does" {
+  set_time_limit(120s)
+  members = each(4, 5, 7)
+  models = List.filled_by(300, seed => run_words(seed, members, [3, 5, 6, 6][seed % 4]))
+
+  // The runs would show little if few had dissent, or had logged a request by each kind of vote.
+  expect models.count(model => not model.dissent().is_empty()) >= 60
+  expect models.count(model => {
+    model.log.any((position, request) => model.own("PREPARE", position) != request)
+  }) >= 60
+
+  expect models.count(model => {
+    model.log.any((position, request) => not model.has_quorum(["DECIDED"], position, request))
+  }) >= 30
 }
