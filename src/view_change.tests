@@ -21,6 +21,7 @@ type Cluster {
   posted: List<Int>,                 // How much of each replica's outbox is on the network.
   history: List<Text> = ["x", "y"],  // What the liars tell most replicas, in most views.
   in_flight: List<Packet> = [],
+  sends_decided: Bool = false,  // The replicas never say DECIDED unless the liars begin.
 }
 
 fn Cluster.new(members: GroupSize, liars: Size, seed: Int) -> Cluster {
@@ -44,10 +45,13 @@ fn Cluster.post_broadcasts(edit self, from: Int) {
 fn Cluster.run_network(edit self) {
   while not @in_flight.is_empty() and @rng.below(11 * @replicas.size * @replicas.size) > 0 {
     packet = @in_flight.swap_remove(@rng.below(@in_flight.size))
-    if @rng.below(15) == 0 { continue }
-    _ = send(edit @replicas[packet.receiver], packet.sender, packet.line)
-    @post_broadcasts(packet.receiver)
+    if @rng.below(15) > 0 { @deliver(packet) }
   }
+}
+
+fn Cluster.deliver(edit self, packet: Packet) {
+  _ = send(edit @replicas[packet.receiver], packet.sender, packet.line)
+  @post_broadcasts(packet.receiver)
 }
 
 fn Cluster.lie(edit self, liar: Member, receiver: Int, line: Str) {
@@ -71,6 +75,9 @@ fn Cluster.lead(edit self, leader: Member, view: View) {
         phase = if liar == leader { "PROPOSE" } else { "PREPARE" }
         @lie(liar, receiver, "{phase} {view} {index + 1} {request}")
         if is_urged { @lie(liar, receiver, "COMMIT {view} {index + 1} {request}") }
+        if @sends_decided and @rng.below(3) == 0 {
+          @lie(liar, receiver, "DECIDED {index + 1} {request}")
+        }
       }
     }
   }
@@ -117,6 +124,10 @@ fn Cluster.logs_agree(self) -> Bool {
 
 fn Cluster.expect_safe(self) {
   expect @logs_agree()
+  for position in 1..=positions {
+    expect Set.of(@replicas.filter_map(replica => replica.settled_on(position))).size <= 1
+  }
+
   for replica in @replicas {
     var backed = Map<(View, Position), Request>()
     for message in replica.outbox.all().values() {
@@ -125,6 +136,7 @@ fn Cluster.expect_safe(self) {
     }
 
     expect replica.evidence.listed.all().values().all(listed => 1 <= listed.member <= @liars)
+    expect replica.dissent.all().keys().all(member => 1 <= member <= @liars)
   }
 }
 
@@ -173,6 +185,49 @@ test "nor do they against two liars" {
 test "nor do they against three liars" {
   set_time_limit(120s)
   expect run_clusters(10, liars: 3, runs: 100) >= 12
+}
+
+// The runs would show little if no replica had to catch up.
+test "nor do they settle on different requests, or dissent, when the liars send DECIDED too" {
+  set_time_limit(120s)
+  (members, liars, runs) = each((4, 1, 300), (5, 1, 150), (7, 2, 100), (10, 3, 50))
+  var caught_up = 0
+  for seed in 0..runs {
+    var cluster = Cluster(members, liars, seed)
+    cluster.sends_decided = true
+    for turn in 0..turns {
+      cluster.play_turn(turn)
+      cluster.expect_safe()
+    }
+
+    entries = cluster.replicas.flat_map(replica => replica.log.all().values())
+    if entries.any(decision => decision.view is none) { caught_up += 1 }
+  }
+
+  expect caught_up >= runs / 10
+}
+
+test "a replica that the leader lies to at every position still ends up with the others' log" {
+  set_time_limit(120s)
+  var cluster = Cluster(4, liars: 1, seed: 0)
+  for position in 1..=300 {
+    for receiver in 0..3 {
+      request = if receiver == position % 3 { "lie" } else { "request-{position}" }
+      for verb in ["PROPOSE 0", "COMMIT 0", "DECIDED"] {
+        cluster.lie(1, receiver, "{verb} {position} {request}")
+      }
+    }
+  }
+
+  while not cluster.in_flight.is_empty() {
+    cluster.deliver(cluster.in_flight.swap_remove(cluster.rng.below(cluster.in_flight.size)))
+  }
+
+  log = "OK 300" + List.filled_by(300, i => "\n{i + 1} request-{i + 1}").join("")
+  for index, first_lie in [3, 1, 2] {
+    expect send(edit cluster.replicas[index], 1, "LOG") == log
+    expect send(edit cluster.replicas[index], 1, "DISSENT") == "OK 1\n1 {first_lie} lie"
+  }
 }
 
 // If this failed, the liars above would be too feeble to show anything.
