@@ -5,6 +5,7 @@ import settings
 import server/listener
 
 pub const positions = 10_000
+const batch_size = 100  // Replies are read after this many lines, so neither side's buffer fills.
 const token_prefix: Literal = "the-token-of-member-"
 
 fn port() -> net.Port { settings.port("PORT") else panic("PORT isn't set") }
@@ -61,6 +62,17 @@ pub fn Session.expect_line(edit self, expected: Str) {
 pub fn Session.ask(edit self, line: Str, expected: Str) {
   @send(line)
   @expect_line(expected)
+}
+
+// Sends `prefix`, such as "COMMIT 0", with each position and its request, or else with `rival`.
+pub fn Session.vote_everywhere(edit self, prefix: Str, expected: Str, rival: Str? = none) {
+  for first in 1..=positions by batch_size {
+    for position in first..first + batch_size {
+      @send("{prefix} {position} {rival else request(position)}")
+    }
+
+    for _ in 0..batch_size { @expect_line(expected) }
+  }
 }
 
 // Each position has its own request, of the largest size.

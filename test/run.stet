@@ -2,28 +2,15 @@
 // changes the leader with the longest report and plan, and starts again after a kill.
 import exec
 import ./driver {
-  commits, longest_plan, longest_report, positions, request, Session, sign_in, start_replica,
-  stop_replica,
-}
-
-const batch_size = 100  // Replies are read after this many lines, so neither side's buffer fills.
-
-fn vote_everywhere(edit session: Session, phase: Str, expected: Str) {
-  for first in 1..=positions by batch_size {
-    for position in first..first + batch_size {
-      session.send("{phase} 0 {position} {request(position)}")
-    }
-
-    for _ in 0..batch_size { session.expect_line(expected) }
-  }
+  commits, longest_plan, longest_report, positions, request, sign_in, start_replica, stop_replica,
 }
 
 fn fill_log() {
   var leader = sign_in(1), second = sign_in(2)
-  vote_everywhere(edit leader, "PROPOSE", "OK proposed")
-  vote_everywhere(edit second, "PREPARE", "OK prepared")
-  vote_everywhere(edit leader, "COMMIT", "OK prepared")
-  vote_everywhere(edit second, "COMMIT", "OK committed")
+  leader.vote_everywhere("PROPOSE 0", "OK proposed")
+  second.vote_everywhere("PREPARE 0", "OK prepared")
+  leader.vote_everywhere("COMMIT 0", "OK prepared")
+  second.vote_everywhere("COMMIT 0", "OK committed")
 }
 
 fn change_leader() {
