@@ -9,6 +9,32 @@ pub fn Replica.hear_decided(
   request: Request,
 ) -> Answer {
   proved require member != group.own_member
+  claim @keeps_rules(old self) and @heard_only(old self, member)
+  claim every honest: Conduct {
+    if (old self).trusts(member, honest) and honest.decided.get(position) == request {
+      @trusts(member, honest)
+    }
+  }
+
+  claim @catches_liars(old self)
+
+  // It's kept unless the quota can't cover it or it isn't the member's first word, which stands.
+  spec earlier = (old self).decided_by(member, position)
+  claim (result is :over_quota) == (earlier is none and (old self).quota_left(member) < 1)
+  claim (result is :contradiction) == (earlier is not none and earlier != request)
+  claim match result {
+    :over_quota => identical(self, old self)
+    :contradiction => @evidence.lists(member) and @only_lists(old self, member)
+    :decided => @decided_by(member, position) == request and not @is_open_to(position, request)
+    :logged => @decided_by(member, position) == request and @logged_at(position) == request
+    :no_quorum => @decided_by(member, position) == request
+      and @is_open_to(position, request)
+      and @logged_at(position) is none
+    else => false
+  }
+
+  // It's never added to the votes in a round.
+  claim identical(@rounds, old @rounds)
 
   var tally = @tally(position)
   if tally.callers.get(member) is some(first) {
@@ -33,10 +59,16 @@ fn Replica.tally(self, position: Position) -> Tally {
 
 // Acts on a request that has just gained a DECIDED, or entered the log.
 fn Replica.catch_up(edit self, position: Position, request: Request) {
+  claim @has_acted_on(position, request)
+
+  // The followers get what it says.
+  claim @own_decided(position) == (old self).own_decided(position)
+    or @has_sent_decided(position, request)
+
   var tally = @tallies.get(position) else return
 
   // Unless the replica has committed the request itself, it needs the word of an honest member.
-  needed = if @log.has(position) { 1 } else { group.max_liars(@members()) + 1 }
+  needed = if @log.has(position) { 1 } else { group.max_liars(tally.members) + 1 }
   is_free_to_speak = tally.own is none and not @has_settled_on_another(position, request)
   if is_free_to_speak and tally.callers_for(request) >= needed {
     tally.decide(request)
@@ -52,6 +84,10 @@ fn Replica.catch_up(edit self, position: Position, request: Request) {
 }
 
 fn Replica.note_dissent(edit self, position: Position, tally: Tally) {
+  proved require identical(@tallies.row(position), some(tally))
+  claim identical(self, Replica { ..old self, dissent: @dissent })
+  claim every member: Member { @notes_dissent(old self, member, position) }
+
   decision = @log.get(position) else return
   for member, request in tally.callers {
     if request == decision.request { continue }
@@ -64,6 +100,8 @@ fn Replica.note_dissent(edit self, position: Position, tally: Tally) {
 
 // The request that the replica has in its log at a position, or has said DECIDED for.
 fn Replica.settled_on(self, position: Position) -> Request? {
+  claim result == @settled_at(position)
+
   if @log.get(position) is some(decision) { return decision.request }
   try @tallies.read(position, tally => copy tally.own)
 }

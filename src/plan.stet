@@ -31,13 +31,7 @@ pub fn check(
   // A plan is accepted exactly when it also has the reports' support, even beyond its end.
   claim (result is :accepted) == (keeps_settled and has_support(members, plan, reports))
 
-  var dropped = List<Position>()
-  for (position, request) in settled {
-    if plan.get(position - 1) != request { dropped.push(position) }
-  }
-
-  if dropped.min() is some(lowest) { return :drops(lowest) }
-
+  if lowest_dropped(plan, settled) is some(position) { return :drops(position) }
   if reports.size < group.quorum(members) { return :too_few_reports }
 
   for position in 1..=max_position {
@@ -47,6 +41,28 @@ pub fn check(
   }
 
   :accepted
+}
+
+fn lowest_dropped(plan: [Request], settled: [(Position, Request)]) -> Position? {
+  claim if result is some(lowest) {
+    any (position, request) in settled { position == lowest and plan.get(position - 1) != request }
+  }
+
+  claim every (position, request) in settled {
+    plan.get(position - 1) == request or (result is some(lowest) and lowest <= position)
+  }
+
+  var dropped: Position? = none
+  for done, entry in settled {
+    invariant every (position, request) in settled[..done] {
+      plan.get(position - 1) == request or (dropped is some(lowest) and lowest <= position)
+    }
+
+    (position, request) = entry
+    if plan.get(position - 1) != request { dropped = min(position, dropped else position) }
+  }
+
+  dropped
 }
 
 pub spec fn has_support(members: GroupSize, plan: [Request], reports: [Report]) -> Bool {

@@ -7,6 +7,7 @@ part denials
 part refusals
 part proofs/steps
 part proofs/views
+part proofs/settling
 part proofs/records
 part proofs/honesty
 part proofs/liars
@@ -159,8 +160,8 @@ pub Replica is saved_state.Stored {
     proved require kept_in_view
 
     own_word_stays = after.tallies.all_changes(before.tallies, (position, old_tally, new_tally) => {
-      (old_tally?.own is none or new_tally?.own == old_tally?.own)
-        and after.is_of_one_mind(position)
+      new_tally?.own == old_tally?.own
+        or (old_tally?.own is none and after.is_of_one_mind(position))
     })
 
     log_agrees =
@@ -171,8 +172,9 @@ pub Replica is saved_state.Stored {
     )
     proved require kept_one_request
 
-    has_grounds = after.tallies.all_changes(before.tallies, (position, _, _) => {
-      after.has_grounds_at(position)
+    proof new_words_have_grounds(before, after)
+    has_grounds = after.tallies.all_changes(before.tallies, (position, old_tally, new_tally) => {
+      new_tally?.own == old_tally?.own or after.has_grounds_at(position)
     })
 
     kept_has_grounds = tx.keeps_rule("the liars alone can't make the replica settle", has_grounds)
@@ -199,6 +201,8 @@ pub Replica is saved_state.Stored {
       proved require after.begins_with_support(before)
       proved require after.remembers(before)
       proved require after.catches_liars(before)
+      proved require after.keeps_to_settled(before)
+      proved require after.keeps_up(before)
 
       proof rules_keep_it_valid(before, after)
       proved require if before.is_valid() { after.is_valid() }
@@ -222,6 +226,8 @@ fn Replica.has_votes_for(self, position: Position, decision: Decision) -> Bool {
 
 // Its own DECIDED and its log don't name different requests.
 fn Replica.is_of_one_mind(self, position: Position) -> Bool {
+  claim result == @agrees_with_log(position)
+
   own = @tallies.get(position)?.own else return true
   decision = @log.get(position) else return true
   own == decision.request
@@ -229,6 +235,8 @@ fn Replica.is_of_one_mind(self, position: Position) -> Bool {
 
 // If it has said DECIDED, then so have a third of the group, or one caller if it's in the log.
 fn Replica.has_grounds_at(self, position: Position) -> Bool {
+  claim result == @has_callers_behind_it(position)
+
   tally = @tallies.get(position) else return true
   own = tally.own else return true
   callers = tally.callers_for(own)

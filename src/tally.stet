@@ -26,6 +26,10 @@ pub fn Tally.new(members: GroupSize) -> Tally { Tally { members } }
 pub fn Tally.count_vote(edit self, member: Member, request: Request) {
   require own_member < member < @members, not @callers.has(member)
   claim @callers.get(member) == request
+  claim every said: Request {
+    @votes_for(said) == (old self).votes_for(said) + if said == request { 1 } else { 0 }
+  }
+
   claim every other: Member {
     other == member or @callers.get(other) == (old self).callers.get(other)
   }
@@ -40,13 +44,20 @@ pub fn Tally.decide(edit self, request: Request) {
   @own = request
 }
 
+// How many callers have sent DECIDED for the request.
+pub spec fn Tally.votes_for(self, request: Request) -> Int {
+  @callers.values().count(said => said == request)
+}
+
 pub fn Tally.callers_for(self, request: Request) -> Size {
+  claim result == @votes_for(request)
+
   @callers.values().count(said => said == request)
 }
 
 // Whether the replica and the rest of a quorum have said DECIDED for the request.
 pub fn Tally.has_quorum_for(self, request: Request) -> Bool {
-  claim result == (@own == request and 3 * (1 + @callers_for(request)) > 2 * @members)
+  claim result == (@own == request and 3 * (1 + @votes_for(request)) > 2 * @members)
 
   @own == request and 1 + @callers_for(request) >= group.quorum(@members)
 }

@@ -278,13 +278,20 @@ fn Replica.gather_reports(self, view: View) -> List<Report> {
 // All that the replica has settled on, in no particular order.
 fn Replica.settled(self) -> List<(Position, Request)> {
   claim every position: Position {
-    if @settled_on(position) is some(request) { result.has((position, request)) }
+    if @settled_at(position) is some(request) { result.has((position, request)) }
   }
 
-  claim every (position, request) in result { @settled_on(position) == request }
+  claim every (position, request) in result { @settled_at(position) == request }
 
   var settled = @log.all().to_list().map(((position, decision)) => (position, decision.request))
   for row in @tallies.all() {
+    invariant every position: Position {
+      if @settled_at(position) is some(request)
+          and (@log.row(position) is not none or _rest.rows_left().get(position) is none) {
+        settled.has((position, request))
+      }
+    }
+
     if row.value().own is some(request) and not @log.has(row.key()) {
       settled.push((row.key(), request))
     }
@@ -296,20 +303,27 @@ fn Replica.settled(self) -> List<(Position, Request)> {
 // Backs the plan's requests, and any later proposals that came while the replica was waiting.
 fn Replica.begin_view(edit self, view: View, requests: [Request]) {
   require view == @view  // The reports that a plan needs have already moved the replica there.
+  proved require @settled_is_in(requests)
   claim @builds_on(old self)
   claim @only_votes(Replica { ..old self, is_active: true })
   claim @backs_plan(old self, requests)
 
   @is_active = true
   for index, request in requests {
+    invariant @builds_on(old self) and @only_votes(Replica { ..old self, is_active: true })
     invariant every position: Position {
-      position <= index or @backed_at(view, position) == (old self).backed_at(view, position)
+      position <= index
+        or (@backed_at(view, position) == (old self).backed_at(view, position)
+          and @settled_at(position) == (old self).settled_at(position))
     }
 
     _ = @advance(index + 1, request)
   }
 
   for (_, position) in @rounds.all().under(view).after((view, requests.size)).keys() {
+    invariant @builds_on(old self) and @only_votes(Replica { ..old self, is_active: true })
+    invariant @backs_plan(old self, requests)
+
     _ = @advance(position, @round(view, position).proposal)
   }
 }

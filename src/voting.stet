@@ -16,13 +16,17 @@ pub fn Replica.hear_vote(edit self, member: Member, vote: Vote) -> Answer {
   claim if result is :not_leader | :over_quota { @only_refuses(old self, member) }
 
   // One that's kept in the current view is counted, and takes its request as far as it can go.
+  // That's no further, if the replica has settled on another.
+  spec backed = (old self).backed_at(vote.view, vote.position)
+  spec is_open = (old self).is_open_to(vote.position, backed else vote.request)
   claim if @votes_in(vote.view) and (story is none or story?.request == vote.request) {
     result is :not_leader | :over_quota
       or (@has_counted(member, vote)
         and @is_fully_advanced(vote.position)
         and (vote.phase is not :propose
-          or @backed_at(@view, vote.position)
-            == ((old self).backed_at(@view, vote.position) else vote.request)))
+          or not is_open
+          or @backed_at(@view, vote.position) == (backed else vote.request))
+        and (result is :decided) == (vote.phase is :propose and backed is none and not is_open))
   }
 
   // A vote to prepare or to commit never gives the replica a request to back.
@@ -122,9 +126,14 @@ fn Replica.advance(edit self, position: Position, proposal: Request?) -> Stage {
   proved require @is_active
   claim @builds_on(old self)
   claim @only_votes(old self)
-  claim @backed_at(@view, position) == ((old self).backed_at(@view, position) else proposal)
+  spec is_barred = proposal is some(proposed) and not (old self).is_open_to(position, proposed)
+  claim @backed_at(@view, position)
+    == ((old self).backed_at(@view, position) else if is_barred { none } else { proposal })
+  claim (result is :unproposed) == (@backed_at(@view, position) is none)
   claim every other: Position {
-    other == position or @backed_at(@view, other) == (old self).backed_at(@view, other)
+    other == position
+      or (@backed_at(@view, other) == (old self).backed_at(@view, other)
+        and @settled_at(other) == (old self).settled_at(other))
   }
 
   claim @is_fully_advanced(position)

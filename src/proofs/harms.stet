@@ -49,6 +49,53 @@ pub proof fn owns_up_to_votes(replica: Replica, view: View, vote: Vote) {
   }
 }
 
+// **Rule 8.** Each DECIDED that the replica ever sends for a position names the same request, and
+// its log has no other there.
+pub proof fn settles_on_one_request(
+  replica: Replica,
+  position: Position,
+  first: Request,
+  second: Request,
+) {
+  require replica.is_valid(), replica.has_sent_decided(position, first)
+  claim if replica.has_sent_decided(position, second) or replica.logged_at(position) == second {
+    first == second
+  }
+}
+
+// **Rule 8.** Whatever it has logged or sent DECIDED for, callers who make up a third of the group
+// have each sent DECIDED for, or have each voted to commit in one round. The liars are fewer.
+pub proof fn liars_cannot_settle_it(replica: Replica, position: Position, request: Request) {
+  require replica.is_valid()
+  require replica.has_sent_decided(position, request) or replica.logged_at(position) == request
+  claim replica.group_size is some(members)
+    and if replica.log.row(position)?.view is some(view) {
+      replica.rounds.row((view, position)) is some(round)
+        and 3 * (
+          round.stories.values().count(story => story.request == request and story.has_committed)
+            - 1
+        ) >= members
+    } else {
+      replica.tallies.row(position) is some(tally)
+        and 3 * tally.callers.values().count(said => said == request) >= members
+    }
+}
+
+// Where nobody has sent DECIDED, being settled holds no vote back, since the replica already backs
+// what's in its log.
+pub proof fn only_decided_bars_votes(replica: Replica, position: Position) {
+  require replica.is_valid(), replica.is_active, replica.tallies.row(position) is none
+  claim if replica.settled_at(position) is some(request) {
+    replica.backed_at(replica.view, position) == request
+  }
+}
+
+spec fn Replica.has_sent_decided(self, position: Position, request: Request) -> Bool {
+  any number: Int {
+    @outbox.row(number) is some(:decided(at, sent)) and at == position and sent == request
+  }
+}
+
 spec fn Replica.has_sent(self, vote: Vote) -> Bool {
   any number: Int { @outbox.row(number) is some(:vote(sent)) and sent == vote }
 }
@@ -56,9 +103,13 @@ spec fn Replica.has_sent(self, vote: Vote) -> Bool {
 // ## Valid states
 
 spec fn Replica.is_valid(self) -> Bool {
-  @has_valid_rounds() and @has_valid_log() and @has_valid_reports() and every number: Int {
-    if @outbox.row(number) is some(message) { @has_made(message) }
-  }
+  @has_valid_rounds()
+    and @has_valid_tallies()
+    and @has_valid_log()
+    and @has_valid_reports()
+    and every number: Int {
+      if @outbox.row(number) is some(message) { @has_made(message) }
+    }
 }
 
 spec fn Replica.has_valid_rounds(self) -> Bool {
@@ -68,6 +119,16 @@ spec fn Replica.has_valid_rounds(self) -> Bool {
         and if round.stories.get(group.own_member) is some(own) {
           (key.0 < @view or (key.0 == @view and @is_active)) and not own.has_reported_commit
         }
+    }
+  }
+}
+
+spec fn Replica.has_valid_tallies(self) -> Bool {
+  every position: Position {
+    if @tallies.row(position) is some(tally) {
+      @group_size == tally.members
+        and @agrees_with_log(position)
+        and @has_callers_behind_it(position)
     }
   }
 }

@@ -20,7 +20,11 @@ pub spec fn Replica.trusts(self, member: Member, honest: Conduct) -> Bool {
     }
   }
 
-  not @evidence.lists(member) and true_votes and true_reports and true_plans
+  true_decided = every position: Position {
+    if @decided_by(member, position) is some(request) { honest.decided.get(position) == request }
+  }
+
+  not @evidence.lists(member) and true_votes and true_reports and true_plans and true_decided
 }
 
 // That's so whatever settings the first start has saved.

@@ -24,7 +24,16 @@ spec fn Replica.remembers(self, earlier: Replica) -> Bool {
     earlier.plans.row(view) is none or @plans.row(view) == earlier.plans.row(view)
   }
 
+  keeps_decided = every member: Member {
+    every position: Position {
+      if earlier.decided_by(member, position) is some(first) {
+        @decided_by(member, position) == first
+      }
+    }
+  }
+
   keeps_plans
+    and keeps_decided
     and @keeps_reports(earlier)
     and @evidence.keeps(earlier.evidence)
     and every member: Member { member == group.own_member or @keeps_votes(earlier, member) }
@@ -44,7 +53,12 @@ spec fn Replica.has_same_record(self, earlier: Replica, member: Member) -> Bool 
       and (not @leads(member, view) or @plans.row(view) == earlier.plans.row(view))
   }
 
+  same_decided = every position: Position {
+    @decided_by(member, position) == earlier.decided_by(member, position)
+  }
+
   same_votes
+    and same_decided
     and same_reports
     and same_plans
     and @evidence.lists(member) == earlier.evidence.lists(member)

@@ -10,11 +10,15 @@ spec fn Replica.keeps_rules(self, earlier: Replica) -> Bool {
     and @moves_when_asked(earlier)
     and @begins_with_support(earlier)
     and @remembers(earlier)
+    and @keeps_up(earlier)
 }
 
 spec fn Replica.builds_on(self, earlier: Replica) -> Bool {
   @keeps_rounds(earlier)
+    and @keeps_tallies(earlier)
     and @keeps_log(earlier)
+    and @settles_safely(earlier)
+    and @keeps_to_settled(earlier)
     and @logs_what_commits(earlier)
     and @keeps_reports(earlier)
     and @keeps_outbox(earlier)
@@ -93,7 +97,7 @@ spec fn Replica.has_made(self, message: Broadcast) -> Bool {
 
 spec fn Replica.settled_is_in(self, requests: [Request]) -> Bool {
   every position: Position {
-    if @settled_on(position) is some(request) { requests.get(position - 1) == request }
+    if @settled_at(position) is some(request) { requests.get(position - 1) == request }
   }
 }
 
@@ -191,9 +195,18 @@ spec fn Replica.keeps_other_stories(self, earlier: Replica, member: Member) -> B
   }
 }
 
-// It has only voted and committed, in the view that it was in.
+// It has only voted and committed, in the view that it was in, and caught up with what that gave.
 spec fn Replica.only_votes(self, earlier: Replica) -> Bool {
-  identical(self, Replica { ..earlier, rounds: @rounds, log: @log, outbox: @outbox })
+  identical(self, Replica {
+    ..earlier,
+    rounds: @rounds,
+    tallies: @tallies,
+    log: @log,
+    dissent: @dissent,
+    outbox: @outbox,
+  })
+    and @keeps_other_decided(earlier, group.own_member)
+    and @keeps_up(earlier)
     and @keeps_other_stories(earlier, group.own_member)
     and @votes_in_view(earlier)
 }
@@ -226,5 +239,7 @@ spec fn Replica.has_counted(self, member: Member, vote: Vote) -> Bool {
 }
 
 spec fn Replica.is_fully_advanced(self, position: Position) -> Bool {
-  if @rounds.row((@view, position)) is some(round) { round.is_fully_advanced() }
+  if @rounds.row((@view, position)) is some(round) and round.backed() is some(request) {
+    round.is_fully_advanced() or not @is_open_to(position, request)
+  }
 }
