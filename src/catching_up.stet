@@ -59,6 +59,7 @@ fn Replica.tally(self, position: Position) -> Tally {
 
 // Acts on a request that has just gained a DECIDED, or entered the log.
 fn Replica.catch_up(edit self, position: Position, request: Request) {
+  claim @builds_on(old self)
   claim @has_acted_on(position, request)
 
   // The followers get what it says.

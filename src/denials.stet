@@ -56,6 +56,8 @@ fn Replica.hold_to_rewording(edit self, member: Member, votes: [Vote]) {
   for done, vote in votes {
     invariant @quota_left(member) >= (old self).quota_left(member) - done
     invariant if (old self).quota_left(member) >= votes.size { @binds(member, votes[..done]) }
+
+    // A lie among the votes so far is caught, whether that vote was kept or left out.
     invariant @catches_lies_in(old self, member, votes[..done])
 
     if @spend_on_vote(member, vote) {

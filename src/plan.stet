@@ -53,12 +53,7 @@ fn lowest_dropped(plan: [Request], settled: [(Position, Request)]) -> Position? 
   }
 
   var dropped: Position? = none
-  for done, entry in settled {
-    invariant every (position, request) in settled[..done] {
-      plan.get(position - 1) == request or (dropped is some(lowest) and lowest <= position)
-    }
-
-    (position, request) = entry
+  for (position, request) in settled {
     if plan.get(position - 1) != request { dropped = min(position, dropped else position) }
   }
 

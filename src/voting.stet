@@ -159,12 +159,16 @@ fn Replica.advance(edit self, position: Position, proposal: Request?) -> Stage {
     @broadcast(:vote(Vote { phase: :commit, view: @view, position, request }))
   }
 
-  if round.try_commit() and not @log.has(position) {
+  enters_log = round.try_commit() and not @log.has(position)
+  stage = round.stage()
+  @rounds.put((@view, position), round)
+  if enters_log {
     @log.insert(position, Decision { view: @view, request })
+
+    // Catching up builds on this in turn, and the step keeps the proof short.
+    prove @builds_on(old self)
     @catch_up(position, request)
   }
 
-  stage = round.stage()
-  @rounds.put((@view, position), round)
   stage
 }
