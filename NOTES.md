@@ -57,8 +57,6 @@ The rest are smaller:
 - Positions commit in any order, so the log may have gaps.
 - Votes to commit put a request in the log only if the replica has backed and prepared it in the
   current view, however many there are. `DECIDED` votes need neither, and are never added to them.
-- The replica says `DECIDED` once for a position: when f + 1 callers have sent it for a request and
-  it hasn't settled on another, or when one caller has and the request is in its log.
 - A `PROPOSE` for a view that's over or hasn't begun gets `ERR stale` or `WAIT view`, even if the
   replica has settled on another request.
 - A plan that has begun its view still gets `OK accepted`, whatever the replica settles on later.
@@ -89,3 +87,4 @@ The rest are smaller:
 - The first start on an earlier build's data checks its reports again, and lists what they hide.
   That build can't open the data afterwards. It saved a `COMMIT` that was only reported, and that
   the same report replaced, as a `PREPARE`, so such a vote binds as one.
+- A build from before `DECIDED` can't open data that has one.

@@ -48,13 +48,15 @@ of the members, counting the replica. The group survives f liars, where f is `(n
 | `COMMIT view position request` | Once it and the rest of a quorum have voted so, the request is committed. |
 | `REPORT view vote…` | Asks for a new view. Each vote is one of the member's earlier lines, as above. When f + 1 callers have asked for a view or later ones, the replica moves there and reports too. |
 | `PLAN view request…` | The new leader's history from position 1 on, as a proposal for each position. |
+| `DECIDED position request` | The member's vote that the position is settled for good. See Catching up. |
 | `STATUS` | Gives the group's size, the quorum, the view, its leader, and `active` or `changing`. |
 | `LOG` | Gives `OK n`, and then n committed positions with their requests. |
+| `DISSENT` | Gives `OK n`, and then n lines of `member position request`, in order of member. Each is that member's lowest `DECIDED` that differs from the log. |
 | `CONTRADICTIONS [after]` | Gives `OK n`, and then up to 1,000 lines of `number member what`. |
 | `FOLLOW [after]` | From then on, the session also gets the replica's own messages, as `SAY number message`. They start after that number, or else at the first. |
 
 A report needs, at each position, the member's latest `COMMIT` and its latest vote for each request.
-A plan is accepted if it keeps all that the replica has committed, a quorum has reported, and at
+A plan is accepted if it keeps all that the replica has settled on, a quorum has reported, and at
 each position the reports show one of these:
 - A quorum reports no `COMMIT`. Then the plan may have `-` there, or end before it.
 - Someone reports a `COMMIT` of the plan's request, a quorum reports no other `COMMIT` from that
@@ -62,12 +64,14 @@ each position the reports show one of these:
 
 | Reply | Meaning |
 |-|-|
-| `OK unproposed`, `proposed`, `prepared`, `committed` | The vote counted, and its position has got this far in this view. |
+| `OK unproposed`, `proposed`, `prepared`, `committed` | The vote counted, and its position has got this far in this view. For a `DECIDED`, `OK committed` means that its request is in the log. |
 | `OK reported`, `OK accepted` | The report is for the current view, or the plan has begun it. |
 | `WAIT view` | It's kept, and will count when its view comes. |
+| `WAIT quorum` | The `DECIDED` is kept, and its request isn't in the log yet. |
 | `WAIT reports`, `WAIT unsupported position` | The plan is kept, and checked again at each report. Send it again to see how it stands. |
 | `ERR unsupported position` | Everyone has reported, and the plan is refused. |
-| `ERR drops position` | The plan is refused, since it drops a committed request. |
+| `ERR drops position` | The plan is refused, since it lacks a settled request. This is the lowest such position. |
+| `ERR decided` | The replica has settled on another request. The `DECIDED` is kept, and so is a `PROPOSE` that it would otherwise have backed. |
 | `ERR stale` | Its view is over, so it's kept only as evidence. |
 | `ERR contradiction` | The member said otherwise before. Its first word stands, and it's listed. |
 | `ERR not_leader`, `ERR bad` | Only that view's leader may send it, or an argument is wrong. |
@@ -78,6 +82,7 @@ each position the reports show one of these:
 A contradiction is `votes view position first second` for two requests in one round, `reports view`
 or `plans view` for two different ones, or `denies view vote` for a report that hides a vote. That
 vote may have come alone or in any of the member's reports, before or after the one that hides it.
+Two `DECIDED` votes for different requests at one position are `decides position first second`.
 
 A message is *refused* if it gets `ERR not_leader` or `ERR quota`. So is a vote that's left out of a
 reworded report for lack of quota. It isn't kept, takes no quota, and isn't held against later
@@ -86,7 +91,35 @@ one of the lines that keeping it would have given. A `PROPOSE` or `PLAN` from a 
 lead that view is no contradiction in itself. It's compared as that member's own votes to prepare,
 and never with the leader's words. A line that gets `ERR bad` is no evidence.
 
+## Catching up
+A lying leader can tell the replica one request and the others another. `DECIDED` lets it fill the
+gap. It has no view, and counts at once, even while the view is changing.
+
+    1  PROPOSE 0 1 pay-bob            OK proposed
+    2  DECIDED 1 pay-ann              WAIT quorum
+    3  DECIDED 1 pay-ann              OK committed
+    1  DECIDED 1 pay-bob              ERR decided
+    3  DISSENT                        OK 1
+                                      1 1 pay-bob
+    3  FOLLOW                         OK following
+                                      SAY 1 PREPARE 0 1 pay-bob
+                                      SAY 2 DECIDED 1 pay-ann
+
+The replica has *settled* on a request if it has it in its log at that position, or has said
+`DECIDED` for it. It then never backs, votes to commit, or commits another there.
+- It says `DECIDED` once for a position: when f + 1 callers have sent it for a request and it hasn't
+  settled on another, or when one caller has and the request is in its log. So it never goes first.
+- The request enters the log once a quorum, with the replica among them, has said `DECIDED` for it,
+  whatever the replica had backed. These votes are never added to votes to prepare or commit.
+- A `DECIDED` can't be in a report, and is no support for a plan. It's never compared with the
+  member's other messages, since an honest member may have been lied to. Dissent lists nobody.
+
 ## Limits
+**The replica may have to sit a view out.** A plan that lacks a settled request gets `ERR drops`,
+even if the group decided that request after the plan was made. That can happen to an honest
+leader's plan, if the others' `DECIDED` votes get here before the view begins. The replica then
+casts no vote to prepare or commit in that view, but it still catches up.
+
 **A report may have 100,000 votes,** and a longer one gets `ERR bad`. A lying leader can push an
 honest report past that. Each time it leads, it can propose 10,000 new requests, and every later
 report needs the member's vote for each. After eleven such views, an honest member's whole report
@@ -104,40 +137,48 @@ callers' reports and the plan, which do count against their quotas, a change of 
 The numbers are those of the rules in NOTES.md. Each holds for every message, in any order.
 
 1. A request enters the log only when more than two thirds of the whole group have voted to prepare
-   it and to commit it, each counted once. It never changes after that.
+   it and to commit it, or have said `DECIDED` for it, each counted once. The replica is one of
+   them. It never changes after that.
 2. The replica never changes the request that it backs at a position in a view, and queues for its
-   followers only the votes that it has cast. It votes only in its current view, and only once that
-   has begun. The view never goes back. A `PREPARE` or a `COMMIT` can't make it back anything but
-   that round's proposal.
-3. A view begins only with a plan that keeps the whole log, whatever the reports say. Once a request
-   has committed, the replica never votes for another in its place.
+   followers only the votes that it has cast. It votes to prepare or commit only in its current
+   view, and only once that has begun. The view never goes back. A `PREPARE` or a `COMMIT` can't
+   make it back anything but that round's proposal.
+3. A view begins only with a plan that keeps all that the replica has settled on, whatever the
+   reports say. Once a request has committed, the replica never votes for another in its place.
 4. The view changes only when f + 1 callers have each asked for it or a later one, and then it does.
-   The replica's own report shows all of its earlier votes, and makes none up. A view begins only
-   with a plan that passes the check on that view's reports, one from each member who has sent one.
-   So the plan keeps a request that committed at another member. That assumes that the voters for
-   it, apart from f liars, still report it, and that at most f report a later rival.
+   The replica's own report shows all of its earlier votes to prepare and commit, and makes none up.
+   A view begins only with a plan that passes the check on that view's reports, one from each member
+   who has sent one. So the plan keeps a request that committed at another member. That assumes that
+   the voters for it, apart from f liars, still report it, and that at most f report a later rival.
 5. An honest member is never listed, whatever its quota. That's one with at most one request in a
-   round and one plan for a view, whose reports have its earlier votes and no others. A member is
-   listed if it names two requests in a round, sends two different reports or plans for a view, or
-   has a report that hides one of its votes, as long as the replica has kept the earlier of the two
-   messages. The later one may be refused. Nothing kept is forgotten.
+   round, one plan for a view and one `DECIDED` for a position, whose reports have its earlier votes
+   and no others. A member is listed if it names two requests in a round, sends two different
+   reports or plans for a view, decides two requests at a position, or has a report that hides one
+   of its votes, as long as the replica has kept the earlier of the two messages. The later one may
+   be refused. Nothing kept is forgotten.
 6. A message is taken as the word of the member that its session signed in as, and can't change
    another caller's votes, reports or plans, or get it listed. A wrong `HELLO` gets one of a few
    fixed lines. The code that runs after `HELLO` is given no token and can't read `TOKENS`, so no
    other reply depends on one. The proof says nothing of timing.
 7. A message that gets `ERR not_leader` or `ERR quota` changes nothing but the list. It adds one
    line at most, and only for its own member, if that member has none.
+8. Each `DECIDED` that the replica sends for a position names the same request, and its log has no
+   other there. Whatever it settles on, f + 1 callers have sent `DECIDED` for, or have voted to
+   commit in one round. From then on it never backs, votes to commit, or commits another there.
 
 Refusing everything wouldn't pass. A well-formed message is kept, or its member listed, unless it
 isn't the leader's to send or the quota can't cover it. In a view that has begun, the replica backs
 a proposal that contradicts nothing, if it hasn't backed one at that position, and a vote takes the
-backed request as far as the quorums allow. Each vote that the replica casts on the way is queued
-for its followers.
+backed request as far as the quorums allow. The one exception is a position where it has settled on
+another request, and that holds nothing back unless a caller has sent `DECIDED` there. After every
+message, the replica has said each `DECIDED` that's due, has logged each request that a quorum has
+decided, and has on record each member's lowest dissent and no other. Each vote that it casts on the
+way is queued for its followers.
 
 **Where the proofs stop.** They're about calls that return, so they don't rule out a panic, which
 saves nothing. They take the library's word for the store, and for which member a token belongs to.
-Those about the replica's whole past, which include rule 5, start from an empty data folder. They
-don't cover what an earlier build saved. `rules` in src/replica.stet has the ones that are also
+Those about the replica's whole past, which include rules 5 and 8, start from an empty data folder.
+They don't cover what an earlier build saved. `rules` in src/replica.stet has the ones that are also
 checked on every change.
 
 **Checked at run time, and not proved:** a caller's number is within the group when its vote is
@@ -145,7 +186,9 @@ counted, and the replica has already moved to a view when that view's plan passe
 
 **Only tested:**
 - Reading a line, handing it to the right handler, and the text of each reply and `SAY` line. That
-  includes which lines a listed member gets, and what they quote.
+  includes which lines a listed member gets, and what they quote, and which position `ERR drops`
+  gives.
+- That the replica says `DECIDED` no more than once for a position.
 - That a refused report is listed for two requests that it names in one round, and that rule 7 holds
   for the votes that are left out of a reworded report.
 - Whose turn it is to lead, what each message takes from a quota, and the limit on sessions.
@@ -154,18 +197,21 @@ counted, and the replica has already moved to a view when that view's plan passe
 - That the plan check accepts what an honest leader would send, that a plan or a vote that had to
   wait is taken up later, and that a view begins by backing only what its leader has proposed.
 - That the replica's own reports are queued, and that followers get all that's queued.
-- That votes, commits and reports survive a crash, by failing the disk at each write and sync.
+- That votes, commits, reports and the replica's own `DECIDED` survive a crash, by failing the disk
+  at each write and sync. Dissent and a log that has caught up are read back after a power loss.
 - That no token reaches the disk or the log, and that an earlier build's data opens and is checked.
 - Agreement as a whole, and so rule 4's assumption. Real replicas run in groups of 4, 5, 6, 7 and 10
-  against f liars who lead every view, on a network that loses and reorders messages.
+  against f liars who lead every view, on a network that loses and reorders messages. In groups
+  of 4, 5, 7 and 10, they also run against liars who send `DECIDED`.
 
 Who is listed is also compared with a plain model, on drawn votes, proposals, reports and plans in a
-shuffled order, with quotas that run out.
+shuffled order, with quotas that run out. Another model gives every reply, `SAY` line, log entry and
+dissent for drawn `DECIDED` votes, mixed with the votes of view 0.
 
 ## Where things are
-In src/, `round` counts votes and `plan` checks a plan. `replica` has the saved state and its rules,
-and its parts `voting`, `view_change`, `denials` and `refusals` handle messages. `protocol` reads
-and writes lines, and `session` runs a connection, within its member's `seats` and `shares`. The
-terms and lemmas for the replica's claims are in src/proofs/, and `conduct` defines an honest
-member. The scripts in test/ and slow/ run the built replica. NOTES.md has the decisions and the
-limits.
+In src/, `round` counts votes, `tally` counts `DECIDED` votes and `plan` checks a plan. `replica`
+has the saved state and its rules, and its parts `voting`, `view_change`, `catching_up`, `denials`
+and `refusals` handle messages. `protocol` reads and writes lines, and `session` runs a connection,
+within its member's `seats` and `shares`. The terms and lemmas for the replica's claims are in
+src/proofs/, and `conduct` defines an honest member. The scripts in test/ and slow/ run the built
+replica. NOTES.md has the decisions and the limits.
