@@ -60,7 +60,7 @@ The rest are smaller:
 - A `PROPOSE` for a view that's over or hasn't begun gets `ERR stale` or `WAIT view`, even if the
   replica has settled on another request.
 - A plan that has begun its view still gets `OK accepted`, whatever the replica settles on later.
-- Dissent is judged by the log alone, and not by a `DECIDED` of the replica's that has no quorum yet.
+- Dissent is judged by the log alone, and not by the replica's own `DECIDED`.
 - A vote to commit isn't counted as a vote to prepare, though in a report it stands for both.
 - A member that's caught lying still has its first vote, report or plan counted.
 - Each vote in a report binds its member, in its phase, as it would if sent alone, even if a later

@@ -171,9 +171,9 @@ isn't the leader's to send or the quota can't cover it. In a view that has begun
 a proposal that contradicts nothing, if it hasn't backed one at that position, and a vote takes the
 backed request as far as the quorums allow. The one exception is a position where it has settled on
 another request, and that holds nothing back unless a caller has sent `DECIDED` there. After every
-message, the replica has said each `DECIDED` that's due, has logged each request that a quorum has
-decided, and has on record each member's lowest dissent and no other. Each vote that it casts on the
-way is queued for its followers.
+message, the replica has said each `DECIDED` that's due, has logged each request that it and the
+rest of a quorum have decided, and has on record each member's lowest dissent and no other. Each
+vote that it casts on the way is queued for its followers.
 
 **Where the proofs stop.** They're about calls that return, so they don't rule out a panic, which
 saves nothing. They take the library's word for the store, and for which member a token belongs to.

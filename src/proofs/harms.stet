@@ -84,7 +84,8 @@ pub proof fn liars_cannot_settle_it(replica: Replica, position: Position, reques
 // Where nobody has sent DECIDED, being settled holds no vote back, since the replica already backs
 // what's in its log.
 pub proof fn only_decided_bars_votes(replica: Replica, position: Position) {
-  require replica.is_valid(), replica.is_active, replica.tallies.row(position) is none
+  require replica.is_valid(), replica.is_active
+  require if replica.tallies.row(position) is some(tally) { tally.callers.is_empty() }
   claim if replica.settled_at(position) is some(request) {
     replica.backed_at(replica.view, position) == request
   }
