@@ -1,10 +1,12 @@
 # Notes
 
 ## Open questions
-- **What does a repeated `PROPOSE` get, if the replica backed it and has since settled on another
-  request?** I've taken it to get today's reply, such as `OK proposed`. The replica did back it, so
-  it isn't one that it "would otherwise have backed". `ERR decided` is only for a round in which the
-  replica has backed nothing.
+- **Should a `DECIDED` line that the quota covers only in part keep that part?** The ticket for the
+  longer line takes each request as if it came alone, and answers `ERR quota` if any of them gets
+  that. But by rule 7, which the ticket doesn't name, a message that gets `ERR quota` changes nothing
+  but the list. I've kept the rule, so such a line is refused whole, as a report or a plan is. With
+  `--quota 3`, `DECIDED 1 a b c d` gets `ERR quota` and keeps nothing, where the ticket would keep
+  a, b and c. To have that, rule 7 would have to call each request a message of its own.
 
 ## Rules that must always hold
 1. Nothing commits without matching votes from more than two thirds of the members, each counted
@@ -17,9 +19,10 @@
 4. A lying minority can't get a plan accepted that drops a request which another member may have
    committed, and can't change the leader by itself.
 5. A member who contradicts a message that the replica has kept is listed, whether or not the new
-   message is kept. An honest member never is, even when its quota has run out. So a member whose
-   kept votes and reports can't all be true is listed, in whatever order they arrived. A `DECIDED`
-   can contradict only the member's own `DECIDED` for that position.
+   message is kept. An honest member never is, even when its quota has run out, and however it
+   splits its `DECIDED` votes among lines. So a member whose kept votes and reports can't all be
+   true is listed, in whatever order they arrived. A `DECIDED` can contradict only the member's own
+   `DECIDED` for that position.
 6. Nobody speaks for a member without that member's token. No reply depends on a token, apart from
    the reply to `HELLO`.
 7. A refused message changes nothing but the list, and all of a member's refused messages add one
@@ -30,7 +33,7 @@
    `DECIDED` for it. From then on it never backs, votes to commit, or commits another there.
 
 ## Other rules
-The owner has settled these ten:
+The owner has settled these eleven:
 - The replica never leads. Leadership rotates among the callers, and passes over the replica.
 - A token, which the operator gives to each member, ties a session to that member. A member may have
   several sessions, and is still one member.
@@ -51,6 +54,9 @@ The owner has settled these ten:
 - A report may have 100,000 votes, and a longer one gets `ERR bad`. The replica's own report is
   always whole, whatever its size.
 - The replica's own reports have no quota, since it takes more than f callers to cause one.
+- A repeated `PROPOSE` that the replica has backed gets its round's reply, such as `OK proposed`,
+  even if the replica has since settled on another request. `ERR decided` is only for a round in
+  which it has backed nothing.
 
 The rest are smaller:
 - There are no clients. The leader may propose any request at any position, even the same one twice.
@@ -77,8 +83,10 @@ The rest are smaller:
   kept report for that view gets no other.
 - A line may have 10,000,000 bytes. A report's votes all have to be from before its view.
 - A member's first vote in a round takes 1 of its quota, and so does its first `DECIDED` for a
-  position. A report or a plan takes 1 more than it has entries. A full default quota takes up to
-  600 MB of memory. A restart can change the quota.
+  position, whatever line that's in. A report or a plan takes 1 more than it has entries. A full
+  default quota takes up to 600 MB of memory. A restart can change the quota.
+- A `DECIDED` line is one message. It's saved whole or not at all, and no other message comes
+  between its requests.
 - Each of n members gets 1/n of the time for handling messages, and may run a second ahead of that.
   Beyond it, its next messages wait, but have the same effect. A shutdown answers them `ERR down`.
 - A member may have 16 sessions at once. One that has signed in may stay silent for good.
