@@ -1,29 +1,78 @@
 // Catches up with what the group has decided, whatever the leader has told the replica.
 part of replica
 
-// A member's first DECIDED for a position counts at once, whatever the view.
+// Takes a line's requests in order, one for each position from `first` on. A message that gets
+// `:over_quota` may change nothing but the list, so the whole line is paid for before any counts.
 pub fn Replica.hear_decided(
   edit self,
   member: Member,
-  position: Position,
-  request: Request,
+  first: Position,
+  requests: [Request],
 ) -> Answer {
-  proved require member != group.own_member
+  proved require member != group.own_member, vote.fits_in_log(first, requests)
   claim @keeps_rules(old self) and @heard_only(old self, member)
   claim every honest: Conduct {
-    if (old self).trusts(member, honest) and honest.decided.get(position) == request {
+    if (old self).trusts(member, honest) and honest.has_decided(first, requests) {
       @trusts(member, honest)
     }
   }
 
   claim @catches_liars(old self)
 
-  // It's kept unless the quota can't cover it or it isn't the member's first word, which stands.
+  // It's never added to the votes in a round.
+  claim identical(@rounds, old @rounds)
+
+  if not @spend_on_decided(member, first, requests.size) {
+    @check_refused_decided(member, first, requests)
+    return :over_quota
+  }
+
+  var answer: Answer = :logged
+  for index, request in requests {
+    answer = worse_of(answer, @count_decided(member, first + index, request))
+  }
+
+  answer
+}
+
+// Only a member's first word for a position costs. A line with none is free, even if a restart has
+// cut the quota to less than the member has spent.
+fn Replica.spend_on_decided(edit self, member: Member, first: Position, count: Size) -> Bool {
+  var cost: Size = 0
+  for position in first..first + count {
+    if @first_word(member, position) is none { cost += 1 }
+  }
+
+  cost == 0 or @spend(member, cost)
+}
+
+fn Replica.first_word(self, member: Member, position: Position) -> Request? {
+  try @tallies.read(position, tally => copy tally.callers.get(member))
+}
+
+// A line gets the worst answer that any of its requests does.
+table worse_of(one: Answer, other: Answer) -> Answer {
+  :contradiction | _              => :contradiction
+  _              | :contradiction => :contradiction
+  :decided       | _              => :decided
+  _              | :decided       => :decided
+  :logged        | :logged        => :logged
+  _              | _              => :no_quorum
+}
+
+// A member's first DECIDED for a position counts at once, whatever the view.
+fn Replica.count_decided(
+  edit self,
+  member: Member,
+  position: Position,
+  request: Request,
+) -> Answer {
+  proved require member != group.own_member
+
+  // It's kept unless it isn't the member's first word, which stands.
   spec earlier = (old self).decided_by(member, position)
-  claim (result is :over_quota) == (earlier is none and (old self).quota_left(member) < 1)
   claim (result is :contradiction) == (earlier is not none and earlier != request)
   claim match result {
-    :over_quota => identical(self, old self)
     :contradiction => @evidence.lists(member) and @only_lists(old self, member)
     :decided => @decided_by(member, position) == request and not @is_open_to(position, request)
     :logged => @decided_by(member, position) == request and @logged_at(position) == request
@@ -33,9 +82,6 @@ pub fn Replica.hear_decided(
     else => false
   }
 
-  // It's never added to the votes in a round.
-  claim identical(@rounds, old @rounds)
-
   var tally = @tally(position)
   if tally.callers.get(member) is some(first) {
     if first != request {
@@ -43,7 +89,6 @@ pub fn Replica.hear_decided(
       return :contradiction
     }
   } else {
-    if not @spend(member, 1) { return :over_quota }
     tally.count_vote(member, request)
     @tallies.put(position, tally)
     @catch_up(position, request)

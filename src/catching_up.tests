@@ -360,6 +360,109 @@ test "only a member's first word is dissent, and only from the log" {
     """)
 }
 
+// ## Several positions in one line
+
+test "each request in a line counts at its own position, however the member splits them" {
+  _ = replica_after("""
+    2 DECIDED 2 b -> WAIT quorum
+    3 DECIDED 1 a b c -> WAIT quorum
+    1 LOG -> OK 1 | 2 b
+    2 DECIDED 1 a b c -> OK committed
+    1 CONTRADICTIONS -> OK 0
+    1 FOLLOW -> OK following | SAY 1 DECIDED 2 b | SAY 2 DECIDED 1 a | SAY 3 DECIDED 3 c
+    """)
+}
+
+test "a request that dissents doesn't stop those after it" {
+  _ = replica_after("""
+    2 DECIDED 2 b -> WAIT quorum
+    3 DECIDED 2 b -> OK committed
+    1 DECIDED 1 a x c -> ERR decided
+    1 DISSENT -> OK 1 | 1 2 x
+    2 DECIDED 3 c -> OK committed
+    1 LOG -> OK 2 | 2 b | 3 c
+    """)
+}
+
+test "nor does a contradiction, and each one gets its own line" {
+  _ = replica_after("""
+    2 DECIDED 1 a b -> WAIT quorum
+    2 DECIDED 1 x y c -> ERR contradiction
+    1 CONTRADICTIONS -> OK 2 | 1 2 decides 1 a x | 2 2 decides 2 b y
+    3 DECIDED 1 a b c -> OK committed
+    """)
+}
+
+test "none of a bad line counts, and a good one can end at the last position" {
+  _ = replica_after("""
+    2 DECIDED 9999 a b c -> ERR bad
+    2 DECIDED 9999 a {"b".repeat(65)} -> ERR bad
+    3 DECIDED 9999 a - -> WAIT quorum
+    1 FOLLOW -> OK following
+    2 DECIDED 9999 a - -> OK committed
+    1 LOG -> OK 2 | 9999 a | 10000 -
+    """)
+}
+
+test "a line settles each of its positions, and a proposal that was backed keeps its reply" {
+  _ = replica_after("""
+    1 PROPOSE 0 1 y -> OK proposed
+    2 DECIDED 1 a b -> WAIT quorum
+    3 DECIDED 1 a b -> OK committed
+    1 PROPOSE 0 1 y -> OK proposed
+    1 PROPOSE 0 2 y -> ERR decided
+    1 FOLLOW -> OK following | SAY 1 PREPARE 0 1 y | SAY 2 DECIDED 1 a | SAY 3 DECIDED 2 b
+    """)
+}
+
+test "a line pays only for the positions that are new to its member" {
+  var replica = script.new_replica()
+  replica.quota = 3
+  play(edit replica, """
+    2 DECIDED 1 a b -> WAIT quorum
+    2 DECIDED 1 a b c -> WAIT quorum
+    2 DECIDED 1 a b c -> WAIT quorum
+    2 PREPARE 0 1 a -> ERR quota
+    3 DECIDED 1 a b c -> OK committed
+    """)
+
+  replica.quota = 0
+  play(edit replica, """
+    2 DECIDED 1 a b c -> OK committed
+    2 DECIDED 3 c -> OK committed
+    2 DECIDED 3 c d -> ERR quota
+    """)
+}
+
+test "a line that the quota covers only in part is refused whole, and costs nothing" {
+  var replica = script.new_replica()
+  replica.quota = 3
+  play(edit replica, """
+    3 DECIDED 1 a b c -> WAIT quorum
+    2 DECIDED 1 a b c d -> ERR quota
+    1 LOG -> OK 0
+    1 FOLLOW -> OK following
+    2 DECIDED 1 x b c -> WAIT quorum
+    1 LOG -> OK 2 | 2 b | 3 c
+    1 CONTRADICTIONS -> OK 0
+    """)
+}
+
+test "a member's refused lines list it once, and only if they contradict it" {
+  var replica = script.new_replica()
+  replica.quota = 3
+  play(edit replica, """
+    2 DECIDED 2 b c d -> WAIT quorum
+    2 DECIDED 1 a b c d -> ERR quota
+    1 CONTRADICTIONS -> OK 0
+    2 DECIDED 1 a b x y -> ERR quota
+    2 DECIDED 1 a z -> ERR quota
+    1 CONTRADICTIONS -> OK 1 | 1 2 decides 3 c x
+    2 DECIDED 2 z -> ERR contradiction
+    1 CONTRADICTIONS 1 -> OK 1 | 2 2 decides 2 b z
+    """)
+}
+
 // ## Any votes, in any order
 // The model is of view 0. It keeps a list of what everyone has said, and works the rest out from
 // that each time.

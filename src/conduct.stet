@@ -33,6 +33,13 @@ pub spec fn Conduct.has_planned(self, view: View, requests: [Request]) -> Bool {
   }
 }
 
+// A line may have any run of the member's DECIDED votes, whatever its other lines have had.
+pub spec fn Conduct.has_decided(self, first: Position, requests: [Request]) -> Bool {
+  every position: Position {
+    if requests.get(position - first) is some(request) { @decided.get(position) == request }
+  }
+}
+
 // An honest report has only the member's own votes from before its view, in any order. It may leave
 // out those that a later one replaces.
 pub spec fn Conduct.may_report(self, view: View, votes: [Vote]) -> Bool {

@@ -18,7 +18,7 @@ pub type Message =
   | vote(Vote)
   | report(view: View, votes: List<Vote>)
   | plan(view: View, requests: List<Request>)
-  | decided(position: Position, request: Request)
+  | decided(first: Position, requests: List<Request>)
 
 pub type Query = status | log | dissent | contradictions(after: Int)
 
@@ -36,8 +36,10 @@ pub fn parse_hello(line: [u8]) -> Str? {
 }
 
 pub spec fn is_well_formed(message: Message) -> Bool {
-  if message is :report(view, votes) {
-    every vote in votes { vote.view < view }
+  match message {
+    :report(view, votes) => every vote in votes { vote.view < view }
+    :decided(first, requests) => vote.fits_in_log(first, requests)
+    :vote(_) | :plan(_, _) => true
   }
 }
 
@@ -55,8 +57,7 @@ pub fn parse(line: [u8]) -> Command {
     ["PROPOSE" | "PREPARE" | "COMMIT", ..] => :say(:vote(parse_vote(words)))
     ["REPORT", view, ..] => :say(parse_report(parse_new_view(view), words[2..]))
     ["PLAN", view, ..] => :say(parse_plan(parse_new_view(view), words[2..]))
-    ["DECIDED", position, request] =>
-      :say(:decided(parse_position(position), parse_request(request)))
+    ["DECIDED", position, _, ..] => :say(parse_decided(parse_position(position), words[2..]))
     ["STATUS"] => :ask(:status)
     ["LOG"] => :ask(:log)
     ["DISSENT"] => :ask(:dissent)
@@ -100,6 +101,11 @@ fn parse_plan(view: View, words: [Str]) -> Message {
   :plan(view, words.map(word => parse_request(word)))
 }
 
+fn parse_decided(first: Position, words: [Str]) -> Message {
+  if first + words.size - 1 > vote.max_position { fail ParseError.bad }
+  :decided(first, words.map(word => parse_request(word)))
+}
+
 // View 0 begins without a change of leader.
 fn parse_new_view(word: Str) -> View {
   view = parse_view(word)
@@ -138,7 +144,7 @@ pub fn deliver(edit replica: Replica, member: Member, message: Message) -> Text 
     :vote(vote) => replica.hear_vote(member, vote)
     :report(view, votes) => replica.hear_report(member, view, votes)
     :plan(view, requests) => replica.hear_plan(member, view, requests)
-    :decided(position, request) => replica.hear_decided(member, position, request)
+    :decided(first, requests) => replica.hear_decided(member, first, requests)
   })
 }
 
@@ -147,7 +153,7 @@ spec fn is_true(message: Message, honest: Conduct) -> Bool {
     :vote(vote) => honest.has_cast(vote)
     :report(view, votes) => honest.may_report(view, votes)
     :plan(view, requests) => honest.has_planned(view, requests)
-    :decided(position, request) => honest.decided.get(position) == request
+    :decided(first, requests) => honest.has_decided(first, requests)
   }
 }
 

@@ -2,7 +2,8 @@ test "a vote can reach the end of each range" {
   request = "~".repeat(64)
   expect parse("COMMIT 1000000000 10000 {request}")
     == :say(:vote(Vote { phase: :commit, view: 1_000_000_000, position: 10_000, request }))
-  expect parse("DECIDED 10000 {request}") == :say(:decided(10_000, request))
+  expect parse("DECIDED 10000 {request}") == :say(:decided(10_000, [request]))
+  expect parse("DECIDED 9999 - {request}") == :say(:decided(9_999, ["-", request]))
 }
 
 test "a command with a wrong argument is bad" {
@@ -27,13 +28,17 @@ test "a command with a wrong argument is bad" {
     "REPORT 1 DECIDED 1 x",
     "DECIDED",
     "DECIDED 0 1 x",
+    "DECIDED 1",
     "DECIDED 1 é",
+    "DECIDED 1 x é y",
+    "DECIDED 10000 x y",
   ] {
     expect parse(line) fails :bad
   }
 
   expect parse("PREPARE 0 1 {"x".repeat(65)}") fails :bad
   expect parse("PLAN 1{" x".repeat(10_001)}") fails :bad
+  expect parse("DECIDED 1{" x".repeat(10_001)}") fails :bad
 }
 
 expect parse(each("", "prepare 0 1 x", "GET / HTTP/1.1")) fails :unknown

@@ -78,3 +78,19 @@ fn Replica.check_refused_plan(
 
   @check_refused_votes(member, votes)
 }
+
+// A DECIDED can contradict only the member's first word for its position, so this needs no trial.
+fn Replica.check_refused_decided(edit self, member: Member, first: Position, requests: [Request]) {
+  proved require vote.fits_in_log(first, requests)
+  claim @only_refuses(old self, member)
+
+  if @evidence.line_for(member) is not none { return }
+
+  for index, request in requests {
+    position = first + index
+    if @first_word(member, position) is some(earlier) and earlier != request {
+      @evidence.add(member, :decides(position, earlier, request))
+      return
+    }
+  }
+}

@@ -12,6 +12,11 @@ pub type Request = Text where is_request(it)
 
 fn is_request(text: Str) -> Bool { 1 <= text.size <= 64 and text.bytes.all(c => c is '!'..='~') }
 
+// There's a position for each of the requests, counting from `first`.
+pub spec fn fits_in_log(first: Position, requests: [Request]) -> Bool {
+  first + requests.size - 1 <= max_position
+}
+
 // A leader's proposal is also its vote to prepare.
 pub table Phase | word: Str {
   propose       | "PROPOSE"
