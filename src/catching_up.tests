@@ -487,7 +487,8 @@ type Model {
   quota_left: List<Int>,
   words: List<Word> = [],
   log: Map<Int, Text> = Map(),
-  lies: List<(Word, Text)> = [],  // A member's first word, and the first rival to it.
+  lies: List<(Word, Text)> = [],   // A member's first word, and the first rival to it.
+  replies: List<List<Text>> = [],  // For each line, what its words would have got alone.
 }
 
 // How many members have said one of these.
@@ -562,6 +563,23 @@ fn Model.hear(edit self, word: Word) -> Text {
   if is_committed { "OK committed" } else { "OK prepared" }
 }
 
+// A line's words are heard one by one. But if it's refused, that's undone, apart from a first line
+// on the list for its member.
+fn Model.hear_line(edit self, words: [Word]) -> Text {
+  var after = copy self
+  replies = words.map(word => after.hear(word))
+  if not replies.has("ERR quota") {
+    self = after
+  } else if not @lies.any(lie => lie.0.member == words[0].member) {
+    @lies.extend(after.lies[@lies.size..].first_items(1))
+  }
+
+  @replies.push(replies)
+  ["ERR quota", "ERR contradiction", "ERR decided", "WAIT quorum"].first_where(
+    reply => replies.has(reply)
+  ) else replies[0]
+}
+
 fn listing(lines: [Text]) -> Text { (["OK {lines.size}"] + lines).join("\n") }
 
 fn Model.dissent(self) -> List<Text> {
@@ -613,13 +631,29 @@ fn draw_words(edit rng: random.Rng, members: Int) -> List<Word> {
   words
 }
 
+// Goes on from a DECIDED with the member's words for the next positions, as far as it has any, and
+// now and then changes one. They still come in their own turn too, so lines overlap.
+fn draw_line(edit rng: random.Rng, first: Word, words: [Word], max_size: Int) -> List<Word> {
+  var line: List<Word> = [first]
+  while first.verb == "DECIDED" and line.size < max_size and rng.below(4) > 0 {
+    next = Word { ..first, position: first.position + line.size, request: ["x", "y"][rng.below(2)] }
+    usual = words.first_where(word => word.has_subject_of(next)) else break
+    line.push(if rng.below(2) == 0 { next } else { usual })
+  }
+
+  line
+}
+
 // Returns the model as it ends up.
-fn run_words(seed: Int, members: GroupSize, quota: Size) -> Model {
+fn run_words(seed: Int, members: GroupSize, quota: Size, max_line_size: Int = 1) -> Model {
   var rng = random.new(u64(seed)), replica = script.new_replica(members)
   var model = Model { members, quota_left: List.filled(members, quota) }
   replica.quota = quota
-  for word in draw_words(edit rng, members) {
-    expect send(edit replica, word.member, word.line()) == model.hear(word)
+  words = draw_words(edit rng, members)
+  for word in words {
+    line = draw_line(edit rng, word, words, max_line_size)
+    text = word.line() + line[1..].map(next => " {next.request}").join("")
+    expect send(edit replica, word.member, text) == model.hear_line(line)
     model.expect_same_answers(edit replica)
   }
 
@@ -647,4 +681,19 @@ test "the replica answers, says, logs and lists just what the model does" {
   expect models.count(model => {
     model.log.any((position, request) => not model.has_quorum(["DECIDED"], position, request))
   }) >= 30
+}
+
+test "that's so when a line has several DECIDED votes, too" {
+  set_time_limit(120s)
+  members = each(4, 5, 7)
+  models = List.filled_by(300, seed => run_words(seed, members, [3, 5, 6, 6][seed % 4], positions))
+
+  // The runs would show little unless lines had mixed each two replies, in both orders.
+  lines = models.flat_map(model => model.replies)
+  replies = ["ERR quota", "ERR contradiction", "ERR decided", "WAIT quorum", "OK committed"]
+  for one in replies {
+    for other in replies {
+      expect lines.any(line => line.size > 1 and line[0] == one and line[1..].has(other))
+    }
+  }
 }
