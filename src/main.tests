@@ -470,6 +470,52 @@ test "when a DECIDED races the vote that would commit another request, just one 
   })
 }
 
+test "a line of DECIDED votes can be sent again, before a restart or after it" {
+  with_server(() => {
+    for member in 2..=3 { sign_in("{member}", member) }
+    for _ in 0..2 { expect send("2", "DECIDED 1 a b c") == "WAIT quorum" }
+    expect send("3", "DECIDED 1 a b c") == "OK committed"
+
+    power_loss()
+    start([])
+    sign_in("later", 2)
+    expect send("later", "DECIDED 1 a b c") == "OK committed"
+    expect send("later", "LOG") == "OK 3\n1 a\n2 b\n3 c"
+    expect send("later", "FOLLOW")
+      == "OK following\nSAY 1 DECIDED 1 a\nSAY 2 DECIDED 2 b\nSAY 3 DECIDED 3 c"
+  })
+}
+
+test "whatever fails, a line of DECIDED votes is saved whole or not at all" {
+  with_server(() => {
+    for member in 2..=3 { sign_in("{member}", member) }
+    expect send("2", "DECIDED 1 a b") == "WAIT quorum"
+    expect send("2", "FOLLOW") == "OK following"
+    (reply, pushed) = simulate(() => (send("3", "DECIDED 1 a b"), receive("2")))
+
+    power_loss()
+    start([])
+    sign_in("later", 1)
+    outcome = (send("later", "LOG"), send("later", "FOLLOW"))
+    was_kept = outcome == ("OK 2\n1 a\n2 b", "OK following\nSAY 1 DECIDED 1 a\nSAY 2 DECIDED 2 b")
+    was_lost = outcome == ("OK 0", "OK following")
+    expect was_kept or (was_lost and reply != "OK committed" and pushed == "")
+  })
+}
+
+test "when a member's sessions send overlapping lines at once, it's counted once and isn't listed" {
+  with_server(() => {
+    lines = [("x", "DECIDED 1 a b"), ("y", "DECIDED 2 b c"), ("z", "DECIDED 1 a b c")]
+    for (name, _) in lines { sign_in(name, 2) }
+    replies = simulate(only: [], () => tasks.map(lines, ((name, line)) => send(name, line)))
+    expect replies.all(reply => reply == "WAIT quorum")
+
+    sign_in("other", 3)
+    expect send("other", "LOG\nCONTRADICTIONS") == "OK 0\nOK 0"
+    expect send("other", "DECIDED 1 a b c") == "OK committed"
+  })
+}
+
 // The first build saved these files. It committed x, and then kept these and listed nobody:
 //   1 REPORT 1 COMMIT 0 1 x
 //   1 REPORT 2 COMMIT 0 1 x COMMIT 0 2 y
@@ -508,5 +554,20 @@ test "data from before DECIDED opens, and the replica catches up from there" {
     expect send("a", "CONTRADICTIONS") == "OK 2\n1 1 votes 0 1 x y\n2 3 decides 2 z y"
     expect send("a", "FOLLOW 2")
       == "OK following\nSAY 3 PREPARE 0 2 y\nSAY 4 DECIDED 1 x\nSAY 5 DECIDED 2 z"
+  })
+}
+
+// The last build with one request in each DECIDED saved these files. Members 2 and 3 had decided a
+// at position 1, member 1 had decided x there, and member 2 had decided b at position 2.
+const short_state_0: [u8] = embed "data_before_long_decided/state.0"
+const short_state_1: [u8] = embed "data_before_long_decided/state.1"
+
+test "data from before the longer DECIDED opens, and a line goes on from its votes" {
+  with_server_on([("data/state.0", short_state_0), ("data/state.1", short_state_1)], () => {
+    for member in 1..=3 { sign_in("{member}", member) }
+    expect send("3", "DECIDED 1 a b") == "OK committed"
+    expect send("1", "DECIDED 1 a b") == "ERR contradiction"
+    expect send("2", "LOG\nDISSENT") == "OK 2\n1 a\n2 b\nOK 1\n1 1 x"
+    expect send("2", "FOLLOW") == "OK following\nSAY 1 DECIDED 1 a\nSAY 2 DECIDED 2 b"
   })
 }
