@@ -98,6 +98,7 @@ pub fn fullest_report(view: Int) -> Text {
   "REPORT {view}{votes.join("")}"
 }
 
-pub fn longest_plan(view: Int) -> Text {
-  "PLAN {view} " + List.filled_by(positions, i => request(i + 1)).join(" ")
-}
+pub fn longest_plan(view: Int) -> Text { "PLAN {view} {whole_log()}" }
+pub fn longest_decided() -> Text { "DECIDED 1 {whole_log()}" }
+
+fn whole_log() -> Text { List.filled_by(positions, i => request(i + 1)).join(" ") }

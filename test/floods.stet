@@ -1,7 +1,9 @@
 // A liar floods the replica with messages that are costly to handle, from many sessions. An honest
 // member's votes still have to go through at about their usual pace.
 import tasks
-import ./driver { fullest_report, longest_plan, Session, sign_in, start_replica, stop_replica }
+import ./driver {
+  fullest_report, longest_decided, longest_plan, Session, sign_in, start_replica, stop_replica,
+}
 
 const liar = 3
 const liar_sessions = 15
@@ -72,4 +74,8 @@ fn main() {
   withstand("same-report", _ => report)
   withstand("new-reports", number => report.replace("REPORT 11", "REPORT {12 + number}"))
   withstand("new-plans", number => plan.replace("PLAN 11", "PLAN {11 + 3 * number}"))
+
+  // Each is looked up at every position, and after the first, takes none of the quota.
+  decided = longest_decided()
+  withstand("same-decided", _ => decided)
 }

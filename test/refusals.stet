@@ -2,8 +2,8 @@
 // the list back after a kill. Each lie is about the last position.
 import exec
 import ./driver {
-  commits, fullest_report, longest_plan, longest_report, positions, request, sign_in, start_replica,
-  stop_replica,
+  commits, fullest_report, longest_decided, longest_plan, longest_report, positions, request,
+  sign_in, start_replica, stop_replica,
 }
 
 // Member 1 leads views 12 and 15, but after one vote its quota can't cover the longest plan.
@@ -32,6 +32,20 @@ fn refuse_reworded_votes() {
   third.ask("CONTRADICTIONS 2", "OK 0")
 }
 
+// Two votes leave too little quota for the rest of the longest DECIDED, so none of it is kept.
+fn refuse_decided() {
+  server = start_replica(data: "decided", quota: positions)
+  var first = sign_in(1), second = sign_in(2)
+  first.ask(longest_decided(), "WAIT quorum")
+  second.ask("PREPARE 0 1 x", "OK unproposed")
+  second.ask("DECIDED {positions} x", "WAIT quorum")
+  second.ask(longest_decided(), "ERR quota")
+  second.ask("LOG", "OK 0")
+  second.ask("CONTRADICTIONS", "OK 1")
+  second.expect_line("1 2 decides {positions} x {request(positions)}")
+  stop_replica(server)
+}
+
 fn check_saved() {
   var session = sign_in(1)
   session.ask("STATUS", "OK members 4 quorum 3 view 0 leader 1 active")
@@ -50,4 +64,6 @@ fn main() {
   second_run = start_replica()
   check_saved()
   stop_replica(second_run)
+
+  refuse_decided()
 }
