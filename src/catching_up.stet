@@ -2,7 +2,7 @@
 part of replica
 
 // Takes a line's requests in order, one for each position from `first` on. A message that gets
-// `:over_quota` may change nothing but the list, so the whole line is paid for before any counts.
+// `:over_quota` may change nothing but the list, so none counts unless the quota covers them all.
 pub fn Replica.hear_decided(
   edit self,
   member: Member,
@@ -22,7 +22,7 @@ pub fn Replica.hear_decided(
   // It's never added to the votes in a round.
   claim identical(@rounds, old @rounds)
 
-  if not @spend_on_decided(member, first, requests.size) {
+  if not @can_pay_for_decided(member, first, requests.size) {
     @check_refused_decided(member, first, requests)
     return :over_quota
   }
@@ -37,13 +37,16 @@ pub fn Replica.hear_decided(
 
 // Only a member's first word for a position costs. A line with none is free, even if a restart has
 // cut the quota to less than the member has spent.
-fn Replica.spend_on_decided(edit self, member: Member, first: Position, count: Size) -> Bool {
+fn Replica.can_pay_for_decided(self, member: Member, first: Position, count: Size) -> Bool {
+  left = @quota - (@spent.get(member) else 0)
+  if count <= left { return true }  // This usually saves reading each tally twice.
+
   var cost: Size = 0
   for position in first..first + count {
     if @first_word(member, position) is none { cost += 1 }
   }
 
-  cost == 0 or @spend(member, cost)
+  cost == 0 or cost <= left
 }
 
 fn Replica.first_word(self, member: Member, position: Position) -> Request? {
@@ -52,6 +55,8 @@ fn Replica.first_word(self, member: Member, position: Position) -> Request? {
 
 // A line gets the worst answer that any of its requests does.
 table worse_of(one: Answer, other: Answer) -> Answer {
+  :over_quota    | _              => :over_quota
+  _              | :over_quota    => :over_quota
   :contradiction | _              => :contradiction
   _              | :contradiction => :contradiction
   :decided       | _              => :decided
@@ -69,10 +74,12 @@ fn Replica.count_decided(
 ) -> Answer {
   proved require member != group.own_member
 
-  // It's kept unless it isn't the member's first word, which stands.
+  // It's kept unless the quota can't cover it or it isn't the member's first word, which stands.
   spec earlier = (old self).decided_by(member, position)
+  claim (result is :over_quota) == (earlier is none and (old self).quota_left(member) < 1)
   claim (result is :contradiction) == (earlier is not none and earlier != request)
   claim match result {
+    :over_quota => identical(self, old self)
     :contradiction => @evidence.lists(member) and @only_lists(old self, member)
     :decided => @decided_by(member, position) == request and not @is_open_to(position, request)
     :logged => @decided_by(member, position) == request and @logged_at(position) == request
@@ -89,6 +96,7 @@ fn Replica.count_decided(
       return :contradiction
     }
   } else {
+    if not @spend(member, 1) { return :over_quota }
     tally.count_vote(member, request)
     @tallies.put(position, tally)
     @catch_up(position, request)
