@@ -19,6 +19,21 @@ pub fn Replica.hear_decided(
 
   claim @catches_liars(old self)
 
+  // It's refused just if the quota can't cover it. Otherwise each of its first words is kept.
+  spec end = first + requests.size
+  spec cost = (old self).decided_cost(member, first, end)
+  claim (result is :over_quota) == (cost > 0 and cost > (old self).quota_left(member))
+  claim if result is :over_quota {
+    @only_refuses(old self, member)
+  } else {
+    @has_heard(old self, member, first, requests, end)
+      and @is_answer_to(member, first, requests, end, result)
+      and @quota_left(member) == (old self).quota_left(member) - cost
+  }
+
+  // Either way, a contradiction is listed, and nothing else is.
+  claim @catches_lies_in_decided(old self, member, first, requests, end)
+
   // It's never added to the votes in a round.
   claim identical(@rounds, old @rounds)
 
@@ -29,6 +44,16 @@ pub fn Replica.hear_decided(
 
   var answer: Answer = :logged
   for index, request in requests {
+    invariant @builds_on(old self) and @only_decides(old self, member)
+    invariant @has_heard(old self, member, first, requests, first + index)
+    invariant @is_answer_to(member, first, requests, first + index, answer)
+    invariant @catches_lies_in_decided(old self, member, first, requests, first + index)
+    invariant @evidence.lists(member) == (old self).evidence.lists(member)
+      or answer is :contradiction
+    invariant (old self).decided_cost(member, first + index, end) <= cost
+    invariant @quota_left(member) - (old self).decided_cost(member, first + index, end)
+      == (old self).quota_left(member) - cost
+
     answer = worse_of(answer, @count_decided(member, first + index, request))
   }
 
@@ -38,11 +63,16 @@ pub fn Replica.hear_decided(
 // Only a member's first word for a position costs. A line with none is free, even if a restart has
 // cut the quota to less than the member has spent.
 fn Replica.can_pay_for_decided(self, member: Member, first: Position, count: Size) -> Bool {
+  spec price = @decided_cost(member, first, first + count)
+  claim result == (price == 0 or price <= @quota_left(member))
+
   left = @quota - (@spent.get(member) else 0)
   if count <= left { return true }  // This usually saves reading each tally twice.
 
   var cost: Size = 0
   for position in first..first + count {
+    invariant cost + @decided_cost(member, position, first + count) == price
+
     if @first_word(member, position) is none { cost += 1 }
   }
 
@@ -50,6 +80,8 @@ fn Replica.can_pay_for_decided(self, member: Member, first: Position, count: Siz
 }
 
 fn Replica.first_word(self, member: Member, position: Position) -> Request? {
+  claim result == @decided_by(member, position)
+
   try @tallies.read(position, tally => copy tally.callers.get(member))
 }
 
@@ -73,6 +105,8 @@ fn Replica.count_decided(
   request: Request,
 ) -> Answer {
   proved require member != group.own_member
+  claim @builds_on(old self) and @only_decides(old self, member)
+  claim every other: Position { other == position or @is_same_at(old self, member, other) }
 
   // It's kept unless the quota can't cover it or it isn't the member's first word, which stands.
   spec earlier = (old self).decided_by(member, position)
@@ -88,6 +122,11 @@ fn Replica.count_decided(
       and @logged_at(position) is none
     else => false
   }
+
+  claim result is :contradiction or identical(@evidence, old @evidence)
+  claim @quota_left(member)
+    == (old self).quota_left(member)
+      - if earlier is none and result is not :over_quota { 1 } else { 0 }
 
   var tally = @tally(position)
   if tally.callers.get(member) is some(first) {

@@ -83,10 +83,20 @@ fn Replica.check_refused_plan(
 fn Replica.check_refused_decided(edit self, member: Member, first: Position, requests: [Request]) {
   proved require vote.fits_in_log(first, requests)
   claim @only_refuses(old self, member)
+  claim every honest: Conduct {
+    if (old self).trusts(member, honest) and honest.has_decided(first, requests) {
+      @trusts(member, honest)
+    }
+  }
+
+  claim @catches_lies_in_decided(old self, member, first, requests, first + requests.size)
 
   if @evidence.line_for(member) is not none { return }
 
   for index, request in requests {
+    invariant identical(self, old self)
+    invariant @catches_lies_in_decided(old self, member, first, requests, first + index)
+
     position = first + index
     if @first_word(member, position) is some(earlier) and earlier != request {
       @evidence.add(member, :decides(position, earlier, request))

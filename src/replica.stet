@@ -8,6 +8,7 @@ part refusals
 part proofs/steps
 part proofs/views
 part proofs/settling
+part proofs/decided_lines
 part proofs/records
 part proofs/honesty
 part proofs/liars
