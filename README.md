@@ -48,7 +48,7 @@ of the members, counting the replica. The group survives f liars, where f is `(n
 | `COMMIT view position request` | Once it and the rest of a quorum have voted so, the request is committed. |
 | `REPORT view vote…` | Asks for a new view. Each vote is one of the member's earlier lines, as above. When f + 1 callers have asked for a view or later ones, the replica moves there and reports too. |
 | `PLAN view request…` | The new leader's history from position 1 on, as a proposal for each position. |
-| `DECIDED position request` | The member's vote that the position is settled for good. See Catching up. |
+| `DECIDED position request…` | The member's vote that the position is settled for good. Any further requests are for the next positions. See Catching up. |
 | `STATUS` | Gives the group's size, the quorum, the view, its leader, and `active` or `changing`. |
 | `LOG` | Gives `OK n`, and then n committed positions with their requests. |
 | `DISSENT` | Gives `OK n`, and then n lines of `member position request`, in order of member. Each is that member's lowest `DECIDED` that differs from the log. |
@@ -64,10 +64,10 @@ each position the reports show one of these:
 
 | Reply | Meaning |
 |-|-|
-| `OK unproposed`, `proposed`, `prepared`, `committed` | The vote counted, and its position has got this far in this view. For a `DECIDED`, `OK committed` means that its request is in the log. |
+| `OK unproposed`, `proposed`, `prepared`, `committed` | The vote counted, and its position has got this far in this view. For a `DECIDED`, `OK committed` means that all of its requests are in the log. |
 | `OK reported`, `OK accepted` | The report is for the current view, or the plan has begun it. |
 | `WAIT view` | It's kept, and will count when its view comes. |
-| `WAIT quorum` | The `DECIDED` is kept, and its request isn't in the log yet. |
+| `WAIT quorum` | The `DECIDED` is kept, and one of its requests isn't in the log yet. |
 | `WAIT reports`, `WAIT unsupported position` | The plan is kept, and checked again at each report. Send it again to see how it stands. |
 | `ERR unsupported position` | Everyone has reported, and the plan is refused. |
 | `ERR drops position` | The plan is refused, since it lacks a settled request. This is the lowest such position. |
@@ -75,7 +75,7 @@ each position the reports show one of these:
 | `ERR stale` | Its view is over, so it's kept only as evidence. |
 | `ERR contradiction` | The member said otherwise before. Its first word stands, and it's listed. |
 | `ERR not_leader`, `ERR bad` | Only that view's leader may send it, or an argument is wrong. |
-| `ERR quota` | The member has used its `--quota` of saved votes, which is 1,000,000 by default. |
+| `ERR quota` | What's left of the member's `--quota` of saved votes can't cover the line. It's 1,000,000 by default. |
 | `ERR down` | It may not have been saved. It's always safe to send a line again. |
 | `ERR hello`, `token`, `unknown`, `long`, `busy` | The session is closed, for no `HELLO`, a wrong token, an unknown command, a line that's too long, or too many sessions. |
 
@@ -113,6 +113,27 @@ The replica has *settled* on a request if it has it in its log at that position,
   whatever the replica had backed. These votes are never added to votes to prepare or commit.
 - A `DECIDED` can't be in a report, and is no support for a plan. It's never compared with the
   member's other messages, since an honest member may have been lied to. Dissent lists nobody.
+
+One line can carry a whole log. Its first request is for the given position, the second for the
+next, and so on.
+
+    2  DECIDED 1 a b c                WAIT quorum
+    3  DECIDED 2 b c                  OK committed
+    3  DECIDED 1 a b c d              WAIT quorum
+    3  LOG                            OK 3
+                                      1 a
+                                      2 b
+                                      3 c
+
+- The requests are taken in order, and each costs and does what it would alone. One that gets
+  `ERR contradiction` or `ERR decided` doesn't stop the rest.
+- The line gets one reply, the first of these that any of its requests gets: `ERR quota`,
+  `ERR contradiction`, `ERR decided`, `WAIT quorum`, `OK committed`.
+- A line that gets `ERR quota` is refused whole, like any other message, so none of it is kept. A
+  shorter one may still fit.
+- A line with no request, a malformed one, or one past position 10,000 gets `ERR bad`, and none of
+  it counts.
+- The replica's own `SAY` lines have one position each.
 
 ## Limits
 **The replica may have to sit a view out.** A plan that lacks a settled request gets `ERR drops`,
@@ -152,10 +173,11 @@ The numbers are those of the rules in NOTES.md. Each holds for every message, in
    the voters for it, apart from f liars, still report it, and that at most f report a later rival.
 5. An honest member is never listed, whatever its quota. That's one with at most one request in a
    round, one plan for a view and one `DECIDED` for a position, whose reports have its earlier votes
-   and no others. A member is listed if it names two requests in a round, sends two different
-   reports or plans for a view, decides two requests at a position, or has a report that hides one
-   of its votes, as long as the replica has kept the earlier of the two messages. The later one may
-   be refused. Nothing kept is forgotten.
+   and no others. It may split and repeat its `DECIDED` votes among lines in any way. A member is
+   listed if it names two requests in a round, sends two different reports or plans for a view,
+   decides two requests at a position, or has a report that hides one of its votes, as long as the
+   replica has kept the earlier of the two messages. The later one may be refused. Nothing kept is
+   forgotten.
 6. A message is taken as the word of the member that its session signed in as, and can't change
    another caller's votes, reports or plans, or get it listed. A wrong `HELLO` gets one of a few
    fixed lines. The code that runs after `HELLO` is given no token and can't read `TOKENS`, so no
@@ -175,6 +197,11 @@ message, the replica has said each `DECIDED` that's due, has logged each request
 rest of a quorum have decided, and has on record each member's lowest dissent and no other. Each
 vote that it casts on the way is queued for its followers.
 
+A `DECIDED` line costs 1 for each position that's new to its member, and is refused just when the
+quota can't cover that. Otherwise each request becomes the member's word at its own position, unless
+it had one there, and no other position changes. The reply is the first in the order above that's
+true of any request, so `OK committed` means that all of them are in the log.
+
 **Where the proofs stop.** They're about calls that return, so they don't rule out a panic, which
 saves nothing. They take the library's word for the store, and for which member a token belongs to.
 Those about the replica's whole past, which include rules 5 and 8, start from an empty data folder.
@@ -188,10 +215,12 @@ counted, and the replica has already moved to a view when that view's plan passe
 - Reading a line, handing it to the right handler, and the text of each reply and `SAY` line. That
   includes which lines a listed member gets, and what they quote, and which position `ERR drops`
   gives.
-- That the replica says `DECIDED` no more than once for a position.
+- That the replica says `DECIDED` no more than once for a position, and that a line's requests give
+  their `SAY` lines and contradictions in order of position.
 - That a refused report is listed for two requests that it names in one round, and that rule 7 holds
   for the votes that are left out of a reworded report.
-- Whose turn it is to lead, what each message takes from a quota, and the limit on sessions.
+- Whose turn it is to lead, what a message other than `DECIDED` takes from a quota, and the limit on
+  sessions.
 - That a liar's flood of costly messages doesn't hold up the others, and that the largest messages
   can be saved in the largest group.
 - That the plan check accepts what an honest leader would send, that a plan or a vote that had to
@@ -199,6 +228,7 @@ counted, and the replica has already moved to a view when that view's plan passe
 - That the replica's own reports are queued, and that followers get all that's queued.
 - That votes, commits, reports and the replica's own `DECIDED` survive a crash, by failing the disk
   at each write and sync. Dissent and a log that has caught up are read back after a power loss.
+  The same failures leave a `DECIDED` line saved whole or not at all.
 - That no token reaches the disk or the log, and that an earlier build's data opens and is checked.
 - Agreement as a whole, and so rule 4's assumption. Real replicas run in groups of 4, 5, 6, 7 and 10
   against f liars who lead every view, on a network that loses and reorders messages. In groups
@@ -206,7 +236,7 @@ counted, and the replica has already moved to a view when that view's plan passe
 
 Who is listed is also compared with a plain model, on drawn votes, proposals, reports and plans in a
 shuffled order, with quotas that run out. Another model gives every reply, `SAY` line, log entry and
-dissent for drawn `DECIDED` votes, mixed with the votes of view 0.
+dissent for drawn `DECIDED` votes, alone or several to a line, mixed with the votes of view 0.
 
 ## Where things are
 In src/, `round` counts votes, `tally` counts `DECIDED` votes and `plan` checks a plan. `replica`
