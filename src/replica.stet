@@ -251,6 +251,8 @@ fn Replica.settled_is_kept_by(self, new_plan: Plan) -> Bool {
 }
 
 fn Replica.stands_by(self, message: Broadcast) -> Bool {
+  claim result == @has_made(message)
+
   match message {
     :vote(vote) => @rounds.get((vote.view, vote.position)) is some(round)
       and round.stories.get(group.own_member) is some(own)
