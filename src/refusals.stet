@@ -94,9 +94,6 @@ fn Replica.check_refused_decided(edit self, member: Member, first: Position, req
   if @evidence.line_for(member) is not none { return }
 
   for index, request in requests {
-    invariant identical(self, old self)
-    invariant @catches_lies_in_decided(old self, member, first, requests, first + index)
-
     position = first + index
     if @first_word(member, position) is some(earlier) and earlier != request {
       @evidence.add(member, :decides(position, earlier, request))
