@@ -163,14 +163,16 @@ The numbers are those of the rules in NOTES.md. Each holds for every message, in
 2. The replica never changes the request that it backs at a position in a view, and queues for its
    followers only the votes that it has cast. It votes to prepare or commit only in its current
    view, and only once that has begun. The view never goes back. A `PREPARE` or a `COMMIT` can't
-   make it back anything but that round's proposal.
+   make it back anything but the proposal on record for that position and view. It's only tested
+   that whatever it backs came from the leader.
 3. A view begins only with a plan that keeps all that the replica has settled on, whatever the
    reports say. Once a request has committed, the replica never votes for another in its place.
 4. The view changes only when f + 1 callers have each asked for it or a later one, and then it does.
    The replica's own report shows all of its earlier votes to prepare and commit, and makes none up.
    A view begins only with a plan that passes the check on that view's reports, one from each member
-   who has sent one. So the plan keeps a request that committed at another member. That assumes that
-   the voters for it, apart from f liars, still report it, and that at most f report a later rival.
+   who has sent one. So the plan keeps a request that committed at another member, on two
+   assumptions: all but f of those who voted to commit it still report so, and at most f members
+   report a later vote for another request there.
 5. An honest member is never listed, whatever its quota. That's one with at most one request in a
    round, one plan for a view and one `DECIDED` for a position, whose reports have its earlier votes
    and no others. It may split and repeat its `DECIDED` votes among lines in any way. A member is
@@ -188,19 +190,20 @@ The numbers are those of the rules in NOTES.md. Each holds for every message, in
    other there. Whatever it settles on, f + 1 callers have sent `DECIDED` for, or have voted to
    commit in one round. From then on it never backs, votes to commit, or commits another there.
 
-Refusing everything wouldn't pass. A well-formed message is kept, or its member listed, unless it
-isn't the leader's to send or the quota can't cover it. In a view that has begun, the replica backs
-a proposal that contradicts nothing, if it hasn't backed one at that position, and a vote takes the
-backed request as far as the quorums allow. The one exception is a position where it has settled on
-another request, and that holds nothing back unless a caller has sent `DECIDED` there. After every
-message, the replica has said each `DECIDED` that's due, has logged each request that it and the
-rest of a quorum have decided, and has on record each member's lowest dissent and no other. Each
-vote that it casts on the way is queued for its followers.
+It's also proved that the replica makes progress, though not that it ever accepts a plan:
+- A well-formed message is kept, or its member listed, unless only the leader may send it or the
+  quota can't cover it.
+- In a view that has begun, the replica backs a proposal that contradicts nothing, if it hasn't
+  backed one at that position. Each vote takes the backed request as far as the quorums allow. Both
+  stop only where it has settled on another request, which takes a caller's `DECIDED` there.
+- After every message, the replica has said each `DECIDED` that's due, has logged each request that
+  it and the rest of a quorum have decided, and has on record just each member's lowest dissent.
+- Each vote that it casts is queued for its followers.
 
 A `DECIDED` line costs 1 for each position that's new to its member, and is refused just when the
 quota can't cover that. Otherwise each request becomes the member's word at its own position, unless
-it had one there, and no other position changes. The reply is the first in the order above that's
-true of any request, so `OK committed` means that all of them are in the log.
+it had one there, and no other position changes. The line gets the reply that Catching up describes,
+so `OK committed` means that all of its requests are in the log.
 
 **Where the proofs stop.** They're about calls that return, so they don't rule out a panic, which
 saves nothing. They take the library's word for the store, and for which member a token belongs to.
@@ -215,6 +218,9 @@ counted, and the replica has already moved to a view when that view's plan passe
 - Reading a line, handing it to the right handler, and the text of each reply and `SAY` line. That
   includes which lines a listed member gets, and what they quote, and which position `ERR drops`
   gives.
+- Which reply a message other than `DECIDED` gets, apart from `ERR not_leader` and `ERR quota`. So
+  it's only tested that `OK committed` after a `COMMIT` means that the position is in the log.
+- That a vote or a proposal inside a report doesn't count toward moving a request on.
 - That the replica says `DECIDED` no more than once for a position, and that a line's requests give
   their `SAY` lines and contradictions in order of position.
 - That a refused report is listed for two requests that it names in one round, and that rule 7 holds
@@ -223,8 +229,10 @@ counted, and the replica has already moved to a view when that view's plan passe
   sessions.
 - That a liar's flood of costly messages doesn't hold up the others, and that the largest messages
   can be saved in the largest group.
-- That the plan check accepts what an honest leader would send, that a plan or a vote that had to
-  wait is taken up later, and that a view begins by backing only what its leader has proposed.
+- That the plan check accepts what an honest leader would send, and refuses a request that the
+  leader has made up.
+- That a plan that passes does begin its view, and that a plan or a vote that had to wait is taken
+  up later.
 - That the replica's own reports are queued, and that followers get all that's queued.
 - That votes, commits, reports and the replica's own `DECIDED` survive a crash, by failing the disk
   at each write and sync. Dissent and a log that has caught up are read back after a power loss.
