@@ -67,7 +67,7 @@ fn Replica.hold_to_rewording(edit self, member: Member, votes: [Vote]) {
     } else {
       proof new_votes_hide_no_lie(self, old self, member)
       proof lies_stay_lies(self, old self, member, vote)
-      @check_refused_votes(member, [vote])
+      @check_left_out_vote(member, vote)
     }
   }
 }
@@ -112,6 +112,7 @@ fn Replica.check_report(edit self, member: Member, view: View, report: Report) {
 // Checks votes against the member's first report for a view after `view`.
 fn Replica.check_next_report(edit self, member: Member, view: View, votes: [Vote]) {
   claim @only_lists(old self, member)
+  claim (old self).evidence.lists(member) or @only_refuses(old self, member)
   claim if votes.all(vote => vote.view <= view) { @is_fair_to(old self, member, votes) }
   claim @evidence.lists(member) or every vote in votes { @is_shown_after(member, view, vote) }
 

@@ -3,6 +3,8 @@
 // The message is kept in a trial copy of the replica, which shares its rows, and one of the lines
 // that the member gets there is listed. A member who has a line gets no more this way, since
 // refused messages take no quota and could fill the memory.
+//
+// A trial does copy each row that the change has edited so far, so it has to come before any edits.
 part of replica
 
 fn Replica.check_refused_votes(edit self, member: Member, votes: [Vote]) {
@@ -20,6 +22,19 @@ fn Replica.check_refused_votes(edit self, member: Member, votes: [Vote]) {
   proof new_votes_hide_no_lie(trial, self, member)
   proof kept_votes_fit(trial, self, member)
   if trial.evidence.line_for(member) is some(conflict) { @evidence.add(member, conflict) }
+}
+
+// A vote that's left out of a reworded report is its member's first in that round. So only a report
+// can contradict it, and this needs no trial.
+fn Replica.check_left_out_vote(edit self, member: Member, vote: Vote) {
+  proved require @story_at(member, (vote.view, vote.position)) is none
+  claim @only_refuses(old self, member)
+  claim @is_fair_to(old self, member, [vote])
+  claim @catches_lies_in(old self, member, [vote])
+
+  if @evidence.line_for(member) is not none { return }
+  proof next_report_speaks_for_all(self, member, vote)
+  @check_next_report(member, vote.view, [vote])
 }
 
 fn Replica.check_refused_report(

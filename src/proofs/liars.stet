@@ -143,6 +143,37 @@ proof fn stays_shown(replica: Replica, member: Member, first: View, later: View,
   }
 }
 
+proof fn shown_votes_stay_shown(replica: Replica, member: Member) {
+  require replica.is_consistent(member)
+  claim every vote: Vote {
+    every first: View {
+      every later: View {
+        if first <= later
+            and replica.reports.row((member, first)) is some(shown)
+            and shown.shows(vote)
+            and replica.reports.row((member, later)) is some(report) {
+          report.shows(vote)
+        }
+      }
+    }
+  } by {
+    stays_shown(replica, member, first, later, vote)
+  }
+}
+
+// So it's enough to compare a vote with the first report after it.
+proof fn next_report_speaks_for_all(replica: Replica, member: Member, vote: Vote) {
+  claim if replica.is_consistent(member) and replica.is_shown_after(member, vote.view, vote) {
+    every later: View {
+      if later > vote.view and replica.reports.row((member, later)) is some(report) {
+        report.shows(vote)
+      }
+    }
+  }
+
+  if replica.is_consistent(member) { shown_votes_stay_shown(replica, member) }
+}
+
 // Nothing is forgotten, so a vote that contradicts the record always will.
 proof fn lies_stay_lies(now: Replica, earlier: Replica, member: Member, vote: Vote) {
   require now.keeps_votes(earlier, member), now.keeps_reports(earlier)
@@ -171,22 +202,7 @@ proof fn new_votes_hide_no_lie(now: Replica, earlier: Replica, member: Member) {
     now.checks_new_votes(earlier, member)
   claim if earlier.hides_no_lie(member) { now.hides_no_lie(member) }
 
-  if earlier.is_consistent(member) {
-    prove every vote: Vote {
-      every first: View {
-        every later: View {
-          if first <= later
-              and earlier.reports.row((member, first)) is some(shown)
-              and shown.shows(vote)
-              and earlier.reports.row((member, later)) is some(report) {
-            report.shows(vote)
-          }
-        }
-      }
-    } by {
-      stays_shown(earlier, member, first, later, vote)
-    }
-  }
+  if earlier.is_consistent(member) { shown_votes_stay_shown(earlier, member) }
 }
 
 proof fn new_report_hides_no_lie(
