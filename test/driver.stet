@@ -10,8 +10,13 @@ const token_prefix: Literal = "the-token-of-member-"
 
 fn port() -> net.Port { settings.port("PORT") else panic("PORT isn't set") }
 
-// Returns once the replica is listening.
-pub fn start_replica(members: Int = 4, data: Str = "data", quota: Int = 1_000_000) -> exec.Child {
+// Returns once the replica is listening. `memory` is its STET_MEMORY.
+pub fn start_replica(
+  members: Int = 4,
+  data: Str = "data",
+  quota: Int = 1_000_000,
+  memory: Str? = none,
+) -> exec.Child {
   program = Env.get("PROGRAM") else panic("PROGRAM isn't set")
   command = exec.any_program(program, [
     "--listen",
@@ -24,11 +29,13 @@ pub fn start_replica(members: Int = 4, data: Str = "data", quota: Int = 1_000_00
     "{quota}",
   ])
   tokens = List.filled_by(members - 1, i => "{i + 1}:{token_prefix}{i + 1}").join(",")
-  :started(server) = exec.start(command, exec.Start {
-    output: :pipe,
-    error: :inherit,
-    env: [exec.Variable { name: "TOKENS", value: tokens }],
-  }) else panic("the replica didn't start")
+  var env: List<exec.Variable> = [exec.Variable { name: "TOKENS", value: tokens }]
+  if memory is some(limit) {
+    env.push(exec.Variable { name: "STET_MEMORY", value: limit })
+  }
+
+  :started(server) = exec.start(command, exec.Start { output: :pipe, error: :inherit, env })
+    else panic("the replica didn't start")
 
   if Exec.stream(server, :output)?.next() is none { panic("the replica didn't listen") }
   server
