@@ -2,6 +2,7 @@
 import exec
 import net
 import settings
+import tasks
 import server/listener
 
 pub const positions = 10_000
@@ -69,6 +70,24 @@ pub fn Session.expect_line(edit self, expected: Str) {
 pub fn Session.ask(edit self, line: Str, expected: Str) {
   @send(line)
   @expect_line(expected)
+}
+
+// Sends the text over and over, until it's canceled. It drops the replies without waiting for them,
+// and signs in again if the session ends.
+pub fn pour(member: Int, text: Str) {
+  while not tasks.is_canceled() {
+    session = sign_in(member) catch _ { return }
+    tasks.cancel_when(
+      () => {
+        while (session.socket.next() catch _ { none }) is not none {}
+      },
+      () => {
+        loop {
+          session.socket.add(text) catch _ { return }
+        }
+      },
+    )
+  }
 }
 
 // Sends `prefix`, such as "COMMIT 0", with each position and its request, or else with `rival`.
