@@ -87,8 +87,15 @@ The rest are smaller:
   default quota takes up to 600 MB of memory. A restart can change the quota.
 - A `DECIDED` line is one message. It's saved whole or not at all, and no other message comes
   between its requests.
-- Each of n members gets 1/n of the time for handling messages, and may run a second ahead of that.
-  Beyond it, its next messages wait, but have the same effect. A shutdown answers them `ERR down`.
+- Each of n members gets 1/n of the time, and may run a second ahead of that. It covers reading its
+  sessions' lines, handling them, and sending replies and `SAY` lines. Beyond it, all of those wait,
+  but come out the same. A shutdown answers a waiting line `ERR down`.
+- A vote or a `DECIDED`, in a line of up to 4,096 bytes, is charged only for its handling if the
+  member has no other under way. Receiving, saving and answering it are then free.
+- A session that's stopped for lack of memory gets no reply, and costs its member a second.
+- A member's reports, plans and lines of over 4,096 bytes are handled one at a time. It may have one
+  such long line arriving for each f × 320 MB of the memory limit, and always one. The rest wait
+  unread, even behind one that has stalled, and their minute to arrive begins when that wait ends.
 - A member may have 16 sessions at once. One that has signed in may stay silent for good.
 - The replica won't start with an empty token, one over 16,384 bytes, or one that two members share.
 - The replica won't start with saved data from a group of another size.

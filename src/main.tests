@@ -571,3 +571,113 @@ test "data from before the longer DECIDED opens, and a line goes on from its vot
     expect send("2", "FOLLOW") == "OK following\nSAY 1 DECIDED 1 a\nSAY 2 DECIDED 2 b"
   })
 }
+
+// ## Waiting for a share
+// Work takes no time here, so member 3 begins with five minutes to wait. That's longer than any of
+// the time limits on reading a line.
+
+fn main_with_debt() -> u8 {
+  serve_with_debt() catch _ { return 1 }
+  0
+}
+
+fn serve_with_debt() {
+  options = cli.read<Options>("replica")
+  tokens = read_tokens(options.members)
+  with saved_state.Store = database.open_in("data", store_options) {
+    save_settings(options.members, options.quota)
+    with Seats = SeatCounts(), Shares = TimeShares(options.members) {
+      Shares.charge(3, Clock.monotonic(), 1s + 5m / options.members)
+      database.upkeep().run(() => serve(options.listen, tokens))
+    }
+  }
+}
+
+fn with_member_in_debt(scenario: fn()) {
+  tokens = "TOKENS=1:{token(1)},3:{token(3)}"
+  scenarios.run(main_with_debt, settings: [tokens, "--listen", "127.0.0.1:8090"], scenario)
+}
+
+// Each kind of line, short and long, with its reply once member 1 has proposed x.
+fn each_exchange() -> (Text, Text) {
+  (line, reply) = each(
+    ("STATUS", "OK members 4 quorum 3 view 0 leader 1 active"),
+    ("LOG", "OK 0"),
+    ("LOG x", "ERR bad"),
+    ("FOLLOW", "OK following\nSAY 1 PREPARE 0 1 x"),
+    ("PREPARE 0 1 x", "OK prepared"),
+    ("REPORT 1", "WAIT view"),
+    ("DECIDED 1 x", "WAIT quorum"),
+  )
+  (line + " ".repeat(each(0, 60_000)), reply)
+}
+
+test "a member that's past its share waits, whatever it sends, and then gets the same answer" {
+  (line, reply) = each_exchange()
+  with_member_in_debt(() => {
+    for member in [1, 3] { sign_in("{member}", member) }
+    expect send("3", line) == ""
+    expect send("1", "PROPOSE 0 1 x") == "OK proposed"
+    wait(4m)
+    expect receive("3") == ""
+    wait(1m)
+    expect receive("3") == reply
+  })
+}
+
+test "the wait for a share doesn't count toward the time that a long line may take to arrive" {
+  with_member_in_debt(() => {
+    sign_in("a", 3)
+    expect write_bytes("a", "LOG{" ".repeat(10_000)}", 1s).bytes() == ""
+    wait(5m + 10s)
+    expect send("a", "") == "OK 0"
+  })
+}
+
+test "a shutdown answers ERR down to a line that's waiting for its member's share" {
+  (line, _) = each_exchange()
+  with_member_in_debt(() => {
+    sign_in("a", 3)
+    expect send("a", line) == ""
+    since = checkpoint()
+    send_sigterm()
+    expect since.exit_codes() == [0]
+    expect receive("a") == "ERR down"
+  })
+}
+
+test "a member's unfinished long line holds up neither its broadcasts nor its other sessions" {
+  padding = " ".repeat(10_000)
+  with_server(() => {
+    for name in ["a", "b"] { sign_in(name, 1) }
+    expect write_bytes("a", "FOLLOW\nLOG{padding}", 1s).bytes() == "OK following\n"
+    expect send("b", "PROPOSE 0 1 x{padding}") == "OK proposed"
+    expect receive("a") == "SAY 1 PREPARE 0 1 x"
+    expect send("a", "") == "OK 0"
+  })
+}
+
+test "a long line has a minute to arrive, and may not pause for half of that" {
+  (pause, pieces, is_cut_off) = each((20s, 2, false), (20s, 4, true), (35s, 1, true))
+  first_line = each("LOG", "FOLLOW")
+  with_server(() => {
+    sign_in("a", 1)
+    _ = send("a", first_line)
+    var was_closed = false
+    for _ in 0..pieces {
+      was_closed = was_closed or write_bytes("a", "LOG{" ".repeat(40_000)}", pause).is_closed()
+    }
+
+    expect was_closed == is_cut_off
+  })
+}
+
+test "a line is read whole, wherever its end falls among the pieces that it's read in" {
+  size = each(4_096, 32_768, 65_536) + each(-1, 0, 1, 2)
+  ending = each("\n", "\r\n")
+  with_server(() => {
+    sign_in("a", 1)
+    line = "PROPOSE 0 1 xyz".pad_start(size)
+    expect send("a", "{line}{ending}FOLLOW") == "OK proposed\nOK following\nSAY 1 PREPARE 0 1 xyz"
+  })
+}

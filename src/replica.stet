@@ -55,8 +55,8 @@ pub type Replica {
   pub readonly evidence: Evidence = Evidence(),
   pub has_rechecked_reports: Bool = false,  // See `recheck_saved_reports` in main.
 
-  // This follows from the tallies and the log. It's kept up to date so that a query, which isn't
-  // held to its member's share of the time, needn't read them all.
+  // This follows from the tallies and the log. It's kept up to date so that a query needn't read
+  // them all.
   pub readonly dissent: store.Table<Member, Dissent> = store.Table(),
 
   // All that the replica has said, numbered from 1. Sessions send only what's been saved here, so

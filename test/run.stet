@@ -53,8 +53,16 @@ fn deny_longest_report() {
   third.ask("CONTRADICTIONS 1", "OK 0")
 }
 
+fn send_longest_line() {
+  var session = sign_in(1)
+  session.ask("LOG".pad_end(10_000_000), "OK 0")
+  session.ask("LOG".pad_end(10_000_000) + "\r", "OK 0")
+  session.ask("LOG".pad_end(10_000_001), "ERR long")
+}
+
 fn main() {
   first_run = start_replica()
+  send_longest_line()
   fill_log()
   change_leader()
   _ = exec.stop(first_run, :kill, 10s)
