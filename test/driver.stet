@@ -48,9 +48,9 @@ pub fn stop_replica(server: exec.Child) {
 
 pub type Session { socket: net.Conn, connection: listener.Connection }
 
-pub fn sign_in(member: Int) -> Session {
+pub fn sign_in(member: Int, timeout: Duration = 60s) -> Session {
   socket = net.connect("127.0.0.1", port())
-  connection = listener.wrap_outgoing(socket.id(), 60s)
+  connection = listener.wrap_outgoing(socket.id(), timeout)
   var session = Session { socket, connection }
   session.ask("HELLO {token_prefix}{member}", "OK member {member}")
   session

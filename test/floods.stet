@@ -1,64 +1,24 @@
 // A liar floods the replica with messages that are costly to handle, from many sessions. An honest
 // member's votes still have to go through at about their usual pace.
-import tasks
 import ./driver {
-  fullest_report, longest_decided, longest_plan, Session, sign_in, start_replica, stop_replica,
+  fullest_report, longest_decided, longest_plan, sign_in, start_replica, stop_replica,
 }
-
-const liar = 3
-const liar_sessions = 15
-const votes = 1_000
-
-// This covers the liar's first message on each session. It's far more than they take, but far less
-// than the votes would take if each had to wait for one of the liar's messages.
-const grace = 60s
-
-// Sends `message(0)`, `message(1)` and so on, until it's canceled.
-fn flood(message: fn(Int) -> Text) {
-  tasks.each_index(liar_sessions, first => {
-    send_every_nth(first, message) catch e {
-      if not tasks.is_canceled() { panic("the liar's session ended: {e}") }
-    }
-  })
-}
-
-fn send_every_nth(first: Int, message: fn(Int) -> Text) {
-  var session = sign_in(liar), number = first
-  loop {
-    session.send(message(number))
-    if session.receive() is "ERR bad" | "ERR down" { panic("the liar's message wasn't handled") }
-    number += liar_sessions
-  }
-}
-
-fn time_votes(name: Str, phase: Str, limit: Duration) -> Duration {
-  var session = sign_in(2)
-  started = Clock.monotonic()
-  for position in 1..=votes {
-    session.ask("{phase} 0 {position} x", "OK unproposed")
-    if Clock.monotonic() - started > limit {
-      Log.line("{name}: only {position} of {votes} votes went through in {limit}")
-      panic("the liar held the honest member up")
-    }
-  }
-
-  Clock.monotonic() - started
-}
+import ./pace { expect_pace_kept, liar }
 
 // The liar begins with the fullest report, for view 11, which it leads.
-fn withstand(name: Str, message: fn(Int) -> Text) {
-  server = start_replica(data: name)
-  usual_time = time_votes(name, "PREPARE", forever)
+fn send_first_report() {
   var session = sign_in(liar)
   session.ask(fullest_report(11), "WAIT view")
+}
 
-  _ = tasks.cancel_when(
-    () => {
-      _ = tasks.sleep(1s)  // The flood gets a head start.
-      time_votes(name, "COMMIT", usual_time * 10 + grace)
-    },
-    () => flood(message),
-  )
+fn withstand(name: Str, message: fn(Int) -> Text) {
+  server = start_replica(data: name)
+  send_first_report()
+  expect_pace_kept((session, number) => {
+    session.send(message(number))
+    if session.receive() is "ERR bad" | "ERR down" { panic("the liar's message wasn't handled") }
+  })
+
   stop_replica(server)
 }
 

@@ -23,7 +23,7 @@ fn flood(exchange: concurrent fn(edit Session, Int) fails listener.EndReason) {
 }
 
 fn repeat_on_one_session(first: Int, exchange: fn(edit Session, Int) fails listener.EndReason) {
-  var session = sign_in(liar), number = first
+  var session = sign_in(liar, forever), number = first  // A line may wait behind 15 others.
   loop {
     exchange(edit session, number)
     number += liar_sessions
