@@ -1,0 +1,39 @@
+// A liar spends its quota in the ways that take the most memory. That has to stay within the figure
+// in README.md, and its rule for STET_MEMORY has to leave room for an honest member.
+import exec
+import io
+import tasks
+import ./driver { sign_in, stop_replica }
+
+const bytes_per_vote = 600
+const base_bytes = 8_000_000  // This is for what the replica needs with no data.
+const sessions = 8
+
+pub fn advised_memory(quota: Int) -> Text { "{4 * (1_500 * quota + 250_000_000)}" }
+
+fn resident_bytes(server: exec.Child) -> Int {
+  status = io.read("/proc/{Exec.pid(server)}/status").utf8_lossy()
+  line = status.lines().first_where(line => line.starts_with("RssAnon:")) else panic("it's missing")
+  1_024 * (line.words().get(1)?.to_int() else panic("it isn't a size"))
+}
+
+// Checks a replica whose liar has spent its quota, and stops it.
+pub fn expect_room(server: exec.Child, quota: Int, position: Int) {
+  var leader = sign_in(1)
+  leader.ask("PROPOSE 0 {position} x", "OK proposed")
+  used = resident_bytes(server) - base_bytes
+  if used > quota * bytes_per_vote {
+    Log.line("the quota took {used / quota} bytes for each vote")
+    panic("that's more than the operator is told")
+  }
+
+  stop_replica(server)
+}
+
+// Member 3 sends each line, spread over its sessions so that they're saved together.
+pub fn send_all(count: Int, expected: Str, line: fn(Int) -> Text) {
+  tasks.each_index(sessions, first => {
+    var session = sign_in(3)
+    for number in first..count by sessions { session.ask(line(number), expected) }
+  })
+}
