@@ -84,7 +84,7 @@ The rest are smaller:
 - A line may have 10,000,000 bytes. A report's votes all have to be from before its view.
 - A member's first vote in a round takes 1 of its quota, and so does its first `DECIDED` for a
   position, whatever line that's in. A report or a plan takes 1 more than it has entries. A full
-  default quota takes up to 600 MB of memory. A restart can change the quota.
+  default quota takes up to 1,000 MB of memory. A restart can change the quota.
 - A `DECIDED` line is one message. It's saved whole or not at all, and no other message comes
   between its requests.
 - Each of n members gets 1/n of the time, and may run a second ahead of that. It covers reading its

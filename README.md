@@ -136,6 +136,14 @@ next, and so on.
 - The replica's own `SAY` lines have one position each.
 
 ## Limits
+**Give the replica members × (1,500 bytes × quota + 250 MB) of memory.** For a group of four and the
+default quota, that's `STET_MEMORY=7G`. Without that setting, the limit is the container's or the
+machine's. Each vote of a quota can take up to 1,000 bytes, with the contradictions that come of it,
+and data may fill only three quarters of the limit. The rule has room for every member's full quota
+and its sessions, so f liars can't fill the memory, whatever the honest members have used. It leaves
+one member's part for the replica's own votes and reports, which many changes of view can outgrow
+(see below). With less, a liar may leave the others with `ERR down`, until a restart with more.
+
 **The replica may have to sit a view out.** A plan that lacks a settled request gets `ERR drops`,
 even if the group decided that request after the plan was made. That can happen to an honest
 leader's plan, if the others' `DECIDED` votes get here before the view begins. The replica then
@@ -229,6 +237,7 @@ counted, and the replica has already moved to a view when that view's plan passe
   sessions.
 - That a liar's flood of costly messages doesn't hold up the others, and that the largest messages
   can be saved in the largest group.
+- The memory that a quota takes, which is measured for the costliest messages that are known.
 - That the plan check accepts what an honest leader would send, and refuses a request that the
   leader has made up.
 - That a plan that passes does begin its view, and that a plan or a vote that had to wait is taken

@@ -5,7 +5,7 @@ import io
 import tasks
 import ./driver { request, sign_in, start_replica, stop_replica }
 
-const bytes_per_vote = 600
+const bytes_per_vote = 1_000
 const base_bytes = 8_000_000  // This is for what the replica needs with no data.
 const sessions = 8
 
