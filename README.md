@@ -156,6 +156,13 @@ gets `ERR bad`, and a shortened one gets it listed. The group can't change its l
 has to start over with new data folders. The replica's own report is always whole, whatever its
 size.
 
+**An honest group runs out of quota too,** since none is ever given back. A change of view takes
+about two votes from each member for each position in use: one in its report, and one in the new
+view. With 10,000 positions that's 20,000, so the default quota lasts for 49 changes. At view 50,
+the reports and the plan get `ERR quota`, with no earlier warning, and the leader can't change. To
+go on, restart on the same data folder with a larger quota, such as `--quota 2000000`, and the
+memory for it. Then send the refused lines again.
+
 **A change of view costs memory that's never freed.** With a full log of the longest requests, the
 replica's own report takes about 3 MB. No quota covers that, so f + 1 callers who keep asking for
 new views can fill the memory, and then any message that adds data gets `ERR down`. With the
