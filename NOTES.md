@@ -1,12 +1,12 @@
 # Notes
 
 ## Open questions
-- **Should a `DECIDED` line that the quota covers only in part keep that part?** The ticket for the
-  longer line takes each request as if it came alone, and answers `ERR quota` if any of them gets
-  that. But by rule 7, which the ticket doesn't name, a message that gets `ERR quota` changes nothing
-  but the list. I've kept the rule, so such a line is refused whole, as a report or a plan is. With
-  `--quota 3`, `DECIDED 1 a b c d` gets `ERR quota` and keeps nothing, where the ticket would keep
-  a, b and c. To have that, rule 7 would have to call each request a message of its own.
+- **Should a member's share also cover the saving of a vote that it sends by itself?** Liars are to
+  get no more than their share of the time, and an honest group is to be as fast as before. But
+  receiving, saving and answering a vote take about 30 times as long as handling it, so charging for
+  them would slow an honest leader in a large group many times over. I've left them free for one
+  vote at a time. A liar who sends only such votes can then use more than 1/n of the time, though
+  it has just one turn for each of an honest member's.
 
 ## Rules that must always hold
 1. Nothing commits without matching votes from more than two thirds of the members, each counted
@@ -31,9 +31,11 @@
 8. The replica settles on one request at most at a position, even after a crash, and f liars alone
    can't make it settle. It has *settled* on a request if it has it in its log there, or has said
    `DECIDED` for it. From then on it never backs, votes to commit, or commits another there.
+9. Whatever f liars send, they get no more than their share of the time, and the honest members keep
+   the rest. README.md's limits give the two things that the shares don't cover.
 
 ## Other rules
-The owner has settled these eleven:
+The owner has settled these twelve:
 - The replica never leads. Leadership rotates among the callers, and passes over the replica.
 - A token, which the operator gives to each member, ties a session to that member. A member may have
   several sessions, and is still one member.
@@ -57,6 +59,7 @@ The owner has settled these eleven:
 - A repeated `PROPOSE` that the replica has backed gets its round's reply, such as `OK proposed`,
   even if the replica has since settled on another request. `ERR decided` is only for a round in
   which it has backed nothing.
+- A `DECIDED` line that the quota covers only in part is refused whole.
 
 The rest are smaller:
 - There are no clients. The leader may propose any request at any position, even the same one twice.

@@ -144,6 +144,15 @@ and its sessions, so f liars can't fill the memory, whatever the honest members 
 one member's part for the replica's own votes and reports, which many changes of view can outgrow
 (see below). With less, a liar may leave the others with `ERR down`, until a restart with more.
 
+**Each of n members gets 1/n of the replica's time,** and may run a second ahead of that. It covers
+whatever the member's sessions send, whatever the reply, and their `SAY` lines. A member that's past
+its share waits, for a query too and even if the replica is idle, and then gets the same answers. So
+in a large group, use `FOLLOW` and don't poll. A line isn't interrupted, so the others may wait about
+a second behind the longest. Two things are outside the shares:
+- Receiving, saving and answering a vote, if its member sends them one at a time.
+- Connections themselves, and what's sent before `HELLO` or after the replica has ended a session.
+  Anyone who can reach the port can slow the replica that way, with or without a token.
+
 **The replica may have to sit a view out.** A plan that lacks a settled request gets `ERR drops`,
 even if the group decided that request after the plan was made. That can happen to an honest
 leader's plan, if the others' `DECIDED` votes get here before the view begins. The replica then
@@ -220,6 +229,9 @@ quota can't cover that. Otherwise each request becomes the member's word at its 
 it had one there, and no other position changes. The line gets the reply that Catching up describes,
 so `OK committed` means that all of its requests are in the log.
 
+A session waits for its member's share before it parses a line, hands over a message, or makes a
+batch of `SAY` lines. Each message that's saved is charged to its member.
+
 **Where the proofs stop.** They're about calls that return, so they don't rule out a panic, which
 saves nothing. They take the library's word for the store, and for which member a token belongs to.
 Those about the replica's whole past, which include rules 5 and 8, start from an empty data folder.
@@ -242,8 +254,9 @@ counted, and the replica has already moved to a view when that view's plan passe
   for the votes that are left out of a reworded report.
 - Whose turn it is to lead, what a message other than `DECIDED` takes from a quota, and the limit on
   sessions.
-- That a liar's flood of costly messages doesn't hold up the others, and that the largest messages
-  can be saved in the largest group.
+- What a member is charged, how long it waits, and how many long lines it may hold. So it's only
+  tested that a liar's flood keeps to its share, and doesn't hold up the others.
+- That the largest messages can be saved in the largest group.
 - The memory that a quota takes, which is measured for the costliest messages that are known.
 - That the plan check accepts what an honest leader would send, and refuses a request that the
   leader has made up.
@@ -266,6 +279,6 @@ dissent for drawn `DECIDED` votes, alone or several to a line, mixed with the vo
 In src/, `round` counts votes, `tally` counts `DECIDED` votes and `plan` checks a plan. `replica`
 has the saved state and its rules, and its parts `voting`, `view_change`, `catching_up`, `denials`
 and `refusals` handle messages. `protocol` reads and writes lines, and `session` runs a connection,
-within its member's `seats` and `shares`. The terms and lemmas for the replica's claims are in
-src/proofs/, and `conduct` defines an honest member. The scripts in test/ and slow/ run the built
-replica. NOTES.md has the decisions and the limits.
+within its member's `seats` and `shares`, with a `meter` for its time. The terms and lemmas for the
+replica's claims are in src/proofs/, and `conduct` defines an honest member. The scripts in test/
+and slow/ run the built replica. NOTES.md has the decisions and the limits.
