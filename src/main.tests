@@ -78,6 +78,17 @@ test "a request that isn't UTF-8 is a wrong argument, and the session goes on" {
   })
 }
 
+test "blanks and leading zeros make no difference, but a sign is bad and case matters" {
+  with_server(() => {
+    for member in 1..=2 { sign_in("{member}", member) }
+    expect send("1", "  PROPOSE  00 01 a ") == "OK proposed"
+    expect send("2", "PREPARE\t0\t1\ta") == "OK prepared"
+    expect send("2", "PREPARE +0 1 a") == "ERR bad"
+    expect send("2", "PREPARE 0 001 A") == "ERR contradiction"
+    expect send("2", "CONTRADICTIONS") == "OK 1\n1 2 votes 0 1 a A"
+  })
+}
+
 // The expected replies are fixed, so they're the same whatever member 1's token is. Each of those
 // tokens is near one of the guesses in its own way.
 test "no reply depends on another member's token, and no token is saved or logged" {
@@ -187,6 +198,14 @@ test "it won't start with a token for a stranger or for itself, or in a group of
   })
 }
 
+test "it won't start in a group of under 4 members or over 64" {
+  scenarios.run(main, autostart: false, () => {
+    since = checkpoint()
+    start(["TOKENS=1:{token(1)}", "--listen", "127.0.0.1:8090", "--members", "{each(3, 65)}"])
+    expect since.exit_codes() == [2]
+  })
+}
+
 test "a shutdown doesn't wait for an idle member" {
   with_server(() => {
     sign_in("a", 1)
@@ -243,6 +262,17 @@ test "a follower gets the replica's votes as they're cast, and can pick up where
     expect send("c", "FOLLOW 1") == "OK following\nSAY 2 COMMIT 0 1 x"
     expect send("c", "FOLLOW {Int.max_value()}") == "OK following"
     expect receive("a") == ""
+  })
+}
+
+test "a session that follows from beyond the last broadcast gets only those after its number" {
+  with_server(() => {
+    for member in [1, 3] { sign_in("{member}", member) }
+    expect send("3", "FOLLOW 2") == "OK following"
+    for position in 1..=2 { expect send("1", "PROPOSE 0 {position} a") == "OK proposed" }
+    expect receive("3") == ""
+    expect send("1", "PROPOSE 0 3 a") == "OK proposed"
+    expect receive("3") == "SAY 3 PREPARE 0 3 a"
   })
 }
 

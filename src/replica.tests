@@ -49,6 +49,23 @@ test "votes in another view or for another position don't count" {
     """)
 }
 
+test "one request can commit at two positions, and the log is in order of position" {
+  var replica = script.new_replica()
+  for position in [9, 2] {
+    play(edit replica, """
+      1 PROPOSE 0 {position} a -> OK proposed
+      2 PREPARE 0 {position} a -> OK prepared
+      1 COMMIT 0 {position} a -> OK prepared
+      2 COMMIT 0 {position} a -> OK committed
+      """)
+  }
+
+  play(edit replica, """
+    3 LOG -> OK 2 | 2 a | 9 a
+    3 CONTRADICTIONS -> OK 0
+    """)
+}
+
 // ## Reports
 
 test "one member can't change the leader, however often it asks, but two can" {

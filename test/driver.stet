@@ -6,6 +6,7 @@ import tasks
 import server/listener
 
 pub const positions = 10_000
+const default_quota = 1_000_000
 const batch_size = 100  // Replies are read after this many lines, so neither side's buffer fills.
 const token_prefix: Literal = "the-token-of-member-"
 
@@ -15,13 +16,24 @@ fn port() -> net.Port { settings.port("PORT") else panic("PORT isn't set") }
 pub fn start_replica(
   members: Int = 4,
   data: Str = "data",
-  quota: Int = 1_000_000,
+  quota: Int = default_quota,
   memory: Str? = none,
 ) -> exec.Child {
+  server = launch(port(), members, data, quota, memory)
+  if Exec.stream(server, :output)?.next() is none { panic("the replica didn't listen") }
+  server
+}
+
+// Starts a replica of a group of four on the next port, and doesn't wait for it to listen.
+pub fn start_second_replica(data: Str) -> exec.Child {
+  launch(port() + 1, 4, data, default_quota, none)
+}
+
+fn launch(at: net.Port, members: Int, data: Str, quota: Int, memory: Str?) -> exec.Child {
   program = Env.get("PROGRAM") else panic("PROGRAM isn't set")
   command = exec.any_program(program, [
     "--listen",
-    "127.0.0.1:{port()}",
+    "127.0.0.1:{at}",
     "--members",
     "{members}",
     "--data",
@@ -38,7 +50,6 @@ pub fn start_replica(
   :started(server) = exec.start(command, exec.Start { output: :pipe, error: :inherit, env })
     else panic("the replica didn't start")
 
-  if Exec.stream(server, :output)?.next() is none { panic("the replica didn't listen") }
   server
 }
 
@@ -57,6 +68,20 @@ pub fn sign_in(member: Int, timeout: Duration = 60s) -> Session {
 }
 
 pub fn Session.send(edit self, line: Str) { @connection.send("{line}\n") }
+
+pub fn Session.send_unfinished(edit self, line: Str) { @connection.send(line) }
+
+// Closes the caller's side, and expects the replica to close its own with nothing more said.
+pub fn Session.hang_up(edit self) {
+  Net.shutdown(@socket)
+  if @socket.next() is not none { panic("the replica said more") }
+}
+
+pub fn Session.expect_silence(edit self, time: Duration) {
+  if tasks.within(time, () => @socket.next() catch _ { none }) is not :cut_short(none) {
+    panic("the replica didn't keep the session waiting")
+  }
+}
 
 pub fn Session.receive(edit self) -> Text { @connection.read_line(10_000_000).utf8_lossy() }
 
