@@ -11,6 +11,7 @@ import server/slots
 import ./group { Member }
 import ./meter { Deposit, Meter }
 import ./protocol
+import ./queues { Queue }
 import ./replica { database }
 import ./seats { Seats }
 import ./shares { is_past_share, Shares, wait_for_share }
@@ -93,11 +94,11 @@ fn Session.answer_long_line(edit self, edit connection: listener.Connection) -> 
   proved require @member != group.own_member
 
   connection.flush()  // Earlier replies don't wait with this one.
-  outcome = slots.run_when_free("holding {@member}", () => max_long_lines(), forever, () => {
+  outcome = Queue.holding.take_turn(@member, max_long_lines, () => {
     if not wait_for_share(@member) { return none }
     line = @read_long_line(edit connection)
     @meter.charge(@member)
-    some(in_turn("handling {@member}", () => @answer(edit connection, line)))
+    Queue.handling.take_turn(@member, () => @answer(edit connection, line)) else some("ERR down")
   })
 
   if outcome is some(some(reply)) { return reply }
@@ -113,11 +114,6 @@ fn max_long_lines() -> Int {
   limit = runtime.read(:memory_limit) else return seats.max_sessions
   liars = group.max_liars(database.state().members())
   max(limit / 16 / liars / (2 * protocol.max_line_size), 1)
-}
-
-// Makes the reply once the earlier ones in the same queue are made, unless a shutdown comes first.
-fn in_turn<E>(queue: Str, make_reply: fn() -> Text fails E) -> Text {
-  slots.run_when_free(queue, () => 1, forever, make_reply) else "ERR down"
 }
 
 fn Session.answer(edit self, edit connection: listener.Connection, line: [u8]) -> Text {
@@ -146,7 +142,8 @@ fn Session.answer(edit self, edit connection: listener.Connection, line: [u8]) -
 
       // Anything else may be costly, so it's paid for before the member's next begins.
       @meter.charge(@member)
-      in_turn("saving {@member}", () => deliver(@member, message, edit @meter, :in_full))
+      Queue.saving.take_turn(@member, () => deliver(@member, message, edit @meter, :in_full))
+        else "ERR down"
     }
     :follow(after) => {
       @followed = after

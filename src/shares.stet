@@ -1,8 +1,8 @@
 // Gives each member an equal share of the replica's time. It does one thing at a time, so a liar
 // with costly lines could otherwise hold up everyone else.
 import tasks
-import server/slots
 import ./group { GroupSize, max_members, Member }
+import ./queues { Queue }
 
 // How far ahead of its share a member may get before its lines have to wait.
 const allowance = 1s
@@ -42,7 +42,7 @@ pub fn is_past_share(member: Member) -> Bool { Shares.delay(member, Clock.monoto
 pub fn wait_for_share(member: Member) -> Bool {
   if not is_past_share(member) { return true }
 
-  slots.run_when_free("waiting {member}", () => 1, forever, () => {
+  Queue.waiting.take_turn(member, () => {
     while is_past_share(member) {
       if tasks.sleep(Shares.delay(member, Clock.monotonic())) is not :woke { return false }
     }
