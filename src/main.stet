@@ -12,6 +12,7 @@ import server/listener
 import server/rules
 import server/saved_state
 import ./group { GroupSize }
+import ./hello
 import ./protocol
 import ./replica { database, default_quota, Replica }
 import ./seats { SeatCounts, Seats }
@@ -21,7 +22,7 @@ import ./shares { Shares, TimeShares }
 // **Nobody speaks for a member without its token.** Each message is taken as the word of the member
 // that its own connection signed in as, and there's no other way for one to reach the replica.
 claim before session.deliver(speaker, _) inside session.handle_connection {
-  any session.sign_in(_, _) returned member { member == speaker }
+  any hello.sign_in(_, _) returned member { member == speaker }
 }
 
 claim never uses saved_state.Database.change except [
@@ -46,7 +47,7 @@ claim never uses Env except [
   saved_state.Database.attend,
 ]
 
-claim never uses auth_throttle.verify_token_text except [session.sign_in]
+claim never uses auth_throttle.verify_token_text except [hello.sign_in]
 
 data Options is cli.Cli {
   listen: net.Address,          // where the other members connect
