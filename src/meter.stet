@@ -3,7 +3,7 @@ import runtime
 import ./group { Member }
 import ./shares { Shares }
 
-pub type Meter { last_reading: Duration, is_waived: Bool = false }
+pub type Meter { last_reading: Duration }
 
 pub fn Meter.new() -> Meter { Meter { last_reading: session_time() } }
 
@@ -11,18 +11,19 @@ pub fn Meter.new() -> Meter { Meter { last_reading: session_time() } }
 // simulation, where work takes no time.
 fn session_time() -> Duration { (runtime.read(:cpu_micros) else 0) * 1us }
 
-// Charges for all that the session has done since the last charge.
+// Charges for all that the session has done since the meter was last read.
 pub fn Meter.charge(edit self, member: Member) {
   reading = session_time()
-  used = if @is_waived { 0s } else { reading - @last_reading }
-  Shares.charge(member, Clock.monotonic() - used, used)
-  self = Meter { last_reading: reading }
+  charge_for(member, reading - @last_reading)
+  @last_reading = reading
 }
 
-// Charges `used` now, and waives the next charge.
-pub fn Meter.charge_only(edit self, member: Member, used: Duration) {
+// Charges nothing for all that the session has done since the meter was last read.
+pub fn Meter.waive(edit self) { @last_reading = session_time() }
+
+// Charges for work that has just ended.
+pub fn charge_for(member: Member, used: Duration) {
   Shares.charge(member, Clock.monotonic() - used, used)
-  @is_waived = true
 }
 
 // A session that's stopped, as it is if memory runs out, never gets to read its meter. Its member

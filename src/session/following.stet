@@ -39,8 +39,6 @@ fn Session.send_broadcasts(edit self, edit connection: listener.Connection, afte
   }
 
   @followed = last
-  @meter.charge(@member)  // The caller may be slow to take them.
-  connection.send(lines)
+  @send(edit connection, lines, :in_full)
   connection.mark_idle()
-  @meter.charge(@member)
 }

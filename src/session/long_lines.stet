@@ -3,22 +3,21 @@ part of session
 
 // A long line stays with its sender until there's room for it. Handling one takes ten times the
 // memory that holding it does, so a member's are handled one at a time.
-fn Session.answer_long_line(edit self, edit connection: listener.Connection) -> Text {
+fn Session.answer_long_line(edit self, edit connection: listener.Connection) -> Reply {
   proved require @member != group.own_member
 
   connection.flush()  // Earlier replies don't wait with this one.
   outcome = Queue.holding.take_turn(@member, max_long_lines, () => {
     if not wait_for_share(@member) { return none }
     line = @read_long_line(edit connection)
-    @meter.charge(@member)
-    Queue.handling.take_turn(@member, () => @answer(edit connection, line)) else some("ERR down")
+    some(@take_turn(:handling, session => session.answer(edit connection, line)))
   })
 
   if outcome is some(some(reply)) { return reply }
 
   // A shutdown ended the wait. Closing with input unread would reset the connection.
   tasks.uncanceled(100ms, () => connection.skip_line())
-  "ERR down"
+  down
 }
 
 // How many long lines one member may hold. Those of f liars get a sixteenth of the memory, and a
