@@ -64,8 +64,7 @@ fn Replica.can_pay_for_decided(self, member: Member, first: Position, count: Siz
   spec price = @decided_cost(member, first, first + count)
   claim result == (price == 0 or price <= @quota_left(member))
 
-  left = @quota - (@spent.get(member) else 0)
-  if count <= left { return true }  // This usually saves reading each tally twice.
+  if @can_pay(member, count) { return true }  // This usually saves reading each tally twice.
 
   var cost: Size = 0
   for position in first..first + count {
@@ -74,7 +73,7 @@ fn Replica.can_pay_for_decided(self, member: Member, first: Position, count: Siz
     if @first_word(member, position) is none { cost += 1 }
   }
 
-  cost == 0 or cost <= left
+  cost == 0 or @can_pay(member, cost)
 }
 
 fn Replica.first_word(self, member: Member, position: Position) -> Request? {
@@ -85,8 +84,6 @@ fn Replica.first_word(self, member: Member, position: Position) -> Request? {
 
 // A line gets the worst answer that any of its requests does.
 table worse_of(one: Answer, other: Answer) -> Answer {
-  :over_quota    | _              => :over_quota
-  _              | :over_quota    => :over_quota
   :contradiction | _              => :contradiction
   _              | :contradiction => :contradiction
   :decided       | _              => :decided
@@ -103,15 +100,14 @@ fn Replica.count_decided(
   request: Request,
 ) -> Answer {
   proved require member != group.own_member
+  proved require @decided_by(member, position) is not none or @quota_left(member) >= 1
   claim @builds_on(old self) and @only_decides(old self, member)
   claim every other: Position { other == position or @is_same_at(old self, member, other) }
 
-  // It's kept unless the quota can't cover it or it isn't the member's first word, which stands.
+  // It's kept unless it isn't the member's first word, which stands.
   spec earlier = (old self).decided_by(member, position)
-  claim (result is :over_quota) == (earlier is none and (old self).quota_left(member) < 1)
   claim (result is :contradiction) == (earlier is not none and earlier != request)
   claim match result {
-    :over_quota => identical(self, old self)
     :contradiction => @evidence.lists(member) and @only_lists(old self, member)
     :decided => @decided_by(member, position) == request and not @is_open_to(position, request)
     :logged => @decided_by(member, position) == request and @logged_at(position) == request
@@ -122,9 +118,7 @@ fn Replica.count_decided(
   }
 
   claim result is :contradiction or identical(@evidence, old @evidence)
-  claim @quota_left(member)
-    == (old self).quota_left(member)
-      - if earlier is none and result is not :over_quota { 1 } else { 0 }
+  claim @quota_left(member) == (old self).quota_left(member) - if earlier is none { 1 } else { 0 }
 
   var tally = @tally(position)
   if tally.callers.get(member) is some(first) {
@@ -133,7 +127,7 @@ fn Replica.count_decided(
       return :contradiction
     }
   } else {
-    if not @spend(member, 1) { return :over_quota }
+    @pay(member, 1)
     tally.count_vote(member, request)
     @tallies.put(position, tally)
     @catch_up(position, request)

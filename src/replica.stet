@@ -275,11 +275,20 @@ pub fn Replica.members(self) -> GroupSize {
   @group_size else panic("main joins a group before it listens")
 }
 
+fn Replica.can_pay(self, member: Member, cost: Size) -> Bool {
+  cost <= @quota - (@spent.get(member) else 0)
+}
+
+fn Replica.pay(edit self, member: Member, cost: Size) {
+  proved require cost <= @quota_left(member)
+
+  @spent.put(member, (@spent.get(member) else 0) + cost)
+}
+
 // Returns false, and spends nothing, if the member hasn't that much of its quota left.
 fn Replica.spend(edit self, member: Member, cost: Size) -> Bool {
-  spent = @spent.get(member) else 0
-  if cost > @quota - spent { return false }
-  @spent.put(member, spent + cost)
+  if not @can_pay(member, cost) { return false }
+  @pay(member, cost)
   true
 }
 
