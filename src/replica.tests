@@ -1,5 +1,12 @@
 import ./script { commit_x, follows_rules, play, replica_after, send }
 
+// These let cluster.tests reach two private methods.
+pub fn force_move(edit replica: Replica, view: View) { replica.move_to(view) }
+
+pub fn settled_request(replica: Replica, position: Position) -> Request? {
+  replica.settled_on(position)
+}
+
 // ## Voting
 
 test "a request moves through the three phases, and into the log" {

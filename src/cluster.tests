@@ -4,8 +4,11 @@
 // Each replica numbers the group in its own way. It's member 0, the liars are the members from 1
 // on, and the other replicas follow. The group uses just the views that a liar leads.
 import random
+import ./group { GroupSize, Member, View }
 import ./protocol
+import ./replica { force_move, Replica, settled_request }
 import ./script { new_replica, send }
+import ./vote { Position, Request }
 
 const turns = 6
 const positions = 2
@@ -99,7 +102,7 @@ fn Cluster.lie_about_past(edit self, leader: Member, receiver: Int, view: View, 
 // A replica has no timer, so this stands in for one of them losing patience.
 fn Cluster.time_out(edit self, view: View) {
   index = @rng.below(@replicas.size)
-  @replicas[index].move_to(view)
+  force_move(edit @replicas[index], view)
   @post_broadcasts(index)
 }
 
@@ -125,7 +128,7 @@ fn Cluster.logs_agree(self) -> Bool {
 fn Cluster.expect_safe(self) {
   expect @logs_agree()
   for position in 1..=positions {
-    expect Set.of(@replicas.filter_map(replica => replica.settled_on(position))).size <= 1
+    expect Set.of(@replicas.filter_map(replica => settled_request(replica, position))).size <= 1
   }
 
   for replica in @replicas {
