@@ -1,5 +1,5 @@
 import random
-import ./script { commit_x, play, replica_after, send }
+import ./script { commit_x, play, replica_after, replica_with_quota, send }
 
 // ## Keeping a member's word
 
@@ -40,9 +40,7 @@ test "a DECIDED is never compared with a member's votes, reports or plans" {
 }
 
 test "only a member's first DECIDED for a position takes from its quota" {
-  var replica = script.new_replica()
-  replica.quota = 1
-  play(edit replica, """
+  _ = replica_with_quota(1, """
     2 PREPARE 0 1 x -> OK unproposed
     2 DECIDED 1 x -> ERR quota
     3 DECIDED 1 x -> WAIT quorum
@@ -59,9 +57,7 @@ test "only a member's first DECIDED for a position takes from its quota" {
 }
 
 test "a refused DECIDED isn't held against a later one" {
-  var replica = script.new_replica()
-  replica.quota = 0
-  play(edit replica, "2 DECIDED 1 x -> ERR quota\n2 DECIDED 1 y -> ERR quota")
+  var replica = replica_with_quota(0, "2 DECIDED 1 x -> ERR quota\n2 DECIDED 1 y -> ERR quota")
   replica.quota = 1
   play(edit replica, "2 DECIDED 1 z -> WAIT quorum\n1 CONTRADICTIONS -> OK 0")
 }
@@ -416,9 +412,7 @@ test "a line settles each of its positions, and a proposal that was backed keeps
 }
 
 test "a line pays only for the positions that are new to its member" {
-  var replica = script.new_replica()
-  replica.quota = 3
-  play(edit replica, """
+  var replica = replica_with_quota(3, """
     2 DECIDED 1 a b -> WAIT quorum
     2 DECIDED 1 a b c -> WAIT quorum
     2 DECIDED 1 a b c -> WAIT quorum
@@ -435,9 +429,7 @@ test "a line pays only for the positions that are new to its member" {
 }
 
 test "a line that the quota covers only in part is refused whole, and costs nothing" {
-  var replica = script.new_replica()
-  replica.quota = 3
-  play(edit replica, """
+  _ = replica_with_quota(3, """
     3 DECIDED 1 a b c -> WAIT quorum
     2 DECIDED 1 a b c d -> ERR quota
     1 LOG -> OK 0
@@ -449,9 +441,7 @@ test "a line that the quota covers only in part is refused whole, and costs noth
 }
 
 test "a member's refused lines list it once, and only if they contradict it" {
-  var replica = script.new_replica()
-  replica.quota = 3
-  play(edit replica, """
+  _ = replica_with_quota(3, """
     2 DECIDED 2 b c d -> WAIT quorum
     2 DECIDED 1 a b c d -> ERR quota
     1 CONTRADICTIONS -> OK 0

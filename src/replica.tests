@@ -1,4 +1,4 @@
-import ./script { commit_x, follows_rules, play, replica_after, send }
+import ./script { commit_x, follows_rules, play, replica_after, replica_with_quota, send }
 
 // These let cluster.tests reach two private methods.
 pub fn force_move(edit replica: Replica, view: View) { replica.move_to(view) }
@@ -357,9 +357,7 @@ test "contradictions are listed 1,000 at a time" {
 // ## Quotas
 
 test "a member that has used its quota adds nothing more, but is still caught lying" {
-  var replica = script.new_replica()
-  replica.quota = 3
-  play(edit replica, """
+  _ = replica_with_quota(3, """
     2 PLAN 1 x y z -> ERR quota
     2 REPORT 1 PREPARE 0 1 x -> WAIT view
     2 PREPARE 0 2 y -> OK unproposed
@@ -372,9 +370,7 @@ test "a member that has used its quota adds nothing more, but is still caught ly
 }
 
 test "a reworded report pays for each new round that it names, and gets the same reply regardless" {
-  var replica = script.new_replica()
-  replica.quota = 3
-  play(edit replica, """
+  _ = replica_with_quota(3, """
     3 REPORT 3 COMMIT 2 1 x -> WAIT view
     3 REPORT 3 COMMIT 2 1 x -> WAIT view
     3 REPORT 3 COMMIT 2 1 x COMMIT 1 1 x COMMIT 0 1 x -> WAIT view
@@ -384,13 +380,6 @@ test "a reworded report pays for each new round that it names, and gets the same
 }
 
 // ## Refused messages
-
-fn replica_with_quota(quota: Size, steps: Str) -> Replica {
-  var replica = script.new_replica()
-  replica.quota = quota
-  play(edit replica, steps)
-  replica
-}
 
 test "a proposal from a member who doesn't lead is compared with that member's own vote" {
   _ = replica_after("""

@@ -56,6 +56,13 @@ pub fn replica_after(script: Str, members: GroupSize = 4) -> Replica {
   replica
 }
 
+pub fn replica_with_quota(quota: Size, script: Str) -> Replica {
+  var replica = new_replica()
+  replica.quota = quota
+  play(edit replica, script)
+  replica
+}
+
 // In a group of four, this commits x at position 1 in view 0, without member 3.
 pub const commit_x = """
   1 PROPOSE 0 1 x -> OK proposed
