@@ -25,6 +25,41 @@ fn expect_in_every_order(lines: [Text], expected: Str) {
   for order in orders_of(lines) { expect listed_after(order) == expected }
 }
 
+test "a report that denies a vote is listed, whichever comes first" {
+  var replica = script.new_replica()
+  (vote, report) = ("COMMIT 0 1 x", "REPORT 2 PREPARE 0 1 x")
+  for line in each([vote, report], [report, vote]) { _ = send(edit replica, 3, line) }
+  expect send(edit replica, 1, "CONTRADICTIONS") == "OK 1\n1 3 denies 2 COMMIT 0 1 x"
+}
+
+test "a report that takes back an earlier report is listed, whichever comes first" {
+  var replica = script.new_replica()
+  (earlier, later) = ("REPORT 1 COMMIT 0 1 x", "REPORT 2")
+  for line in each([earlier, later], [later, earlier]) { _ = send(edit replica, 3, line) }
+  expect send(edit replica, 1, "CONTRADICTIONS") == "OK 1\n1 3 denies 2 COMMIT 0 1 x"
+}
+
+test "a denial can't hide behind a report for a far-off view that admits the vote" {
+  _ = replica_after("""
+    3 REPORT 99 COMMIT 98 1 x -> WAIT view
+    3 COMMIT 0 1 x -> OK unproposed
+    3 REPORT 1 -> WAIT view
+    3 CONTRADICTIONS -> OK 1 | 1 3 denies 1 COMMIT 0 1 x
+    """)
+}
+
+test "a report needn't have the votes from its own view, or those that a later vote replaced" {
+  _ = replica_after("""
+    3 COMMIT 0 1 x -> OK unproposed
+    3 COMMIT 1 1 x -> WAIT view
+    3 COMMIT 2 1 y -> WAIT view
+    3 REPORT 2 COMMIT 1 1 x -> WAIT view
+    3 PREPARE 0 1 x -> OK unproposed
+    3 PREPARE 2 2 y -> WAIT view
+    3 CONTRADICTIONS -> OK 0
+    """)
+}
+
 test "a member who holds up a plan with a vote that its earlier report hid is listed" {
   _ = replica_after("""
     2 REPORT 1 -> WAIT view
