@@ -105,9 +105,8 @@ fn serve(address: net.Address, tokens: config.Tokens) {
   if not has_listened { tasks.quit(1) }
 }
 
-// The exit code is 2 for a bad setting, 3 if the data is in use, 4 if it's damaged, and 1 for any
-// other failure.
-fn main() {
+// The whole of a run. A test can begin it with other shares of the time.
+fn run_replica(starting_shares: fn(GroupSize) -> TimeShares) {
   system.private_file_modes()  // so that this machine's other users can't read what it saves
   options = cli.read<Options>("replica")
   tokens = read_tokens(options.members)
@@ -115,8 +114,12 @@ fn main() {
   with saved_state.Store = database.open_in(data, store_options) {
     save_settings(options.members, options.quota)
     recheck_saved_reports()
-    with Seats = SeatCounts(), Shares = TimeShares(options.members) {
+    with Seats = SeatCounts(), Shares = starting_shares(options.members) {
       database.upkeep().run(() => serve(options.listen, tokens))
     }
   }
 }
+
+// The exit code is 2 for a bad setting, 3 if the data is in use, 4 if it's damaged, and 1 for any
+// other failure.
+fn main() { run_replica(members => TimeShares(members)) }

@@ -606,21 +606,15 @@ test "data from before the longer DECIDED opens, and a line goes on from its vot
 // Work takes no time here, so member 3 begins with five minutes to wait. That's longer than any of
 // the time limits on reading a line.
 
-fn main_with_debt() -> u8 {
-  serve_with_debt() catch _ { return 1 }
-  0
+fn shares_with_debt(members: GroupSize) -> TimeShares {
+  var shares = TimeShares(members)
+  shares.charge(3, Clock.monotonic(), 1s + 5m / members)
+  shares
 }
 
-fn serve_with_debt() {
-  options = cli.read<Options>("replica")
-  tokens = read_tokens(options.members)
-  with saved_state.Store = database.open_in("data", store_options) {
-    save_settings(options.members, options.quota)
-    with Seats = SeatCounts(), Shares = TimeShares(options.members) {
-      Shares.charge(3, Clock.monotonic(), 1s + 5m / options.members)
-      database.upkeep().run(() => serve(options.listen, tokens))
-    }
-  }
+fn main_with_debt() -> u8 {
+  run_replica(shares_with_debt) catch _ { return 1 }
+  0
 }
 
 fn with_member_in_debt(scenario: fn()) {
