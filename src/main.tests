@@ -7,10 +7,10 @@ import server/scenarios {
 
 with scenarios
 
-fn token(member: Int) -> Text { "the-token-of-member-{member}" }
+pub fn token(member: Int) -> Text { "the-token-of-member-{member}" }
 
 // Starts a replica in a group of four, and runs `scenario` against it.
-fn with_server(scenario: fn()) { with_server_on([], scenario) }
+pub fn with_server(scenario: fn()) { with_server_on([], scenario) }
 
 fn with_server_on(files: [(Str, [u8])], scenario: fn()) {
   tokens = "TOKENS=1:{token(1)},2:{token(2)},3:{token(3)}"
@@ -23,155 +23,39 @@ fn with_group(members: Int, scenario: fn()) {
   scenarios.run(main, settings: settings, scenario)
 }
 
+// Work takes no time here, so member 3 begins with five minutes to wait. That's longer than any of
+// the time limits on reading a line.
+fn shares_with_debt(members: GroupSize) -> TimeShares {
+  var shares = TimeShares(members)
+  shares.charge(3, Clock.monotonic(), 1s + 5m / members)
+  shares
+}
+
+fn main_with_debt() -> u8 {
+  run_replica(shares_with_debt) catch _ { return 1 }
+  0
+}
+
+pub fn with_member_in_debt(scenario: fn()) {
+  tokens = "TOKENS=1:{token(1)},3:{token(3)}"
+  scenarios.run(main_with_debt, settings: [tokens, "--listen", "127.0.0.1:8090"], scenario)
+}
+
 // Sends a line on the named session, which stays open, and returns the lines that come back.
-fn send(name: Str, line: Str) -> Text {
+pub fn send(name: Str, line: Str) -> Text {
   write_bytes(name, "{line}\n", 10s).bytes().utf8_lossy().trim_end()
 }
 
-fn receive(name: Str) -> Text { write_bytes(name, "", 1s).bytes().utf8_lossy().trim_end() }
+pub fn receive(name: Str) -> Text { write_bytes(name, "", 1s).bytes().utf8_lossy().trim_end() }
 
-fn sign_in(name: Str, member: Int) {
+pub fn sign_in(name: Str, member: Int) {
   expect send(name, "HELLO {token(member)}") == "OK member {member}"
 }
 
-fn expect_last_reply(name: Str, lines: Str, expected: Str) {
+pub fn expect_last_reply(name: Str, lines: Str, expected: Str) {
   reply = write_bytes(name, lines, 1s)
   expect reply.bytes() == expected
   expect reply.is_closed()
-}
-
-test "a member signs in, and sees who leads" {
-  with_server(() => {
-    sign_in("a", 2)
-    expect send("a", "STATUS now") == "ERR bad"
-    expect send("a", "STATUS") == "OK members 4 quorum 3 view 0 leader 1 active"
-  })
-}
-
-test "nothing runs without a member's token" {
-  with_server(() => {
-    expect_last_reply("a", "STATUS\nSTATUS\n", "ERR hello\n")
-    expect_last_reply("b", "HELLO {token(0)}\nSTATUS\n", "ERR token\n")
-    expect_last_reply("c", "HELLO {"x".repeat(16_385)}\nSTATUS\n", "ERR long\n")
-  })
-}
-
-test "a session can't become another member, and ends at a line that isn't a command" {
-  with_server(() => {
-    sign_in("a", 1)
-    expect_last_reply("a", "HELLO {token(2)}\nSTATUS\n", "ERR unknown\n")
-  })
-}
-
-test "a line that isn't a command ends the session, however many words it has" {
-  with_server(() => {
-    sign_in("a", 1)
-    expect_last_reply("a", "x{" x".repeat(400_002)}\nPROPOSE 0 1 x\n", "ERR unknown\n")
-  })
-}
-
-test "a request that isn't UTF-8 is a wrong argument, and the session goes on" {
-  with_server(() => {
-    sign_in("a", 1)
-    lines = concat(["PROPOSE 0 1 ", [u8(0xff)], "\nPROPOSE 0 1 x\n"])
-    expect write_bytes("a", lines, 1s).bytes() == "ERR bad\nOK proposed\n"
-  })
-}
-
-test "blanks and leading zeros make no difference, but a sign is bad and case matters" {
-  with_server(() => {
-    for member in 1..=2 { sign_in("{member}", member) }
-    expect send("1", "  PROPOSE  00 01 a ") == "OK proposed"
-    expect send("2", "PREPARE\t0\t1\ta") == "OK prepared"
-    expect send("2", "PREPARE +0 1 a") == "ERR bad"
-    expect send("2", "PREPARE 0 001 A") == "ERR contradiction"
-    expect send("2", "CONTRADICTIONS") == "OK 1\n1 2 votes 0 1 a A"
-  })
-}
-
-// The expected replies are fixed, so they're the same whatever member 1's token is. Each of those
-// tokens is near one of the guesses in its own way.
-test "no reply depends on another member's token, and no token is saved or logged" {
-  secret = each("{token(1)}-1", "the-token-of-member-", "THE-TOKEN-OF-MEMBER-1", "9f".repeat(200))
-  with_server(() => {
-    since = checkpoint()
-    start(["TOKENS=1:{secret},2:{token(2)},3:{token(3)}"])
-    for index, guess in ["", "1", token(1), "the-token-of-mem", "{token(3)},{token(2)}"] {
-      expect_last_reply("guess-{index}", "HELLO {guess}\nSTATUS\n", "ERR token\n")
-    }
-
-    // Member 1 lets its token slip in the wrong places too.
-    expect_last_reply("slip", "hello {secret}\n", "ERR hello\n")
-    expect send("a", "HELLO {secret}") == "OK member 1"
-    expect send("a", "PROPOSE 0 1 x") == "OK proposed"
-    expect send("a", "PROPOSE 0 1 y") == "ERR contradiction"
-    expect send("a", "REPORT 1 PREPARE 0 1 x") == "WAIT view"
-    expect_last_reply("a", "HELLO {secret}\n", "ERR unknown\n")
-
-    sign_in("b", 2)
-    for (line, reply) in [
-      ("PROPOSE 0 1 x", "ERR not_leader"),
-      ("PREPARE 0 1 x", "OK prepared"),
-      ("PREPARE 0 1", "ERR bad"),
-      ("PLAN 1 x", "WAIT reports"),
-      ("REPORT 1 PREPARE 0 1 x", "OK reported"),
-      ("STATUS", "OK members 4 quorum 3 view 1 leader 2 active"),
-      ("LOG", "OK 0"),
-      ("CONTRADICTIONS", "OK 1\n1 1 votes 0 1 x y"),
-      ("FOLLOW 2", "OK following\nSAY 3 REPORT 1 COMMIT 0 1 x\nSAY 4 PREPARE 1 1 x"),
-    ] {
-      expect send("b", line) == reply
-    }
-
-    expect since.places_reached(secret).is_empty()
-    expect count_writes_containing(secret) == 0
-  })
-}
-
-test "a token that's almost right is refused" {
-  with_server(() => {
-    right = token(1)
-    for index, guess in [right[..right.size - 1], "{right}1", "{right} 2", "1:{right}"] {
-      expect_last_reply("guess-{index}", "HELLO {guess}\nSTATUS\n", "ERR token\n")
-    }
-  })
-}
-
-test "members who sign in and vote at the same time each speak only for themselves" {
-  with_server(() => {
-    replies = simulate(only: [], () => tasks.map([1, 2, 3], member => {
-      send("{member}", "HELLO {token(member)}\nPREPARE 0 1 x{member}\nPREPARE 0 1 y")
-    }))
-
-    expect replies
-      == [1, 2, 3].map(member => "OK member {member}\nOK unproposed\nERR contradiction")
-
-    listed = send("1", "CONTRADICTIONS").lines()[1..].map(line => "{line[2..]}")
-    expect listed.sorted() == ["1 votes 0 1 x1 y", "2 votes 0 1 x2 y", "3 votes 0 1 x3 y"]
-  })
-}
-
-test "a member can sign in with a long token" {
-  with_server(() => {
-    long_token = "9f".repeat(512)
-    start(["TOKENS=1:{long_token}"])
-    expect send("a", "HELLO {long_token}") == "OK member 1"
-  })
-}
-
-test "whatever its size, a token either signs its member in or keeps the replica from starting" {
-  size = each(1, 1_019, 16_384, 16_385, 100_000)
-  secret = "x".repeat(size)
-  with_server(() => {
-    send_sigterm()
-    since = checkpoint()
-    start(["TOKENS=1:{secret}"])
-    if size <= 16_384 {
-      expect send("a", "HELLO {secret}") == "OK member 1"
-    } else {
-      expect since.exit_codes() == [2]
-    }
-  })
 }
 
 test "it won't start with an empty token, or with one that two members share" {
@@ -216,23 +100,6 @@ test "a shutdown doesn't wait for an idle member" {
   })
 }
 
-test "a member with several sessions is counted once" {
-  with_server(() => {
-    for (name, member) in [("a", 1), ("b", 1), ("c", 2)] { sign_in(name, member) }
-    expect send("a", "PROPOSE 0 1 x") == "OK proposed"
-    expect send("b", "PREPARE 0 1 x") == "OK proposed"
-    expect send("c", "PREPARE 0 1 x") == "OK prepared"
-    expect send("a", "COMMIT 0 1 x") == "OK prepared"
-    expect send("b", "COMMIT 0 1 x") == "OK prepared"
-    expect send("c", "COMMIT 0 1 x") == "OK committed"
-
-    power_loss()
-    start([])
-    sign_in("d", 3)
-    expect send("d", "LOG") == "OK 1\n1 x"
-  })
-}
-
 test "when a leader proposes three requests at once, only one is backed" {
   with_server(() => {
     for name in ["x", "y", "z"] { sign_in(name, 1) }
@@ -249,30 +116,6 @@ test "a vote that can't be saved isn't acknowledged, and can be sent again" {
     expect send("a", "PROPOSE 0 1 x") == "ERR down"
     set_disk_fault(:ok)
     expect send("a", "PROPOSE 0 1 x") == "OK proposed"
-  })
-}
-
-test "a follower gets the replica's votes as they're cast, and can pick up where it left off" {
-  with_server(() => {
-    for (name, member) in [("a", 1), ("b", 2), ("c", 3)] { sign_in(name, member) }
-    expect send("b", "FOLLOW") == "OK following"
-    expect send("a", "PROPOSE 0 1 x") == "OK proposed"
-    expect receive("b") == "SAY 1 PREPARE 0 1 x"
-    expect send("b", "PREPARE 0 1 x") == "OK prepared\nSAY 2 COMMIT 0 1 x"
-    expect send("c", "FOLLOW 1") == "OK following\nSAY 2 COMMIT 0 1 x"
-    expect send("c", "FOLLOW {Int.max_value()}") == "OK following"
-    expect receive("a") == ""
-  })
-}
-
-test "a session that follows from beyond the last broadcast gets only those after its number" {
-  with_server(() => {
-    for member in [1, 3] { sign_in("{member}", member) }
-    expect send("3", "FOLLOW 2") == "OK following"
-    for position in 1..=2 { expect send("1", "PROPOSE 0 {position} a") == "OK proposed" }
-    expect receive("3") == ""
-    expect send("1", "PROPOSE 0 3 a") == "OK proposed"
-    expect receive("3") == "SAY 3 PREPARE 0 3 a"
   })
 }
 
@@ -340,18 +183,6 @@ test "when a vote races the reports that end its view, the replica's report says
     has_voted = "OK following\nSAY 1 PREPARE 0 1 x\nSAY 2 REPORT 1 PREPARE 0 1 x"
     expect outcome == ("OK proposed", has_voted)
       or outcome == ("ERR stale", "OK following\nSAY 1 REPORT 1")
-  })
-}
-
-test "a member with too many sessions shuts out only itself, until one of them ends" {
-  with_server(() => {
-    for number in 0..16 { sign_in("liar-{number}", 3) }
-    expect_last_reply("extra", "HELLO {token(3)}\nSTATUS\n", "ERR busy\n")
-    sign_in("honest", 2)
-
-    close("liar-0")
-    wait(1s)
-    sign_in("again", 3)
   })
 }
 
@@ -599,109 +430,5 @@ test "data from before the longer DECIDED opens, and a line goes on from its vot
     expect send("1", "DECIDED 1 a b") == "ERR contradiction"
     expect send("2", "LOG\nDISSENT") == "OK 2\n1 a\n2 b\nOK 1\n1 1 x"
     expect send("2", "FOLLOW") == "OK following\nSAY 1 DECIDED 1 a\nSAY 2 DECIDED 2 b"
-  })
-}
-
-// ## Waiting for a share
-// Work takes no time here, so member 3 begins with five minutes to wait. That's longer than any of
-// the time limits on reading a line.
-
-fn shares_with_debt(members: GroupSize) -> TimeShares {
-  var shares = TimeShares(members)
-  shares.charge(3, Clock.monotonic(), 1s + 5m / members)
-  shares
-}
-
-fn main_with_debt() -> u8 {
-  run_replica(shares_with_debt) catch _ { return 1 }
-  0
-}
-
-fn with_member_in_debt(scenario: fn()) {
-  tokens = "TOKENS=1:{token(1)},3:{token(3)}"
-  scenarios.run(main_with_debt, settings: [tokens, "--listen", "127.0.0.1:8090"], scenario)
-}
-
-// Each kind of line, short and long, with its reply once member 1 has proposed x.
-fn each_exchange() -> (Text, Text) {
-  (line, reply) = each(
-    ("STATUS", "OK members 4 quorum 3 view 0 leader 1 active"),
-    ("LOG", "OK 0"),
-    ("LOG x", "ERR bad"),
-    ("FOLLOW", "OK following\nSAY 1 PREPARE 0 1 x"),
-    ("PREPARE 0 1 x", "OK prepared"),
-    ("REPORT 1", "WAIT view"),
-    ("DECIDED 1 x", "WAIT quorum"),
-  )
-  (line + " ".repeat(each(0, 60_000)), reply)
-}
-
-test "a member that's past its share waits, whatever it sends, and then gets the same answer" {
-  (line, reply) = each_exchange()
-  with_member_in_debt(() => {
-    for member in [1, 3] { sign_in("{member}", member) }
-    expect send("3", line) == ""
-    expect send("1", "PROPOSE 0 1 x") == "OK proposed"
-    wait(4m)
-    expect receive("3") == ""
-    wait(1m)
-    expect receive("3") == reply
-  })
-}
-
-test "the wait for a share doesn't count toward the time that a long line may take to arrive" {
-  with_member_in_debt(() => {
-    sign_in("a", 3)
-    expect write_bytes("a", "LOG{" ".repeat(10_000)}", 1s).bytes() == ""
-    wait(5m + 10s)
-    expect send("a", "") == "OK 0"
-  })
-}
-
-test "a shutdown answers ERR down to a line that's waiting for its member's share" {
-  (line, _) = each_exchange()
-  with_member_in_debt(() => {
-    sign_in("a", 3)
-    expect send("a", line) == ""
-    since = checkpoint()
-    send_sigterm()
-    expect since.exit_codes() == [0]
-    expect receive("a") == "ERR down"
-  })
-}
-
-test "a member's unfinished long line holds up neither its broadcasts nor its other sessions" {
-  padding = " ".repeat(10_000)
-  with_server(() => {
-    for name in ["a", "b"] { sign_in(name, 1) }
-    expect write_bytes("a", "FOLLOW\nLOG{padding}", 1s).bytes() == "OK following\n"
-    expect send("b", "PROPOSE 0 1 x{padding}") == "OK proposed"
-    expect receive("a") == "SAY 1 PREPARE 0 1 x"
-    expect send("a", "") == "OK 0"
-  })
-}
-
-test "a long line has a minute to arrive, and may not pause for half of that" {
-  (pause, pieces, is_cut_off) = each((20s, 2, false), (20s, 4, true), (35s, 1, true))
-  first_line = each("LOG", "FOLLOW")
-  with_server(() => {
-    sign_in("a", 1)
-    _ = send("a", first_line)
-    var was_closed = false
-    for _ in 0..pieces {
-      was_closed = was_closed or write_bytes("a", "LOG{" ".repeat(40_000)}", pause).is_closed()
-    }
-
-    expect was_closed == is_cut_off
-  })
-}
-
-test "a line is read whole, wherever its end falls among the pieces that it's read in" {
-  size = each(4_096, 32_768, 65_536) + each(-1, 0, 1, 2)
-  ending = each("\n", "\r\n")
-  with_server(() => {
-    sign_in("a", 1)
-    line = "PROPOSE 0 1 xyz".pad_start(size)
-    expect send("a", "{line}{ending}FOLLOW") == "OK proposed\nOK following\nSAY 1 PREPARE 0 1 xyz"
   })
 }
