@@ -84,12 +84,12 @@ fn Replica.first_word(self, member: Member, position: Position) -> Request? {
 
 // A line gets the worst answer that any of its requests does.
 table worse_of(one: Answer, other: Answer) -> Answer {
-  :contradiction | _              => :contradiction
-  _              | :contradiction => :contradiction
-  :decided       | _              => :decided
-  _              | :decided       => :decided
-  :logged        | :logged        => :logged
-  _              | _              => :no_quorum
+  :contradiction      | _                   => :contradiction
+  _                   | :contradiction      => :contradiction
+  :settled_on_another | _                   => :settled_on_another
+  _                   | :settled_on_another => :settled_on_another
+  :logged             | :logged             => :logged
+  _                   | _                   => :no_quorum
 }
 
 // A member's first DECIDED for a position counts at once, whatever the view.
@@ -109,7 +109,8 @@ fn Replica.count_decided(
   claim (result is :contradiction) == (earlier is not none and earlier != request)
   claim match result {
     :contradiction => @evidence.lists(member) and @only_lists(old self, member)
-    :decided => @decided_by(member, position) == request and not @is_open_to(position, request)
+    :settled_on_another =>
+      @decided_by(member, position) == request and not @is_open_to(position, request)
     :logged => @decided_by(member, position) == request and @logged_at(position) == request
     :no_quorum => @decided_by(member, position) == request
       and @is_open_to(position, request)
@@ -133,7 +134,7 @@ fn Replica.count_decided(
     @catch_up(position, request)
   }
 
-  if @has_settled_on_another(position, request) { return :decided }
+  if @has_settled_on_another(position, request) { return :settled_on_another }
   if @log.get(position)?.request == request { :logged } else { :no_quorum }
 }
 
@@ -162,7 +163,7 @@ fn Replica.catch_up(edit self, position: Position, request: Request) {
   }
 
   if tally.has_quorum_for(request) and not @log.has(position) {
-    @log.insert(position, Decision { view: none, request })
+    @log.insert(position, LogEntry { view: none, request })
   }
 
   @note_dissent(position, tally)
@@ -173,9 +174,9 @@ fn Replica.note_dissent(edit self, position: Position, tally: Tally) {
   claim identical(self, Replica { ..old self, dissent: @dissent })
   claim every member: Member { @notes_dissent(old self, member, position) }
 
-  decision = @log.get(position) else return
+  entry = @log.get(position) else return
   for member, request in tally.callers {
-    if request == decision.request { continue }
+    if request == entry.request { continue }
     if @dissent.get(member) is some(earlier) and earlier.position <= position { continue }
     @dissent.put(member, Dissent { position, request })
   }
@@ -187,7 +188,7 @@ fn Replica.note_dissent(edit self, position: Position, tally: Tally) {
 fn Replica.settled_on(self, position: Position) -> Request? {
   claim result == @settled_at(position)
 
-  if @log.get(position) is some(decision) { return decision.request }
+  if @log.get(position) is some(entry) { return entry.request }
   try @tallies.read(position, tally => copy tally.own)
 }
 

@@ -115,10 +115,10 @@ fn Cluster.play_turn(edit self, turn: Int) {
 }
 
 fn Cluster.logs_agree(self) -> Bool {
-  var decided = Map<Position, Request>()
+  var committed = Map<Position, Request>()
   for replica in @replicas {
-    for (position, decision) in replica.log.all().to_list() {
-      if decided.get_or_insert(position, decision.request) != decision.request { return false }
+    for (position, entry) in replica.log.all().to_list() {
+      if committed.get_or_insert(position, entry.request) != entry.request { return false }
     }
   }
 
@@ -204,7 +204,7 @@ test "nor do they settle on different requests, or dissent, when the liars send 
     }
 
     entries = cluster.replicas.flat_map(replica => replica.log.all().values())
-    if entries.any(decision => decision.view is none) { caught_up += 1 }
+    if entries.any(entry => entry.view is none) { caught_up += 1 }
   }
 
   expect caught_up >= runs / 10

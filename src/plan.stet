@@ -110,26 +110,26 @@ fn consents(report: Report, position: Position, candidate: Prepared) -> Bool {
 
 // ## Why that's safe
 
-// The report is one that a member might honestly send after voting to commit `decided`.
-spec fn upholds(report: Report, position: Position, decided: Prepared) -> Bool {
+// The report is one that a member might honestly send after voting to commit that request.
+spec fn upholds(report: Report, position: Position, committed: Prepared) -> Bool {
   report.prepared_at(position) is some(prepared)
-    and prepared.request == decided.request
-    and prepared.view >= decided.view
+    and prepared.request == committed.request
+    and prepared.view >= committed.view
 }
 
 // What holds of the reports once a request has committed at any member, while the liars are few.
-pub spec fn follow_decision(
+pub spec fn follow_commit(
   members: GroupSize,
   reports: [Report],
   position: Position,
-  decided: Prepared,
+  committed: Prepared,
 ) -> Bool {
   // A quorum voted to commit it, and all but the liars among them uphold it.
-  reports.count(report => not upholds(report, position, decided))
+  reports.count(report => not upholds(report, position, committed))
       <= members - group.quorum(members) + group.max_liars(members)
     // No earlier plan has dropped it, so only liars can say that they've backed a rival since.
     and every rival: Prepared {
-      if rival.request != decided.request and rival.view > decided.view {
+      if rival.request != committed.request and rival.view > committed.view {
         reports.count(report => report.backed_since(position, rival.request, rival.view))
           <= group.max_liars(members)
       }
@@ -137,49 +137,49 @@ pub spec fn follow_decision(
 }
 
 // **No accepted plan drops what may have committed elsewhere.**
-pub proof fn accepted_plan_keeps_decision(
+pub proof fn accepted_plan_keeps_committed(
   members: GroupSize,
   plan: [Request],
   settled: [(Position, Request)],
   reports: [Report],
   position: Position,
-  decided: Prepared,
+  committed: Prepared,
 ) {
-  require follow_decision(members, reports, position, decided)
+  require follow_commit(members, reports, position, committed)
   claim if check(members, plan, settled, reports) is :accepted {
-    plan.get(position - 1) == decided.request
+    plan.get(position - 1) == committed.request
   }
 
-  supported_plan_keeps_decision(members, plan, reports, position, decided)
+  supported_plan_keeps_committed(members, plan, reports, position, committed)
 }
 
-pub proof fn supported_plan_keeps_decision(
+pub proof fn supported_plan_keeps_committed(
   members: GroupSize,
   plan: [Request],
   reports: [Report],
   position: Position,
-  decided: Prepared,
+  committed: Prepared,
 ) {
-  require reports.size <= 1 << 48, follow_decision(members, reports, position, decided)
-  claim if has_support(members, plan, reports) { plan.get(position - 1) == decided.request }
+  require reports.size <= 1 << 48, follow_commit(members, reports, position, committed)
+  claim if has_support(members, plan, reports) { plan.get(position - 1) == committed.request }
 
   // To drop it, the plan would have to find the position free, or else carry a rival over.
-  decided_is_not_free(members, reports, position, decided)
+  committed_is_not_free(members, reports, position, committed)
   prove every rival: Prepared {
-    if rival.request != decided.request { not can_carry_over(members, reports, position, rival) }
+    if rival.request != committed.request { not can_carry_over(members, reports, position, rival) }
   } by {
     // The prover can do without this lemma, but it gives the reason.
-    rival_is_not_carried(members, reports, position, decided, rival)
+    rival_is_not_carried(members, reports, position, committed, rival)
   }
 }
 
-proof fn decided_is_not_free(
+proof fn committed_is_not_free(
   members: GroupSize,
   reports: [Report],
   position: Position,
-  decided: Prepared,
+  committed: Prepared,
 ) {
-  require follow_decision(members, reports, position, decided)
+  require follow_commit(members, reports, position, committed)
   claim not is_free(members, reports, position)
 }
 
@@ -188,11 +188,11 @@ proof fn rival_is_not_carried(
   members: GroupSize,
   reports: [Report],
   position: Position,
-  decided: Prepared,
+  committed: Prepared,
   rival: Prepared,
 ) {
-  require follow_decision(members, reports, position, decided)
-  claim if rival.request != decided.request {
+  require follow_commit(members, reports, position, committed)
+  claim if rival.request != committed.request {
     not can_carry_over(members, reports, position, rival)
   }
 }

@@ -169,7 +169,7 @@ fn answer_text(answer: Answer) -> Text {
     :unsupported(position, false) => "WAIT unsupported {position}"
     :unsupported(position, true) => "ERR unsupported {position}"
     :drops(position) => "ERR drops {position}"
-    :decided => "ERR decided"
+    :settled_on_another => "ERR decided"
     :stale => "ERR stale"
     :not_leader => "ERR not_leader"
     :contradiction => "ERR contradiction"

@@ -30,7 +30,7 @@ pub const default_quota = 1_000_000
 
 // A committed request, and the view in which it first committed. That's none if DECIDED votes did
 // it.
-pub data Decision { view: View?, request: Request }
+pub data LogEntry { view: View?, request: Request }
 
 // The lowest position at which a member's DECIDED differs from the log, and the member's request.
 pub data Dissent { position: Position, request: Request }
@@ -49,7 +49,7 @@ pub type Replica {
   pub readonly is_active: Bool = true,  // False while the view waits for its leader's plan.
   rounds: store.Table<(View, Position), Round> = store.Table(),
   tallies: store.Table<Position, Tally> = store.Table(),
-  pub readonly log: store.Table<Position, Decision> = store.Table(),
+  pub readonly log: store.Table<Position, LogEntry> = store.Table(),
   pub readonly reports: store.Table<(Member, View), Report> = store.Table(),
   plans: store.Table<View, Plan> = store.Table(),
   pub readonly evidence: Evidence = Evidence(),
@@ -75,7 +75,7 @@ pub type Answer =
   | too_few_reports
   | unsupported(position: Position, is_final: Bool)
   | drops(Position)
-  | decided
+  | settled_on_another
   | stale
   | not_leader
   | contradiction
@@ -122,7 +122,7 @@ pub Replica is saved_state.Stored {
     proved require kept_log_stays
 
     log_was_voted = after.log.all_changes(before.log, (position, _, added) => {
-      added is some(decision) and after.has_votes_for(position, decision)
+      added is some(entry) and after.has_votes_for(position, entry)
     })
 
     kept_log_was_voted =
@@ -215,13 +215,13 @@ fn Replica.votes_in(self, view: View) -> Bool { @is_active and @view == view }
 
 fn own_story(round: Round?) -> Story? { (try round).stories.get(group.own_member) }
 
-fn Replica.has_votes_for(self, position: Position, decision: Decision) -> Bool {
-  if decision.view is some(view) {
+fn Replica.has_votes_for(self, position: Position, entry: LogEntry) -> Bool {
+  if entry.view is some(view) {
     @rounds.get((view, position)) is some(round)
       and round.is_committed
-      and round.backed() == decision.request
+      and round.backed() == entry.request
   } else {
-    @tallies.get(position) is some(tally) and tally.has_quorum_for(decision.request)
+    @tallies.get(position) is some(tally) and tally.has_quorum_for(entry.request)
   }
 }
 
@@ -230,8 +230,8 @@ fn Replica.is_of_one_mind(self, position: Position) -> Bool {
   claim result == @agrees_with_log(position)
 
   own = @tallies.get(position)?.own else return true
-  decision = @log.get(position) else return true
-  own == decision.request
+  entry = @log.get(position) else return true
+  own == entry.request
 }
 
 // If it has said DECIDED, then so have a third of the group, or one caller if it's in the log.

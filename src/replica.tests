@@ -26,8 +26,8 @@ test "what the replica backed can't be forgotten" {
 
 test "the log can't lose a request, or gain one that wasn't committed" {
   expect not is_allowed(replica => replica.log.remove(1))
-  expect not is_allowed(replica => replica.log.put(1, Decision { view: 0, request: "y" }))
-  expect not is_allowed(replica => replica.log.put(2, Decision { view: 0, request: "y" }))
+  expect not is_allowed(replica => replica.log.put(1, LogEntry { view: 0, request: "y" }))
+  expect not is_allowed(replica => replica.log.put(2, LogEntry { view: 0, request: "y" }))
 }
 
 test "the replica can't send a vote that it hasn't cast, or take one back" {
@@ -108,7 +108,7 @@ test "DECIDED votes put a request in the log only as a quorum that includes the 
   (request, is_own) = (each<Request>("z", "w"), each(true, false))
   expect (request == "z" and is_own) == is_allowed(replica => {
     put_tally(edit replica, 3, "z", 3, is_own)
-    replica.log.put(3, Decision { view: none, request })
+    replica.log.put(3, LogEntry { view: none, request })
   })
 }
 
@@ -128,7 +128,7 @@ test "once the replica has said DECIDED, it can't take that back, or vote for or
       for member in 1..=2 { expect round.count_vote(member, :commit, "y") is none }
       expect round.try_commit()
       after.rounds.put((0, 1), round)
-      after.log.put(1, Decision { view: 0, request: "y" })
+      after.log.put(1, LogEntry { view: 0, request: "y" })
     }
   }
 

@@ -283,7 +283,7 @@ fn Replica.settled(self) -> List<(Position, Request)> {
 
   claim every (position, request) in result { @settled_at(position) == request }
 
-  var settled = @log.all().to_list().map(((position, decision)) => (position, decision.request))
+  var settled = @log.all().to_list().map(((position, entry)) => (position, entry.request))
   for row in @tallies.all() {
     invariant every position: Position {
       if @settled_at(position) is some(request)

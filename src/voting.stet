@@ -26,7 +26,8 @@ pub fn Replica.hear_vote(edit self, member: Member, vote: Vote) -> Answer {
         and (vote.phase is not :propose
           or not is_open
           or @backed_at(@view, vote.position) == (backed else vote.request))
-        and (result is :decided) == (vote.phase is :propose and backed is none and not is_open))
+        and (result is :settled_on_another)
+          == (vote.phase is :propose and backed is none and not is_open))
   }
 
   // A vote to prepare or to commit never gives the replica a request to back.
@@ -50,7 +51,11 @@ pub fn Replica.hear_vote(edit self, member: Member, vote: Vote) -> Answer {
 
   // A proposal is left unbacked only if the replica has settled on another request.
   stage = @advance(vote.position, @round(@view, vote.position).proposal)
-  if vote.phase is :propose and stage is :unproposed { :decided } else { :counted(stage) }
+  if vote.phase is :propose and stage is :unproposed {
+    :settled_on_another
+  } else {
+    :counted(stage)
+  }
 }
 
 // Only a member's first word in a round costs.
@@ -163,7 +168,7 @@ fn Replica.advance(edit self, position: Position, proposal: Request?) -> Stage {
   stage = round.stage()
   @rounds.put((@view, position), round)
   if enters_log {
-    @log.insert(position, Decision { view: @view, request })
+    @log.insert(position, LogEntry { view: @view, request })
 
     // Catching up builds on this in turn, and the step keeps the proof short.
     prove @builds_on(old self)

@@ -90,7 +90,7 @@ spec fn Replica.is_answer_to(
 
   match answer {
     :contradiction => not are_first_words
-    :decided => are_first_words and not are_open
+    :settled_on_another => are_first_words and not are_open
     :no_quorum => are_first_words and are_open and not are_logged
     :logged => are_first_words and are_logged
     else => false

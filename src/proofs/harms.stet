@@ -6,17 +6,17 @@ part of replica
 // or else have said DECIDED for it.
 pub proof fn log_has_quorums(replica: Replica, position: Position) {
   require replica.is_valid()
-  claim if replica.log.row(position) is some(decision) {
+  claim if replica.log.row(position) is some(entry) {
     replica.group_size is some(members)
-      and if decision.view is some(view) {
+      and if entry.view is some(view) {
         replica.rounds.row((view, position)) is some(round)
           and 3 * round.stories.values()
-              .count(story => story.request == decision.request and story.has_committed)
+              .count(story => story.request == entry.request and story.has_committed)
             > 2 * members
       } else {
         replica.tallies.row(position) is some(tally)
-          and tally.own == decision.request
-          and 3 * (1 + tally.callers.values().count(said => said == decision.request)) > 2 * members
+          and tally.own == entry.request
+          and 3 * (1 + tally.callers.values().count(said => said == entry.request)) > 2 * members
       }
   }
 }
@@ -32,10 +32,10 @@ pub proof fn sends_one_request(replica: Replica, first: Vote, second: Vote) {
 // **Rule 3.** Once a request has committed, the replica never votes for another in its place.
 pub proof fn never_turns_on_log(replica: Replica, vote: Vote) {
   require replica.is_valid(), replica.has_sent(vote)
-  claim if replica.log.row(vote.position) is some(decision)
-      and decision.view is some(view)
+  claim if replica.log.row(vote.position) is some(entry)
+      and entry.view is some(view)
       and vote.view >= view {
-    vote.request == decision.request
+    vote.request == entry.request
   }
 }
 
@@ -135,19 +135,17 @@ spec fn Replica.has_valid_tallies(self) -> Bool {
 }
 
 spec fn Replica.has_valid_log(self) -> Bool {
-  every position: Position { @stands_by_decision(position) }
+  every position: Position { @stands_by_entry(position) }
 }
 
-spec fn Replica.stands_by_decision(self, position: Position) -> Bool {
-  decision = @log.row(position) else return true
-  first = decision.view else return @has_votes_for(position, decision)
+spec fn Replica.stands_by_entry(self, position: Position) -> Bool {
+  entry = @log.row(position) else return true
+  first = entry.view else return @has_votes_for(position, entry)
   @rounds.row((first, position))?.is_committed == true
-    and @backed_at(first, position) == decision.request
-    and (not @is_active or @backed_at(@view, position) == decision.request)
+    and @backed_at(first, position) == entry.request
+    and (not @is_active or @backed_at(@view, position) == entry.request)
     and every view: View {
-      if view >= first and @backed_at(view, position) is some(request) {
-        request == decision.request
-      }
+      if view >= first and @backed_at(view, position) is some(request) { request == entry.request }
     }
 }
 
@@ -163,15 +161,15 @@ proof fn rules_keep_it_valid(before: Replica, after: Replica) {
   claim if before.is_valid() and after.keeps_rules(before) { after.is_valid() }
 
   if before.is_valid() and after.keeps_rules(before) {
-    prove every position: Position { after.stands_by_decision(position) } by {
-      decision_stands(before, after, position)
+    prove every position: Position { after.stands_by_entry(position) } by {
+      entry_stands(before, after, position)
     }
   }
 }
 
 // In its own view the replica has backed the request already, and a later view's plan has it.
-proof fn decision_stands(before: Replica, after: Replica, position: Position) {
-  require before.has_valid_rounds(), after.has_valid_rounds(), before.stands_by_decision(position)
+proof fn entry_stands(before: Replica, after: Replica, position: Position) {
+  require before.has_valid_rounds(), after.has_valid_rounds(), before.stands_by_entry(position)
   require after.builds_on(before), after.votes_in_view(before), after.begins_safely(before)
-  claim after.stands_by_decision(position)
+  claim after.stands_by_entry(position)
 }

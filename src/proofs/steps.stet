@@ -55,8 +55,8 @@ spec fn Replica.keeps_log(self, earlier: Replica) -> Bool {
   every position: Position {
     @log.row(position) == earlier.log.row(position)
       or (earlier.log.row(position) is none
-        and @log.row(position) is some(decision)
-        and @has_votes_for(position, decision))
+        and @log.row(position) is some(entry)
+        and @has_votes_for(position, entry))
   }
 }
 

@@ -102,22 +102,22 @@ spec fn Replica.begins_with_support(self, earlier: Replica) -> Bool {
 }
 
 // **So no view begins with a plan that drops what may have committed elsewhere.**
-pub proof fn begun_view_keeps_decision(
+pub proof fn begun_view_keeps_committed(
   before: Replica,
   after: Replica,
   members: GroupSize,
   position: Position,
-  decided: Prepared,
+  committed: Prepared,
 ) {
   spec reports = after.reports_in(members, after.view)
 
   require after.has_begun_since(before), after.begins_with_support(before)
-  require after.group_size == members, plan.follow_decision(members, reports, position, decided)
+  require after.group_size == members, plan.follow_commit(members, reports, position, committed)
 
   claim after.plans.row(after.view) is some(begun)
-    and begun.requests.get(position - 1) == decided.request
+    and begun.requests.get(position - 1) == committed.request
 
   if after.plans.row(after.view) is some(begun) {
-    plan.supported_plan_keeps_decision(members, begun.requests, reports, position, decided)
+    plan.supported_plan_keeps_committed(members, begun.requests, reports, position, committed)
   }
 }
