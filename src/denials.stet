@@ -5,19 +5,6 @@
 // vote, then one of those comparisons fails too.
 part of replica
 
-// Holds a member to a saved report, as if it had just arrived. It's safe to do that again.
-pub fn Replica.recheck_report(edit self, member: Member, view: View) {
-  proved require member != group.own_member
-  claim @builds_on(old self)
-  claim @only_notes(old self, member)
-  claim @is_fair_to(old self, member, [])
-  claim @catches_liars(old self)
-
-  report = @reports.get((member, view)) else panic("reports are kept")
-  @hold_to_report(member, view, report, report.votes())
-  proof new_votes_hide_no_lie(self, old self, member)
-}
-
 // Binds a member to a stored report, and to the votes that it was made of. Storing it first keeps
 // those votes from being compared with a later report in its place.
 fn Replica.hold_to_report(edit self, member: Member, view: View, report: Report, votes: [Vote]) {

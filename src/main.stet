@@ -14,7 +14,7 @@ import server/saved_state
 import ./group { GroupSize }
 import ./hello
 import ./protocol
-import ./replica { database, default_quota, Replica }
+import ./replica { database, default_quota, Replica, upgrade_first_build_data }
 import ./seats { SeatCounts, Seats }
 import ./session
 import ./shares { Shares, TimeShares }
@@ -28,7 +28,7 @@ claim before session.deliver(speaker, _) inside session.handle_connection {
 claim never uses saved_state.Database.change except [
   session.deliver,
   save_settings,
-  recheck_saved_reports,
+  upgrade_first_build_data,
 ]
 
 claim never uses Replica.hear_vote except [protocol.deliver]
@@ -80,19 +80,6 @@ fn save_settings(members: GroupSize, quota: Size) {
   }
 }
 
-// Data from an earlier build may have reports whose votes were never held against their members.
-// Each report gets its own change, to keep changes small. The latest go first, so that a vote to
-// commit is known as one before it's quoted.
-fn recheck_saved_reports() {
-  if database.state().has_rechecked_reports { return }
-  for (member, view) in database.state().reports.all().reversed().keys() {
-    if member == group.own_member { continue }
-    database.change(rules.no_caller(), (replica, _) => replica.recheck_report(member, view))
-  }
-
-  database.change(rules.no_caller(), (replica, _) => { replica.has_rechecked_reports = true })
-}
-
 fn serve(address: net.Address, tokens: config.Tokens) {
   has_listened = listener.serve(
     address.host,
@@ -113,7 +100,7 @@ fn run_replica(starting_shares: fn(GroupSize) -> TimeShares) {
   data: Path = options.data?.path() else "data"
   with saved_state.Store = database.open_in(data, store_options) {
     save_settings(options.members, options.quota)
-    recheck_saved_reports()
+    upgrade_first_build_data()
     with Seats = SeatCounts(), Shares = starting_shares(options.members) {
       database.upkeep().run(() => serve(options.listen, tokens))
     }

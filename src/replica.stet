@@ -1,10 +1,11 @@
 // The replica's saved state, and the rules that every change to it has to follow. Its parts say
-// what each message does, and nothing in them waits.
+// what each message does, and nothing in them waits, apart from the one-time `upgrade`.
 part voting
 part view_change
 part catching_up
 part denials
 part refusals
+part upgrade
 part proofs/steps
 part proofs/views
 part proofs/settling
@@ -14,6 +15,7 @@ part proofs/honesty
 part proofs/liars
 part proofs/harms
 
+import server/rules
 import server/saved_state
 import server/store
 import ./conduct { Conduct }
@@ -53,7 +55,7 @@ pub type Replica {
   pub readonly reports: store.Table<(Member, View), Report> = store.Table(),
   plans: store.Table<View, Plan> = store.Table(),
   pub readonly evidence: Evidence = Evidence(),
-  pub has_rechecked_reports: Bool = false,  // See `recheck_saved_reports` in main.
+  is_upgraded: Bool = false,  // The one-time upgrade of the first build's data has been done.
 
   // This follows from the tallies and the log. It's kept up to date so that a query needn't read
   // them all.
@@ -81,7 +83,7 @@ pub type Answer =
   | contradiction
   | over_quota
 
-pub Replica is store.Tables
+pub Replica is store.Tables { is_upgraded as "has_rechecked_reports" }
 
 pub const database = saved_state.Database<Replica>.new()
 

@@ -34,7 +34,7 @@ pub proof fn new_replica_trusts_all(
   member: Member,
   honest: Conduct,
 ) {
-  claim Replica { group_size: members, quota, has_rechecked_reports: true }.trusts(member, honest)
+  claim Replica { group_size: members, quota, is_upgraded: true }.trusts(member, honest)
 }
 
 // Hearing these votes costs the member no trust, if it has really cast them.
