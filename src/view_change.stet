@@ -241,7 +241,7 @@ fn Replica.count_proposals(edit self, leader: Member, view: View, requests: [Req
   claim @evidence.lists(leader) or @has_proposed(leader, view, requests)
 
   for index, request in requests {
-    _ = @count_vote(leader, Vote { phase: :propose, view, position: index + 1, request })
+    _ = @note_vote(leader, Vote { phase: :propose, view, position: index + 1, request }, :cast)
   }
 }
 

@@ -43,7 +43,7 @@ pub fn Replica.hear_vote(edit self, member: Member, vote: Vote) -> Answer {
     return :over_quota
   }
 
-  is_counted = @count_vote(member, vote)
+  is_counted = @note_vote(member, vote, :cast)
   proof new_votes_hide_no_lie(self, old self, member)
   if not is_counted { return :contradiction }
   if vote.view < @view { return :stale }
@@ -72,23 +72,32 @@ fn Replica.round(self, view: View, position: Position) -> Round {
   @rounds.get((view, position)) else Round(@members())
 }
 
-// Returns false if the vote contradicts an earlier one. Then it's listed, and doesn't count.
-fn Replica.count_vote(edit self, member: Member, vote: Vote) -> Bool {
+// A vote that's cast counts toward a quorum. One that's only reported just binds its member.
+type Source = cast | reported
+
+// Keeps a vote in its round. Returns false if it contradicts an earlier one there, and then it's
+// listed and not kept.
+fn Replica.note_vote(edit self, member: Member, vote: Vote, source: Source) -> Bool {
   proved require member != group.own_member
   claim @builds_on(old self)
   claim @only_notes(old self, member)
   claim @is_fair_to(old self, member, [vote])
   claim @binds(member, [vote]) and @checks_new_votes(old self, member)
-  claim if result { @has_counted(member, vote) }
+  claim if result and source is :cast { @has_counted(member, vote) }
   claim @proposal_at(vote.view, vote.position)
-    == if result and vote.phase is :propose {
+    == if result and source is :cast and vote.phase is :propose {
       some(vote.request)
     } else {
       (old self).proposal_at(vote.view, vote.position)
     }
 
   var round = @round(vote.view, vote.position)
-  if round.count_vote(member, vote.phase, vote.request) is some(earlier) {
+  rival = match source {
+    :cast => round.count_vote(member, vote.phase, vote.request)
+    :reported => round.witness(member, vote.phase, vote.request)
+  }
+
+  if rival is some(earlier) {
     prove @has_said(member, Vote { ..vote, phase: :prepare, request: earlier })
     @evidence.add(member, :votes(vote.view, vote.position, earlier, vote.request))
     return false
@@ -111,18 +120,11 @@ fn Replica.witness(edit self, member: Member, vote: Vote) {
   is_known = @story(member, vote) is some(story)
     and story.request == vote.request
     and (vote.phase is not :commit or story.says_committed())
-  if not is_known {
-    var round = @round(vote.view, vote.position)
-    if round.witness(member, vote.phase, vote.request) is some(earlier) {
-      prove @has_said(member, Vote { ..vote, phase: :prepare, request: earlier })
-      @evidence.add(member, :votes(vote.view, vote.position, earlier, vote.request))
-      return
-    }
-
-    @rounds.put((vote.view, vote.position), round)
+  if is_known {
+    @check_next_report(member, vote.view, [vote])
+  } else {
+    _ = @note_vote(member, vote, :reported)
   }
-
-  @check_next_report(member, vote.view, [vote])
 }
 
 // Takes a position as far as its votes in the current view allow, unless the replica has settled on
