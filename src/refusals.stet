@@ -1,11 +1,25 @@
 // Catches a member whose lie is in a message that the replica refuses to keep.
 //
-// The message is kept in a trial copy of the replica, which shares its rows, and one of the lines
-// that the member gets there is listed. A member who has a line gets no more this way, since
-// refused messages take no quota and could fill the memory.
-//
-// A trial does copy each row that the change has edited so far, so it has to come before any edits.
+// The member gets one of the lines that keeping the message would have given it. A member who has a
+// line gets no more this way, since refused messages take no quota and could fill the memory.
 part of replica
+
+// ## Checks that use a trial
+
+// Has `keep` put the message in a trial copy of the replica, and lists one of the lines that the
+// member gets there.
+//
+// The trial shares the replica's rows. But it does copy each one that the change has edited so far,
+// so it has to come before any edits.
+fn Replica.list_by_trial(edit self, member: Member, keep: fn(edit Replica)) {
+  if @evidence.line_for(member) is not none { return }
+
+  var trial = copy self
+
+  // allow(lost-edit): It's a dry run.
+  keep(edit trial)
+  if trial.evidence.line_for(member) is some(conflict) { @evidence.add(member, conflict) }
+}
 
 fn Replica.check_refused_votes(edit self, member: Member, votes: [Vote]) {
   proved require member != group.own_member
@@ -13,28 +27,11 @@ fn Replica.check_refused_votes(edit self, member: Member, votes: [Vote]) {
   claim @is_fair_to(old self, member, votes)
   claim @catches_lies_in(old self, member, votes)
 
-  if @evidence.line_for(member) is not none { return }
-
-  var trial = copy self
-
-  // allow(lost-edit): It's a dry run.
-  trial.witness_all(member, votes)
-  proof new_votes_hide_no_lie(trial, self, member)
-  proof kept_votes_fit(trial, self, member)
-  if trial.evidence.line_for(member) is some(conflict) { @evidence.add(member, conflict) }
-}
-
-// A vote that's left out of a reworded report is its member's first in that round. So only a report
-// can contradict it, and this needs no trial.
-fn Replica.check_left_out_vote(edit self, member: Member, vote: Vote) {
-  proved require @story_at(member, (vote.view, vote.position)) is none
-  claim @only_refuses(old self, member)
-  claim @is_fair_to(old self, member, [vote])
-  claim @catches_lies_in(old self, member, [vote])
-
-  if @evidence.line_for(member) is not none { return }
-  proof next_report_speaks_for_all(self, member, vote)
-  @check_next_report(member, vote.view, [vote])
+  @list_by_trial(member, trial => {
+    trial.witness_all(member, votes)
+    proof new_votes_hide_no_lie(trial, old self, member)
+    proof kept_votes_fit(trial, old self, member)
+  })
 }
 
 fn Replica.check_refused_report(
@@ -56,17 +53,13 @@ fn Replica.check_refused_report(
   claim @catches_lies_in(old self, member, votes)
   claim @catches_denials_in(old self, member, view, report)
 
-  if @evidence.line_for(member) is not none { return }
   proof honest_report_is_expected(self, member, view, votes, report)
-
-  var trial = copy self
-
-  // allow(lost-edit): It's a dry run.
-  trial.reports.insert((member, view), report)
-  trial.hold_to_report(member, view, report, votes)
-  proof new_report_hides_no_lie(trial, self, member, view, report, votes)
-  proof kept_votes_fit(trial, self, member)
-  if trial.evidence.line_for(member) is some(conflict) { @evidence.add(member, conflict) }
+  @list_by_trial(member, trial => {
+    trial.reports.insert((member, view), report)
+    trial.hold_to_report(member, view, report, votes)
+    proof new_report_hides_no_lie(trial, old self, member, view, report, votes)
+    proof kept_votes_fit(trial, old self, member)
+  })
 }
 
 // A leader's plan stands for proposals, and another member's for votes to prepare.
@@ -94,7 +87,22 @@ fn Replica.check_refused_plan(
   @check_refused_votes(member, votes)
 }
 
-// A DECIDED can contradict only the member's first word for its position, so this needs no trial.
+// ## Checks that need no trial
+
+// A vote that's left out of a reworded report is its member's first in that round. So only a report
+// can contradict it.
+fn Replica.check_left_out_vote(edit self, member: Member, vote: Vote) {
+  proved require @story_at(member, (vote.view, vote.position)) is none
+  claim @only_refuses(old self, member)
+  claim @is_fair_to(old self, member, [vote])
+  claim @catches_lies_in(old self, member, [vote])
+
+  if @evidence.line_for(member) is not none { return }
+  proof next_report_speaks_for_all(self, member, vote)
+  @check_next_report(member, vote.view, [vote])
+}
+
+// A DECIDED can contradict only the member's first word for its position.
 fn Replica.check_refused_decided(edit self, member: Member, first: Position, requests: [Request]) {
   proved require vote.fits_in_log(first, requests)
   claim @only_refuses(old self, member)
