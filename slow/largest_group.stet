@@ -3,8 +3,7 @@
 //
 // It takes about five minutes and 4 GB of memory. Run it in an empty folder, with the path of the
 // built replica in PROGRAM and a free port in PORT.
-import exec
-import /test/driver { longest_plan, fullest_report, sign_in, start_replica, stop_replica }
+import /test/driver { across_kill, fullest_report, longest_plan, sign_in }
 
 const members = 64
 
@@ -19,14 +18,12 @@ fn change_leader() {
   }
 }
 
-fn main() {
-  first_run = start_replica(members)
-  change_leader()
-  _ = exec.stop(first_run, :kill, 10s)
-
-  second_run = start_replica(members)
+fn check_saved() {
   var session = sign_in(1)
   session.ask("STATUS", "OK members 64 quorum 43 view 10 leader 11 active")
   session.ask("CONTRADICTIONS", "OK 0")
-  stop_replica(second_run)
+}
+
+fn main() {
+  across_kill(members, before: change_leader, after: check_saved)
 }

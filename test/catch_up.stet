@@ -1,7 +1,6 @@
 // The leader lies to the built replica at every position, and the replica fills its log from the
 // others' DECIDED votes. It's all read back after a kill.
-import exec
-import ./driver { longest_plan, positions, request, sign_in, start_replica, stop_replica }
+import ./driver { across_kill, longest_plan, positions, request, sign_in }
 
 fn lie() -> Text { "y".repeat(64) }
 
@@ -23,27 +22,18 @@ fn decide_everywhere(members: Int) {
 fn check_saved() {
   var session = sign_in(2)
   session.ask("CONTRADICTIONS", "OK 0")
-  session.ask("LOG", "OK {positions}")
-  for position in 1..=positions { session.expect_line("{position} {request(position)}") }
+  session.expect_full_log()
 
   session.ask("DISSENT", "OK 1")
   session.expect_line("1 1 {lie()}")
   session.ask(longest_plan(1).replace(request(positions), lie()), "ERR drops {positions}")
 
   session.ask("FOLLOW {positions}", "OK following")
-  for position in 1..=positions {
-    session.expect_line("SAY {positions + position} DECIDED {position} {request(position)}")
-  }
+  session.expect_said_everywhere(positions, "DECIDED")
 }
 
 pub fn catch_up(members: Int) {
-  first_run = start_replica(members)
-  decide_everywhere(members)
-  _ = exec.stop(first_run, :kill, 10s)
-
-  second_run = start_replica(members)
-  check_saved()
-  stop_replica(second_run)
+  across_kill(members, before: () => decide_everywhere(members), after: check_saved)
 }
 
 fn main() { catch_up(members: 7) }

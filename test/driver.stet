@@ -6,7 +6,7 @@ import tasks
 import server/listener
 
 pub const positions = 10_000
-const default_quota = 1_000_000
+pub const default_quota = 1_000_000
 const batch_size = 100  // Replies are read after this many lines, so neither side's buffer fills.
 const token_prefix: Literal = "the-token-of-member-"
 
@@ -55,6 +55,24 @@ fn launch(at: net.Port, members: Int, data: Str, quota: Int, memory: Str?) -> ex
 
 pub fn stop_replica(server: exec.Child) {
   if exec.stop(server, :term, 10s) is not :exited(0) { panic("the replica didn't stop cleanly") }
+}
+
+// Runs `before` against a new replica, kills that, and runs `after` against another on its data.
+// The second has the default quota.
+pub fn across_kill<E>(
+  members: Int = 4,
+  data: Str = "data",
+  first_quota: Int = default_quota,
+  before: fn() fails E,
+  after: fn() fails E,
+) {
+  first_run = start_replica(members, data, first_quota)
+  before()
+  _ = exec.stop(first_run, :kill, 10s)
+
+  second_run = start_replica(members, data)
+  after()
+  stop_replica(second_run)
 }
 
 pub type Session { socket: net.Conn, connection: listener.Connection }
@@ -123,6 +141,19 @@ pub fn Session.vote_everywhere(edit self, prefix: Str, expected: Str, rival: Str
     }
 
     for _ in 0..batch_size { @expect_line(expected) }
+  }
+}
+
+// Expects the log to have each position's request.
+pub fn Session.expect_full_log(edit self) {
+  @ask("LOG", "OK {positions}")
+  for position in 1..=positions { @expect_line("{position} {request(position)}") }
+}
+
+// Expects the replica's messages after that number to be `prefix` with each position's request.
+pub fn Session.expect_said_everywhere(edit self, after: Int, prefix: Str) {
+  for position in 1..=positions {
+    @expect_line("SAY {after + position} {prefix} {position} {request(position)}")
   }
 }
 

@@ -1,7 +1,6 @@
 // Changes the leader of a group of twelve, whose members all have the longest report. Each report
 // adds to 100,000 rounds that hold the others' votes, so the later ones have the most to save.
-import exec
-import ./driver { longest_plan, longest_report, sign_in, start_replica, stop_replica }
+import ./driver { across_kill, longest_plan, longest_report, sign_in }
 
 const members = 12
 
@@ -18,14 +17,12 @@ fn change_leader() {
   leader.ask(longest_plan(11), "OK accepted")
 }
 
-fn main() {
-  first_run = start_replica(members)
-  change_leader()
-  _ = exec.stop(first_run, :kill, 10s)
-
-  second_run = start_replica(members)
+fn check_saved() {
   var session = sign_in(1)
   session.ask("STATUS", "OK members 12 quorum 9 view 11 leader 1 active")
   session.ask("CONTRADICTIONS", "OK 0")
-  stop_replica(second_run)
+}
+
+fn main() {
+  across_kill(members, before: change_leader, after: check_saved)
 }

@@ -1,6 +1,5 @@
 // Has the built replica take a whole log in each DECIDED line, and reads it back after a kill.
-import exec
-import ./driver { longest_decided, positions, request, sign_in, start_replica, stop_replica }
+import ./driver { across_kill, longest_decided, positions, request, sign_in }
 
 // Callers from 2 on vote, so with the replica, each one's number is the count so far.
 fn decide(members: Int, last_caller: Int) {
@@ -15,13 +14,10 @@ fn decide(members: Int, last_caller: Int) {
 fn check_saved() {
   var session = sign_in(2)
   session.ask("CONTRADICTIONS", "OK 0")
-  session.ask("LOG", "OK {positions}")
-  for position in 1..=positions { session.expect_line("{position} {request(position)}") }
+  session.expect_full_log()
 
   session.ask("FOLLOW", "OK following")
-  for position in 1..=positions {
-    session.expect_line("SAY {position} DECIDED {position} {request(position)}")
-  }
+  session.expect_said_everywhere(0, "DECIDED")
 }
 
 // Member 1 dissents at every position, and member 2 contradicts itself at every one.
@@ -39,15 +35,15 @@ fn lie_everywhere() {
 }
 
 fn catch_up(members: Int, last_caller: Int) {
-  data = "group-of-{members}"
-  first_run = start_replica(members, data)
-  decide(members, last_caller)
-  _ = exec.stop(first_run, :kill, 10s)
-
-  second_run = start_replica(members, data)
-  check_saved()
-  lie_everywhere()
-  stop_replica(second_run)
+  across_kill(
+    members,
+    data: "group-of-{members}",
+    before: () => decide(members, last_caller),
+    after: () => {
+      check_saved()
+      lie_everywhere()
+    },
+  )
 }
 
 fn main() {

@@ -1,9 +1,8 @@
 // Has the built replica refuse the largest messages, on real sockets and a real disk, and reads
 // the list back after a kill. Each lie is about the last position.
-import exec
 import ./driver {
-  commits, fullest_report, longest_decided, longest_plan, longest_report, positions, request,
-  sign_in, start_replica, stop_replica,
+  across_kill, commits, fullest_report, longest_decided, longest_plan, longest_report, positions,
+  request, sign_in, start_replica, stop_replica,
 }
 
 // Member 1 leads views 12 and 15, but after one vote its quota can't cover the longest plan.
@@ -55,15 +54,15 @@ fn check_saved() {
 }
 
 fn main() {
-  first_run = start_replica(quota: positions + 1)
-  refuse_plans()
-  refuse_reports()
-  refuse_reworded_votes()
-  _ = exec.stop(first_run, :kill, 10s)
-
-  second_run = start_replica()
-  check_saved()
-  stop_replica(second_run)
+  across_kill(
+    first_quota: positions + 1,
+    before: () => {
+      refuse_plans()
+      refuse_reports()
+      refuse_reworded_votes()
+    },
+    after: check_saved,
+  )
 
   refuse_decided()
 }

@@ -1,9 +1,6 @@
 // Runs the built replica at its largest sizes, on real sockets and a real disk. It fills the log,
 // changes the leader with the longest report and plan, and starts again after a kill.
-import exec
-import ./driver {
-  commits, longest_plan, longest_report, positions, request, sign_in, start_replica, stop_replica,
-}
+import ./driver { across_kill, commits, longest_plan, longest_report, positions, request, sign_in }
 
 fn fill_log() {
   var leader = sign_in(1), second = sign_in(2)
@@ -31,15 +28,12 @@ fn check_saved() {
   var session = sign_in(1)
   session.ask("STATUS", "OK members 4 quorum 3 view 10 leader 2 active")
   session.ask("CONTRADICTIONS", "OK 0")
-  session.ask("LOG", "OK {positions}")
-  for position in 1..=positions { session.expect_line("{position} {request(position)}") }
+  session.expect_full_log()
 
   report_number = 2 * positions + 1
   session.ask("FOLLOW {report_number - 1}", "OK following")
   session.expect_line("SAY {report_number} REPORT 10{commits(0)}")
-  for position in 1..=positions {
-    session.expect_line("SAY {report_number + position} PREPARE 10 {position} {request(position)}")
-  }
+  session.expect_said_everywhere(report_number, "PREPARE 10")
 }
 
 // Only the longest report had member 3's votes from view 0, and its later votes replaced them all.
@@ -61,14 +55,15 @@ fn send_longest_line() {
 }
 
 fn main() {
-  first_run = start_replica()
-  send_longest_line()
-  fill_log()
-  change_leader()
-  _ = exec.stop(first_run, :kill, 10s)
-
-  second_run = start_replica()
-  check_saved()
-  deny_longest_report()
-  stop_replica(second_run)
+  across_kill(
+    before: () => {
+      send_longest_line()
+      fill_log()
+      change_leader()
+    },
+    after: () => {
+      check_saved()
+      deny_longest_report()
+    },
+  )
 }
