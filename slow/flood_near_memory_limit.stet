@@ -1,7 +1,7 @@
 // A liar fills half of the memory within its quota, and then floods the replica with the longest
 // reports. It takes a minute or two. Run it as you would largest_group.stet.
-import /test/driver { fullest_report, longest_plan, sign_in, start_replica, stop_replica }
-import /test/pace { expect_pace_kept, liar }
+import /test/driver { fullest_report, longest_plan, sign_in }
+import /test/pace { liar, withstand }
 
 fn spend_quota() {
   var session = sign_in(liar)
@@ -11,9 +11,8 @@ fn spend_quota() {
 fn main() {
   report = fullest_report(11)
   for limit in ["900M", "800M"] {
-    server = start_replica(data: limit, memory: limit)
-    spend_quota()
-    expect_pace_kept((session, _) => session.ask(report, "ERR quota"))
-    stop_replica(server)
+    withstand(limit, memory: limit, set_up: spend_quota, (session, _) => {
+      session.ask(report, "ERR quota")
+    })
   }
 }

@@ -1,7 +1,7 @@
 // Times an honest member's votes while a liar floods the replica, for the scripts about floods.
 import tasks
 import server/listener
-import ./driver { Session, sign_in }
+import ./driver { default_quota, Session, sign_in, start_replica, stop_replica }
 
 pub const liar = 3
 const liar_sessions = 16
@@ -30,7 +30,24 @@ fn repeat_on_one_session(first: Int, exchange: fn(edit Session, Int) fails liste
   }
 }
 
-pub fn expect_pace_kept(exchange: concurrent fn(edit Session, Int) fails listener.EndReason) {
+// Starts a replica on a new data folder, and runs `set_up`. An honest member then has to keep its
+// pace while the liar's sessions repeat `exchange`.
+pub fn withstand<E>(
+  data: Str,
+  quota: Int = default_quota,
+  memory: Str? = none,
+  set_up: fn() fails E = no_set_up,
+  exchange: concurrent fn(edit Session, Int) fails listener.EndReason,
+) {
+  server = start_replica(data: data, quota: quota, memory: memory)
+  set_up()
+  expect_pace_kept(exchange)
+  stop_replica(server)
+}
+
+pub fn no_set_up() {}
+
+fn expect_pace_kept(exchange: concurrent fn(edit Session, Int) fails listener.EndReason) {
   usual_time = time_votes(1, forever)
   _ = tasks.cancel_when(
     () => {

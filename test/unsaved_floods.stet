@@ -1,40 +1,33 @@
 // A liar floods the replica with lines that save nothing: queries, and long lines that are bad or
 // over its quota. It has to get the usual replies, and an honest member has to keep its pace.
-import ./driver {
-  fullest_report, longest_decided, positions, request, sign_in, start_replica, stop_replica,
-}
-import ./pace { expect_pace_kept }
+import ./driver { fullest_report, longest_decided, positions, request, sign_in }
+import ./pace { withstand }
 
-fn flood_with_query(data: Str, query: Str, reply: Str, lines: [Text]) {
-  server = start_replica(data: data)
+fn fill_log() {
   var first = sign_in(1), second = sign_in(2)
   first.ask(longest_decided(), "WAIT quorum")
   second.ask(longest_decided(), "OK committed")
-  expect_pace_kept((session, _) => {
+}
+
+fn flood_with_query(data: Str, query: Str, reply: Str, lines: [Text]) {
+  withstand(data, set_up: fill_log, (session, _) => {
     session.ask(query, reply)
     for line in lines { session.expect_line(line) }
   })
-
-  stop_replica(server)
 }
 
 fn flood_with_line(data: Str, line: Str, reply: Str) {
-  server = start_replica(data: data, quota: positions - 1)
-  expect_pace_kept((session, _) => session.ask(line, reply))
-  stop_replica(server)
+  withstand(data, quota: positions - 1, (session, _) => session.ask(line, reply))
 }
 
 // There's room to handle one such report, but not for each session to hold one. Each sends its next
 // before it has the reply to the last.
 fn flood_with_little_memory() {
-  server = start_replica(data: "little-memory", quota: positions, memory: "250M")
   report = fullest_report(11)
-  expect_pace_kept((session, _) => {
+  withstand("little-memory", quota: positions, memory: "250M", (session, _) => {
     for _ in 0..2 { session.send(report) }
     for _ in 0..2 { session.expect_line("ERR quota") }
   })
-
-  stop_replica(server)
 }
 
 fn main() {
