@@ -3,7 +3,7 @@
 // largest_group.stet.
 import tasks
 import /test/driver {
-  commits, longest_plan, positions, request, sign_in, start_replica, stop_replica,
+  everywhere, longest_plan, positions, request, sign_in, start_replica, stop_replica,
 }
 
 const sessions = 10
@@ -22,7 +22,7 @@ fn commit_everywhere(view: Int) {
 fn change_view(view: Int, replies: [Str]) {
   for member in 1..=3 {
     var session = sign_in(member)
-    session.ask("REPORT {view}{commits(view - 1)}", replies[member - 1])
+    session.ask("REPORT {view}{everywhere("COMMIT {view - 1}")}", replies[member - 1])
   }
 
   var leader = sign_in(1 + view % 3)

@@ -160,14 +160,14 @@ pub fn Session.expect_said_everywhere(edit self, after: Int, prefix: Str) {
 // Each position has its own request, of the largest size.
 pub fn request(position: Int) -> Text { position.zero_pad(64) }
 
-// A vote to commit at every position, each after a space.
-pub fn commits(view: Int) -> Text {
-  List.filled_by(positions, i => " COMMIT {view} {i + 1} {request(i + 1)}").join("")
+// A report's votes, each after a space. They're the ones that `vote_everywhere` would send.
+pub fn everywhere(prefix: Str, rival: Str? = none) -> Text {
+  List.filled_by(positions, i => " {prefix} {i + 1} {rival else request(i + 1)}").join("")
 }
 
 // It has a vote to commit at every position in each of the first ten views.
 pub fn longest_report(view: Int) -> Text {
-  "REPORT {view}" + List.filled_by(10, earlier => commits(earlier)).join("")
+  "REPORT {view}" + List.filled_by(10, earlier => everywhere("COMMIT {earlier}")).join("")
 }
 
 // It's as long, but each view has other requests, so the replica keeps all of its votes. The last

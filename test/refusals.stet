@@ -1,7 +1,7 @@
 // Has the built replica refuse the largest messages, on real sockets and a real disk, and reads
 // the list back after a kill. Each lie is about the last position.
 import ./driver {
-  across_kill, commits, fullest_report, longest_decided, longest_plan, longest_report, positions,
+  across_kill, everywhere, fullest_report, longest_decided, longest_plan, longest_report, positions,
   request, sign_in, start_replica, stop_replica,
 }
 
@@ -26,7 +26,7 @@ fn refuse_reports() {
 // The longest report says the same as its last 10,000 votes, and the other 90,000 are left out.
 fn refuse_reworded_votes() {
   var third = sign_in(3)
-  third.ask("REPORT 10{commits(9)}", "WAIT view")
+  third.ask("REPORT 10{everywhere("COMMIT 9")}", "WAIT view")
   third.ask(longest_report(10), "WAIT view")
   third.ask("CONTRADICTIONS 2", "OK 0")
 }

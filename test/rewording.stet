@@ -1,17 +1,14 @@
 // A liar rewords a long report, and its quota runs out partway through. That has to be about as
 // quick as any other long line, since no other message is handled meanwhile.
-import ./driver { positions, sign_in, start_replica, stop_replica }
+import ./driver { everywhere, positions, sign_in, start_replica, stop_replica }
 
 // The replies take well under a second, and this leaves room for a busy machine.
 const time_limit = 5s
 
-// `prefix`, such as "COMMIT 0", with `a` at each position.
-fn everywhere(prefix: Str) -> Text {
-  List.filled_by(positions, i => " {prefix} {i + 1} a").join("")
-}
-
 fn prepares(first_view: Int, last_view: Int) -> Text {
-  List.filled_by(last_view - first_view + 1, i => everywhere("PREPARE {first_view + i}")).join("")
+  List
+    .filled_by(last_view - first_view + 1, i => everywhere("PREPARE {first_view + i}", "a"))
+    .join("")
 }
 
 fn expect_quick<E>(work: fn() fails E) {
@@ -28,7 +25,7 @@ fn reword_with_default_quota() {
     liar.ask("PLAN {view}{" a".repeat(positions)}", "WAIT reports")
   }
 
-  needed = everywhere("COMMIT 19")
+  needed = everywhere("COMMIT 19", "a")
   liar.ask("REPORT 20{needed}", "WAIT view")
   reworded = "REPORT 20{prepares(10, 18)}{needed}"
   expect_quick(() => {
@@ -45,7 +42,7 @@ fn reword_with_default_quota() {
 fn reword_with_a_lie() {
   server = start_replica(data: "lie", quota: 15_002)
   var liar = sign_in(3)
-  needed = "{everywhere("COMMIT 19")} PREPARE 18 10000 b"
+  needed = "{everywhere("COMMIT 19", "a")} PREPARE 18 10000 b"
   liar.ask("REPORT 20{needed}", "WAIT view")
   reworded = "REPORT 20{prepares(11, 18)}{needed}"
   expect_quick(() => liar.ask(reworded, "WAIT view"))

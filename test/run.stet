@@ -1,6 +1,8 @@
 // Runs the built replica at its largest sizes, on real sockets and a real disk. It fills the log,
 // changes the leader with the longest report and plan, and starts again after a kill.
-import ./driver { across_kill, commits, longest_plan, longest_report, positions, request, sign_in }
+import ./driver {
+  across_kill, everywhere, longest_plan, longest_report, positions, request, sign_in,
+}
 
 fn fill_log() {
   var leader = sign_in(1), second = sign_in(2)
@@ -14,13 +16,13 @@ fn change_leader() {
   var leader = sign_in(2), third = sign_in(3)
   third.ask(longest_report(10) + " PREPARE 0 1 {request(1)}", "ERR bad")
   third.ask(longest_report(10), "WAIT view")
-  leader.ask("REPORT 10{commits(0)}", "OK reported")
+  leader.ask("REPORT 10{everywhere("COMMIT 0")}", "OK reported")
 
   // Member 3 says that it has prepared in view 9, which nobody vouches for.
   plan = longest_plan(10)
   leader.ask(plan, "WAIT unsupported 1")
   var first = sign_in(1)
-  first.ask("REPORT 10{commits(0)}", "OK reported")
+  first.ask("REPORT 10{everywhere("COMMIT 0")}", "OK reported")
   leader.ask(plan, "OK accepted")
 }
 
@@ -32,7 +34,7 @@ fn check_saved() {
 
   report_number = 2 * positions + 1
   session.ask("FOLLOW {report_number - 1}", "OK following")
-  session.expect_line("SAY {report_number} REPORT 10{commits(0)}")
+  session.expect_line("SAY {report_number} REPORT 10{everywhere("COMMIT 0")}")
   session.expect_said_everywhere(report_number, "PREPARE 10")
 }
 
