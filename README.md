@@ -1,44 +1,88 @@
 # Replica Among Liars
 
-One correct replica in a three-round Byzantine agreement, to test your own against. It follows PBFT
-without signatures, and speaks lines of text over TCP. It's member 0, and callers play the leader
-and the other members.
+This is a server to test your own agreement code against. In a *Byzantine agreement*, the members of
+a group agree on one log of requests, even though fewer than a third of them may be lying. A leader
+proposes each request, and the members vote to prepare it and then to commit it.
 
-    stet build
-    TOKENS=1:token-of-member-one,2:token-of-member-two,3:token-of-member-three \
-      tmp/main --listen 127.0.0.1:9000
+The server is one honest member of such a group, and is called the *replica*. Your programs connect
+over TCP and play the leader and the other members, truthfully or not. The replica counts their
+votes, checks each new leader's plan for the log, and lists any member who contradicts itself. It
+follows Castro and Liskov's Practical Byzantine Fault Tolerance (PBFT), in the version of 2002 that
+needs no signatures.
 
-`TOKENS` gives each member its token, so use random ones if others can reach the port. `--members`
-is the size of the group with the replica, from 4 (the default) to 64. `--data` is the folder for
-its state, `data` by default. To start over, use a new folder.
+## Run it
+Build the replica and start it in one terminal. It's member 0 of a group of four, and `TOKENS` gives
+members 1 to 3 the tokens that they sign in with.
 
-Each member connects, as with `nc 127.0.0.1 9000`. Here members 1 and 2 commit a request, and then
-2 and 3 replace the leader. The number is the member whose session sends the line.
+```sh
+stet build
+TOKENS=1:token-1,2:token-2,3:token-3 tmp/main --listen 127.0.0.1:9000 --data "$(mktemp -d)"
+```
 
-    1  HELLO token-of-member-one      OK member 1
-    2  HELLO token-of-member-two      OK member 2
-    3  HELLO token-of-member-three    OK member 3
-    1  PROPOSE 0 1 pay-ann            OK proposed
-    1  PROPOSE 0 1 pay-bob            ERR contradiction
-    2  PREPARE 0 1 pay-ann            OK prepared
-    1  COMMIT 0 1 pay-ann             OK prepared
-    2  COMMIT 0 1 pay-ann             OK committed
-    2  REPORT 1 COMMIT 0 1 pay-ann    WAIT view
-    3  REPORT 1                       OK reported
-    2  PLAN 1 pay-ann                 OK accepted
-    3  CONTRADICTIONS                 OK 1
-                                      1 1 votes 0 1 pay-ann pay-bob
-    3  FOLLOW                         OK following
-                                      SAY 1 PREPARE 0 1 pay-ann
-                                      SAY 2 COMMIT 0 1 pay-ann
-                                      SAY 3 REPORT 1 COMMIT 0 1 pay-ann
-                                      SAY 4 PREPARE 1 1 pay-ann
+Once it says that it's listening, paste this function into bash in another terminal. It signs in as
+a member, sends one line, and prints the reply.
+
+```bash
+say() {
+  exec 3<>/dev/tcp/127.0.0.1/9000
+  printf 'HELLO token-%s\n%s\nBYE\n' "$1" "${*:2}" >&3  # Any unknown command ends a session.
+  sed '1d; $d' <&3                                      # Leave out the replies to HELLO and BYE.
+}
+```
+
+Then paste these lines, whose comments show what they print. Member 1 leads, and is caught proposing
+two requests for position 1 of the log. The first one commits, and members 2 and 3 then replace the
+leader. The last line shows the replica's own messages.
+
+```bash
+say 1 PROPOSE 0 1 pay-ann            # OK proposed
+say 1 PROPOSE 0 1 pay-bob            # ERR contradiction
+say 2 PREPARE 0 1 pay-ann            # OK prepared
+say 1 COMMIT 0 1 pay-ann             # OK prepared
+say 2 COMMIT 0 1 pay-ann             # OK committed
+say 2 REPORT 1 COMMIT 0 1 pay-ann    # WAIT view
+say 3 REPORT 1                       # OK reported
+say 2 PLAN 1 pay-ann                 # OK accepted
+say 3 CONTRADICTIONS                 # OK 1
+                                     # 1 1 votes 0 1 pay-ann pay-bob
+say 3 FOLLOW                         # OK following
+                                     # SAY 1 PREPARE 0 1 pay-ann
+                                     # SAY 2 COMMIT 0 1 pay-ann
+                                     # SAY 3 REPORT 1 COMMIT 0 1 pay-ann
+                                     # SAY 4 PREPARE 1 1 pay-ann
+```
+
+Ctrl-C stops the replica. `--data` is the folder for its state, `data` by default, so use the same
+one to carry on and a new one to start over. `--members` is the size of the group with the replica,
+from 4 (the default) to 64. Use random tokens if others can reach the port.
+
+## What's proved, and what's only tested
+The compiler proves these for every message, in any order, starting from an empty data folder:
+- Nothing commits without matching votes from more than two thirds of the members, each counted
+  once. What has committed never changes.
+- The replica never backs two requests for one position under one leader.
+- It never accepts a new leader's plan that drops a request which it has committed.
+- Fewer than a third of the members can't change the leader by themselves.
+- An honest member is never listed. One who contradicts its own message is, if the replica kept it.
+- A message counts only as the word of the member that its session signed in as.
+
+These are only tested:
+- A whole group of such replicas agrees on one log, and accepts an honest leader's plan.
+- What the replica has said and acknowledged survives a crash or a power loss.
+- Lines are read correctly, and replies have the right text.
+- A liar can't take more than its share of the time or the memory.
+
+`stet prove` checks the proofs, and `stet test --scripts` runs the tests. The rest of this page is
+for reference. It covers [the protocol](#the-protocol), [catching up](#catching-up),
+[the limits](#limits), [the proofs and tests in detail](#the-proofs-and-tests-in-detail) and
+[where things are](#where-things-are) in the code.
 
 ## The protocol
-A *view* is one leader's term, from 0 to 1,000,000,000. Of n members, `1 + view % (n - 1)` leads. A
-*position* is a place in the log, from 1 to 10,000. A *request* is up to 64 printable ASCII
-characters with no spaces, and `-` is the one that does nothing. A *quorum* is more than two thirds
-of the members, counting the replica. The group survives f liars, where f is `(n - 1) / 3`.
+Callers send lines of text, and get a reply to each. A *view* is one leader's term, from 0 to
+1,000,000,000. Of n members, `1 + view % (n - 1)` leads, so the replica never does. A *position* is
+a place in the log, from 1 to 10,000. A *request* is up to 64 printable ASCII characters with no
+spaces, and `-` is the one that does nothing. A *quorum* is more than two thirds of the members,
+counting the replica. The group survives f liars, where f is `(n - 1) / 3`.
 
 | Line | What it does |
 |-|-|
@@ -93,17 +137,20 @@ and never with the leader's words. A line that gets `ERR bad` is no evidence.
 
 ## Catching up
 A lying leader can tell the replica one request and the others another. `DECIDED` lets it fill the
-gap. It has no view, and counts at once, even while the view is changing.
+gap. It has no view, and counts at once, even while the view is changing. Each example here starts
+with a new replica.
 
-    1  PROPOSE 0 1 pay-bob            OK proposed
-    2  DECIDED 1 pay-ann              WAIT quorum
-    3  DECIDED 1 pay-ann              OK committed
-    1  DECIDED 1 pay-bob              ERR decided
-    3  DISSENT                        OK 1
-                                      1 1 pay-bob
-    3  FOLLOW                         OK following
-                                      SAY 1 PREPARE 0 1 pay-bob
-                                      SAY 2 DECIDED 1 pay-ann
+```bash
+say 1 PROPOSE 0 1 pay-bob            # OK proposed
+say 2 DECIDED 1 pay-ann              # WAIT quorum
+say 3 DECIDED 1 pay-ann              # OK committed
+say 1 DECIDED 1 pay-bob              # ERR decided
+say 3 DISSENT                        # OK 1
+                                     # 1 1 pay-bob
+say 3 FOLLOW                         # OK following
+                                     # SAY 1 PREPARE 0 1 pay-bob
+                                     # SAY 2 DECIDED 1 pay-ann
+```
 
 The replica has *settled* on a request if it has it in its log at that position, or has said
 `DECIDED` for it. It then never backs, votes to commit, or commits another there.
@@ -117,13 +164,15 @@ The replica has *settled* on a request if it has it in its log at that position,
 One line can carry a whole log. Its first request is for the given position, the second for the
 next, and so on.
 
-    2  DECIDED 1 a b c                WAIT quorum
-    3  DECIDED 2 b c                  OK committed
-    3  DECIDED 1 a b c d              WAIT quorum
-    3  LOG                            OK 3
-                                      1 a
-                                      2 b
-                                      3 c
+```bash
+say 2 DECIDED 1 a b c                # WAIT quorum
+say 3 DECIDED 2 b c                  # OK committed
+say 3 DECIDED 1 a b c d              # WAIT quorum
+say 3 LOG                            # OK 3
+                                     # 1 a
+                                     # 2 b
+                                     # 3 c
+```
 
 - The requests are taken in order, and each costs and does what it would alone. One that gets
   `ERR contradiction` or `ERR decided` doesn't stop the rest.
@@ -147,8 +196,8 @@ one member's part for the replica's own votes and reports, which many changes of
 **Each of n members gets 1/n of the replica's time,** and may run a second ahead of that. It covers
 whatever the member's sessions send, whatever the reply, and their `SAY` lines. A member that's past
 its share waits, for a query too and even if the replica is idle, and then gets the same answers. So
-in a large group, use `FOLLOW` and don't poll. A line isn't interrupted, so the others may wait about
-a second behind the longest. Two things are outside the shares:
+in a large group, use `FOLLOW` and don't poll. A line isn't interrupted, so the others may wait
+about a second behind the longest. Two things are outside the shares:
 - Receiving, saving and answering a vote, if its member sends them one at a time.
 - Connections themselves, and what's sent before `HELLO` or after the replica has ended a session.
   Anyone who can reach the port can slow the replica that way, with or without a token.
@@ -178,8 +227,8 @@ new views can fill the memory, and then any message that adds data gets `ERR dow
 callers' reports and the plan, which do count against their quotas, a change of view takes about
 20 MB in a group of four.
 
-## What's proved
-The numbers are those of the rules in NOTES.md. Each holds for every message, in any order.
+## The proofs and tests in detail
+The numbers are those of the rules in NOTES.md. Each is proved for every message, in any order.
 
 1. A request enters the log only when more than two thirds of the whole group have voted to prepare
    it and to commit it, or have said `DECIDED` for it, each counted once. The replica is one of
