@@ -227,6 +227,10 @@ new views can fill the memory, and then any message that adds data gets `ERR dow
 callers' reports and the plan, which do count against their quotas, a change of view takes about
 20 MB in a group of four.
 
+**A data file that loses its end can make the replica forget a vote.** If a killed replica's file
+later loses its last record, that looks like a crash in the middle of a write. So the replica
+starts, and may back a second request at that position.
+
 ## The proofs and tests in detail
 The numbers are those of the rules in NOTES.md. Each is proved for every message, in any order.
 
