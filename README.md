@@ -329,9 +329,16 @@ shuffled order, with quotas that run out. Another model gives every reply, `SAY`
 dissent for drawn `DECIDED` votes, alone or several to a line, mixed with the votes of view 0.
 
 ## Where things are
-In src/, `round` counts votes, `tally` counts `DECIDED` votes and `plan` checks a plan. `replica`
-has the saved state and its rules, and its parts `voting`, `view_change`, `catching_up`, `denials`
-and `refusals` handle messages. `protocol` reads and writes lines, and `session` runs a connection,
-within its member's `seats` and `shares`, with a `meter` for its time. The terms and lemmas for the
-replica's claims are in src/proofs/, and `conduct` defines an honest member. The scripts in test/
-and slow/ run the built replica. NOTES.md has the decisions and the limits.
+- In src/, `round` counts votes, `tally` counts `DECIDED` votes and `plan` checks a plan.
+- `replica` has the saved state and its rules. Its parts `voting`, `view_change`, `catching_up`,
+  `denials` and `refusals` handle messages, and `upgrade` runs once on the first build's data. The
+  terms and lemmas for its claims are in src/proofs/, and `conduct` defines an honest member.
+- `protocol` reads and writes lines, `hello` signs a connection in, and `session` runs it within its
+  member's `seats` and `shares`. `session/paying` says which work is charged where, and `queues`
+  says how a member's sessions wait for each other.
+- Each module's tests are beside it. `crashes`, `races` and `old_data` test the whole program on a
+  simulated machine, the last with the folders in old_data/. `cluster` simulates a whole group, and
+  `script` has the helpers that play lines to one replica.
+- The scripts in test/ and slow/ run the built replica. Those in slow/ take minutes, and
+  slow/largest_group.stet says how to run them.
+- NOTES.md has the rules that must always hold, and the smaller ones that this page leaves out.
