@@ -70,7 +70,7 @@ These are only tested:
 - A whole group of such replicas agrees on one log, and accepts an honest leader's plan.
 - What the replica has said and acknowledged survives a crash or a power loss.
 - Lines are read correctly, and replies have the right text.
-- A liar can't take more than its share of the time or the memory.
+- A liar can't take more than its share of the time or the memory, except as the limits below say.
 
 `stet prove` checks the proofs, and `stet test --scripts` runs the tests. The rest of this page is
 for reference. It covers [the protocol](#the-protocol), [catching up](#catching-up),
