@@ -48,7 +48,6 @@ pub fn Replica.hear_decided(
     invariant @has_heard(old self, member, first, requests, first + index)
     invariant @is_answer_to(member, first, requests, first + index, answer)
     invariant @catches_lies_in_decided(old self, member, first, requests, first + index)
-    invariant (old self).decided_cost(member, first + index, end) <= cost
     invariant @quota_left(member) - (old self).decided_cost(member, first + index, end)
       == (old self).quota_left(member) - cost
 
